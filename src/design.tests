@@ -1,0 +1,34 @@
+import ./samples { trainer, trainer_with }
+
+fn refusal(piece: Str, replacement: Str) -> Text {
+  _ = parse(trainer_with(piece, replacement)) catch e { return e.message }
+  "accepted"
+}
+
+test "what a design leaves out has a default" {
+  glider = trainer()
+  expect glider.wing.surface.value.panels[0].twist == 0.0
+  expect glider.static_margin == Margins { min: 5.0, max: 20.0 }
+  expect glider.air_density == 1.225
+}
+
+test "a number out of range is refused by its path" {
+  expect refusal(`"root_chord": 230`, `"root_chord": -230`)
+    == `"wing.root_chord": must be 0.1 to 100000 mm`
+  expect refusal(`"grams": 310`, `"grams": 0`)
+    == `"masses[0].grams": must be above 0, and at most 1000000`
+  expect refusal(`[4,`, `[0,`) == `"speeds[0]": must be 0.01 to 340 m/s`
+  expect refusal(`"cl_min": -0.7`, `"cl_min": 0.7`) == `"tail.section.cl_min": must be -5 to 0`
+  expect refusal(`"z": 40`, `"z": "NaN"`).starts_with(`"wing.z"`)
+}
+
+test "numbers that contradict each other are refused" {
+  expect refusal(`"min": -6`, `"min": 6`) == `"tail.travel": min is above max`
+  expect refusal(`"z": 40`, `"strips": 1`) == `"wing": needs at least as many strips as panels`
+  expect refusal(`"speeds"`, `"static_margin": {"min": 0}, "speeds"`)
+    == `"static_margin": needs 0 < min < max <= 100`
+}
+
+test "a misspelled field is refused, and not left at its default" {
+  expect refusal(`"twist"`, `"twsit"`).ends_with("twsit isn't allowed here. Did you mean twist?")
+}

@@ -1,0 +1,29 @@
+// These tests run the real main on a simulated machine.
+import server/scenarios { CommandResult, run_command, write_file }
+import ./samples { trainer_text, trainer_with }
+
+fn with_tool(scene: fn()) {
+  scenarios.run(main, autostart: false, files: [("trainer.json", trainer_text())], scene)
+}
+
+test "a design gets a report" with scenarios {
+  with_tool(() => {
+    outcome = run_command("trainer.json")
+    expect outcome.exit_code == 0
+    expect outcome.stdout.starts_with("Two-meter trainer\n")
+  })
+}
+
+test "a missing or faulty design gets a message and no report" with scenarios {
+  with_tool(() => {
+    expect run_command("lost.json") == CommandResult {
+      exit_code: 2,
+      stderr: "glider-trim: \"lost.json\": no such file or folder\n",
+    }
+
+    write_file("bad.json", trainer_with(`"x": 260,`, ""))
+    expect run_command("bad.json")
+      == CommandResult { exit_code: 2, stderr: "glider-trim: bad.json: \"wing.x\": is needed\n" }
+    expect run_command("").exit_code == 2
+  })
+}
