@@ -1,5 +1,5 @@
 // Designs that the tests of several modules share.
-import ./design { Design }
+import ./design { Design, Length, Offset, Panel, Section, Surface }
 
 pub const trainer_file: [u8] = embed "../examples/trainer.json"
 
@@ -12,3 +12,20 @@ pub fn trainer_with(piece: Str, replacement: Str) -> Text {
 }
 
 pub fn trainer() -> Design { design.parse(trainer_text()) }
+
+// A symmetric airfoil.
+pub const plain_section = Section { cl_max: 1.0, cl_min: -1.0 }
+
+// Returns a surface of one flat panel, with its root's leading edge at the origin.
+pub fn tapered(half_span: Length, root_chord: Length, tip_chord: Length, sweep: Offset) -> Surface {
+  Surface {
+    x: 0.0,
+    root_chord,
+    section: plain_section,
+    panels: [Panel { span: half_span, tip_chord, sweep }],
+  }
+}
+
+pub fn rectangle(half_span: Length, chord: Length) -> Surface {
+  tapered(half_span, chord, chord, 0.0)
+}
