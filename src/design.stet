@@ -59,7 +59,7 @@ pub data Surface is Json {
   section: Section,
   panels: Panels,
   strips: StripCount = 16,  // Across each half's span.
-  rows: RowCount = 4,       // Along the chord.
+  rows: RowCount = 6,       // Along the chord.
 } where panels.size <= strips, "needs at least as many strips as panels"
 
 // The angles from the body's axis that the tail can be set to, with its leading edge up positive.
