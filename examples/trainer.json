@@ -20,10 +20,10 @@
     "panels": [{ "span": 270, "tip_chord": 90, "sweep": 30 }]
   },
   "masses": [
-    { "name": "wing", "grams": 310, "x": 365 },
-    { "name": "fuselage", "grams": 190, "x": 410 },
+    { "name": "wing", "grams": 310, "x": 350 },
+    { "name": "fuselage", "grams": 190, "x": 360 },
     { "name": "tail and fin", "grams": 48, "x": 1080 },
-    { "name": "battery", "grams": 62, "x": 95 },
+    { "name": "battery", "grams": 62, "x": 70 },
     { "name": "servos and receiver", "grams": 50, "x": 200 }
   ],
   "nose_weight_x": 35,

@@ -27,3 +27,21 @@ test "a missing or faulty design gets a message and no report" with scenarios {
     expect run_command("").exit_code == 2
   })
 }
+
+test "a glider that balances behind its neutral point is labeled unstable" with scenarios {
+  with_tool(() => {
+    expect not run_command("trainer.json").stdout.contains("UNSTABLE")
+    write_file("heavy.json", trainer_with(`"grams": 48`, `"grams": 90`))
+    expect run_command("heavy.json").stdout.contains("\nUNSTABLE: ")
+  })
+}
+
+test "a tail that overlaps the wing is refused" with scenarios {
+  with_tool(() => {
+    write_file("bad.json", trainer_with(`"x": 1020`, `"x": 480`))
+    expect run_command("bad.json") == CommandResult {
+      exit_code: 2,
+      stderr: "glider-trim: bad.json: the wing and the tail overlap, as seen from above\n",
+    }
+  })
+}

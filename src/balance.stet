@@ -1,0 +1,45 @@
+// Where a glider balances, and whether it's stable there. All of this is exact, in milligrams and
+// micrometers.
+import ./design { Grams, Mass }
+
+// A place along the body that the report names, in millimeters. What's printed is what's compared.
+pub type Tenths = Decimal(1)
+pub type Mark = Tenths where -1_000_000 <= it <= 1_000_000
+
+// Returns the nearest mark that isn't behind x, or none if x is nowhere near a glider.
+pub fn mark_ahead_of(x: F64) -> Mark? { Mark.of(try Tenths.from_float(x, :floor)) }
+
+pub fn micrometers(mark: Mark) -> Int { mark.units * 100 }
+
+pub type Milligrams = Int where 1 <= it <= 1_000_000_000
+
+// The center of gravity is at moment / milligrams.
+pub data Balance { milligrams: Milligrams, moment: Int }
+
+// Returns none if there are no masses, or they come to more than a tonne.
+pub fn Balance.of(masses: [Mass]) -> Balance? {
+  claim (result is not none) == (1 <= masses.sum(mass => mass.grams.units) <= 1_000_000_000)
+  claim if result is some(total) {
+    total.milligrams == masses.sum(mass => mass.grams.units)
+      and total.moment == masses.sum(mass => mass.grams.units * mass.x.units)
+  }
+
+  milligrams = try Milligrams.of(masses.sum(mass => mass.grams.units))
+  Balance { milligrams, moment: masses.sum(mass => mass.grams.units * mass.x.units) }
+}
+
+pub fn Balance.grams(self) -> Grams { Grams.units(@milligrams) }
+
+// In millimeters. This is rounded, so it's for the report and the trim, and decides no label.
+pub fn Balance.center(self) -> F64 { F64(@moment) / F64(@milligrams) / 1000.0 }
+
+// At the neutral point itself nothing brings the nose back, so that isn't stable either.
+pub fn Balance.is_stable(self, neutral_point: Mark) -> Bool {
+  @moment < micrometers(neutral_point) * @milligrams
+}
+
+// Whether the masses would tip the tail down, or stay level, on a pivot at this mark.
+pub spec fn tips_back(masses: [Mass], pivot: Mark) -> Bool {
+  masses.sum(mass => mass.grams.units * mass.x.units)
+    >= pivot.units * 100 * masses.sum(mass => mass.grams.units)
+}
