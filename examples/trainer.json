@@ -14,7 +14,7 @@
   "tail": {
     "x": 1020,
     "z": 70,
-    "travel": { "min": -6, "max": 0.5 },
+    "travel": { "min": -6, "max": 4 },
     "root_chord": 130,
     "section": { "cl_max": 0.7, "cl_min": -0.7, "cd": 0.014 },
     "panels": [{ "span": 270, "tip_chord": 90, "sweep": 30 }]

@@ -32,7 +32,9 @@ test "a glider that balances behind its neutral point is labeled unstable" with 
   with_tool(() => {
     expect not run_command("trainer.json").stdout.contains("UNSTABLE")
     write_file("heavy.json", trainer_with(`"grams": 48`, `"grams": 90`))
-    expect run_command("heavy.json").stdout.contains("\nUNSTABLE: ")
+    printed = run_command("heavy.json").stdout
+    expect printed.contains("\nUNSTABLE: ")
+    expect not printed.contains("Tail °")
   })
 }
 

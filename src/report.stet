@@ -1,12 +1,20 @@
 // Puts an analysis into words and tables.
 import printf
 import unicode
-import ./analysis { Analysis, Verdict }
-import ./design { Design, Surface }
+import ./analysis { Analysis, Flight, SpeedTrim, Verdict }
+import ./design { Design, Grams, Surface }
 import ./planform { Planform }
+import ./trim { Obstacle }
 
 pub fn render(glider: Design, found: Analysis) -> Text {
-  "{printf.replace_control_chars(glider.name)}\n\n{surfaces(glider, found)}\n{balance_text(found)}"
+  sections: List<Text> = [
+    "{printf.replace_control_chars(glider.name)}\n",
+    surfaces(glider, found),
+    "Neutral point: x = {found.neutral_point} mm\n",
+    flight_text("As built", found.as_built, found),
+  ]
+
+  sections.join("\n")
 }
 
 fn surfaces(glider: Design, found: Analysis) -> Text {
@@ -32,21 +40,58 @@ fn surface_row(name: Str, surface: Surface, outline: Planform) -> List<Text> {
   ]
 }
 
-fn balance_text(found: Analysis) -> Text {
-  center = found.balance.center()
+fn flight_text(title: Str, flight: Flight, found: Analysis) -> Text {
+  center = flight.balance.center()
   margin = 100.0 * (F64(found.neutral_point.units) / 10.0 - center) / found.wing.mean_chord()
-  """
-    Neutral point: x = {found.neutral_point} mm
-    Balance: {found.balance.grams().text().without_trailing_zeros()} g at x = {fixed(center, 1)} mm, static margin {fixed(margin, 1)}%
-    {label(found.verdict)}
-
-    """
+  var text = "{title}: {grams(flight.balance.grams())}, balancing at x = {fixed(center, 1)} mm, "
+  text.add("static margin {fixed(margin, 1)}%\n{label(flight.verdict)}\n")
+  if not flight.trims.is_empty() { text.add("\n{trim_table(flight.trims)}") }
+  text
 }
 
 table label(verdict: Verdict) -> Str {
   :unstable => "UNSTABLE: it doesn't balance ahead of its neutral point. Don't fly it like this."
   :stable   => "STABLE"
 }
+
+fn trim_table(trims: [SpeedTrim]) -> Text {
+  header: List<Text> = ["Speed m/s", "Body °", "Tail °", "CL", "Sink m/s", "Glide ratio"]
+  unicode.format_table([header] + trims.map(trim_row), [
+    :right,
+    :right,
+    :right,
+    :right,
+    :right,
+    :right,
+    :left,
+  ])
+}
+
+fn trim_row(row: SpeedTrim) -> List<Text> {
+  speed = fixed(row.speed, 2)
+  match row.trim {
+    :set(glide) => [
+      speed,
+      fixed(glide.attitude.body, 2),
+      fixed(glide.attitude.tail, 2),
+      fixed(glide.lift, 3),
+      fixed(glide.sink_rate(), 2),
+      fixed(glide.ratio(), 1),
+    ]
+    :refused(obstacle) => [speed, "-", "-", "-", "-", "-", "no trim: {explain(obstacle)}"]
+  }
+}
+
+fn explain(obstacle: Obstacle) -> Text {
+  match obstacle {
+    :above_cl_max(part) => "{part.name} past its cl_max"
+    :below_cl_min(part) => "{part.name} past its cl_min"
+    :out_of_travel => "tail out of travel"
+    :faster_than_dive => "faster than a vertical dive"
+  }
+}
+
+fn grams(weight: Grams) -> Text { "{weight.text().without_trailing_zeros()} g" }
 
 // Rounding first keeps a tiny negative number from printing as -0.0.
 fn fixed(number: F64, places: Int) -> Text { number.round_to(places).to_fixed(places) }

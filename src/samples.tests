@@ -1,5 +1,8 @@
 // Designs that the tests of several modules share.
+import format
+import ./balance { Balance }
 import ./design { Design, Length, Offset, Panel, Section, Surface }
+import ./trim { Airframe }
 
 pub const trainer_file: [u8] = embed "../examples/trainer.json"
 
@@ -28,4 +31,18 @@ pub fn tapered(half_span: Length, root_chord: Length, tip_chord: Length, sweep: 
 
 pub fn rectangle(half_span: Length, chord: Length) -> Surface {
   tapered(half_span, chord, chord, 0.0)
+}
+
+// The trainer on a lattice that's quick to solve.
+pub fn coarse_trainer() -> Design {
+  var glider = trainer()
+  glider.wing.surface = format.Flat(Surface { ..glider.wing.surface.value, strips: 8, rows: 2 })
+  glider.tail.surface = format.Flat(Surface { ..glider.tail.surface.value, strips: 4, rows: 2 })
+  glider
+}
+
+pub fn airframe(glider: Design) -> Airframe { Airframe.of(glider) else panic("it has a solution") }
+
+pub fn balanced(grams: Int, x: Int) -> Balance {
+  Balance { milligrams: grams * 1000, moment: grams * 1000 * x * 1000 }
 }

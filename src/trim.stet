@@ -1,0 +1,101 @@
+// Finds the body and tail angles that hold a steady glide.
+import ./airflow { Airflow, Attitude, Part, StripLoad }
+import ./balance { Balance }
+import ./design { Design, Travel }
+
+const newtons_per_milligram = 9.80665e-6
+
+// All that decides how a glider flies, apart from its masses.
+pub data Airframe { flow: Airflow, travel: Travel, air_density: F64 }
+
+// Returns none if the lattice has no solution, or no angles can set both lift and moment.
+pub fn Airframe.of(glider: Design) -> Airframe? {
+  claim if result is some(frame) { identical(frame.travel, glider.tail.travel) }
+
+  flow = try Airflow.of(glider)
+  frame = Airframe { flow, travel: glider.tail.travel, air_density: glider.air_density }
+  attitude = frame.attitude(0.0, 1.0)
+  if not attitude.body.is_finite() or not attitude.tail.is_finite() { return none }
+  frame
+}
+
+// Returns the attitude that gives this lift coefficient, with no moment about `center`.
+pub fn Airframe.attitude(self, center: F64, lift: F64) -> Attitude {
+  lift_wanted = lift - @flow.lift.base
+  moment_wanted = -lift * center - @flow.moment.base
+  determinant =
+    @flow.lift.per_body * @flow.moment.per_tail - @flow.lift.per_tail * @flow.moment.per_body
+  Attitude {
+    body: (lift_wanted * @flow.moment.per_tail - moment_wanted * @flow.lift.per_tail) / determinant,
+    tail: (moment_wanted * @flow.lift.per_body - lift_wanted * @flow.moment.per_body) / determinant,
+  }
+}
+
+// The force coefficient that carries the weight at 1 m/s. It falls as the square of the speed.
+fn Airframe.loading(self, balance: Balance) -> F64 {
+  F64(balance.milligrams) * newtons_per_milligram / (0.5 * @air_density * @flow.area * 1e-6)
+}
+
+// lift and drag are coefficients, and speed is along the flight path in m/s.
+pub data Glide { speed: F64, attitude: Attitude, lift: F64, drag: F64 }
+
+pub fn Glide.sink_rate(self) -> F64 { @speed * @drag / @lift.hypot(@drag) }
+
+pub fn Glide.ratio(self) -> F64 { @lift / @drag }
+
+// Returns the glide at this lift coefficient, whatever limits it breaks. Lift and drag carry the
+// weight together, which matters in a steep dive.
+pub fn Airframe.glide_with_lift(self, balance: Balance, lift: F64) -> Glide {
+  attitude = @attitude(balance.center(), lift)
+  drag = @flow.drag(attitude)
+  Glide { speed: (@loading(balance) / lift.hypot(drag)).sqrt(), attitude, lift, drag }
+}
+
+// Returns the glide at this speed, whatever limits it breaks, or none if even a vertical dive is
+// slower.
+fn Airframe.glide_at_speed(self, balance: Balance, speed: F64) -> Glide? {
+  if @glide_with_lift(balance, 0.0).speed <= speed { return none }
+
+  var too_little = 0.0, enough = @loading(balance) / (speed * speed)
+  for _ in 0..100 {
+    lift = (too_little + enough) / 2.0
+    if @glide_with_lift(balance, lift).speed > speed { too_little = lift } else { enough = lift }
+  }
+
+  Glide { ..@glide_with_lift(balance, enough), speed }
+}
+
+// Why a speed gets no trim setting.
+pub type Obstacle = above_cl_max(Part) | below_cl_min(Part) | out_of_travel | faster_than_dive
+
+pub type Trim = set(Glide) | refused(Obstacle)
+
+// No strip is past its section's lift limits, and the tail is within its travel.
+pub spec fn is_flyable(frame: Airframe, attitude: Attitude) -> Bool {
+  frame.travel.min <= attitude.tail <= frame.travel.max and every load in frame.flow.loads {
+    load.section.cl_min <= load.cl.at(attitude) <= load.section.cl_max
+  }
+}
+
+pub fn Airframe.trim(self, balance: Balance, speed: F64) -> Trim {
+  claim if result is :set(glide) { is_flyable(self, glide.attitude) }
+
+  glide = @glide_at_speed(balance, speed) else return :refused(:faster_than_dive)
+  if @obstacle(glide.attitude) is some(obstacle) { :refused(obstacle) } else { :set(glide) }
+}
+
+pub fn Airframe.obstacle(self, attitude: Attitude) -> Obstacle? {
+  claim (result is none) == is_flyable(self, attitude)
+
+  for load in @flow.loads {
+    if lift_obstacle(load, attitude) is some(obstacle) { return obstacle }
+  }
+
+  if @travel.min <= attitude.tail <= @travel.max { none } else { :out_of_travel }
+}
+
+fn lift_obstacle(load: StripLoad, attitude: Attitude) -> Obstacle? {
+  cl = load.cl.at(attitude)
+  if load.section.cl_min <= cl <= load.section.cl_max { return none }
+  if cl < load.section.cl_min { :below_cl_min(load.part) } else { :above_cl_max(load.part) }
+}
