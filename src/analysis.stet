@@ -1,15 +1,20 @@
 // Works out all that the report says about a design.
+import ./airflow { StripLoad }
 import ./balance { Balance, Mark }
 import ./design { Design, Refusal, Speed }
 import ./planform { Planform }
-import ./trim { Airframe, Trim }
+import ./stall
+import ./trim { Airframe, Glide, Trim }
 
 pub type Verdict = unstable | stable
 
 pub data SpeedTrim { speed: F64, trim: Trim }
 
-// How the glider flies with one set of masses. An unstable one has no trims.
-pub data Flight { balance: Balance, verdict: Verdict, trims: List<SpeedTrim> }
+// The slowest glide that the sections allow, and the strip that sets it.
+pub data Stall { glide: Glide, load: StripLoad }
+
+// How the glider flies with one set of masses. An unstable one has no trims and no stall.
+pub data Flight { balance: Balance, verdict: Verdict, trims: List<SpeedTrim>, stall: Stall? }
 
 pub data Analysis {
   wing: Planform,
@@ -40,11 +45,15 @@ pub fn analyze(glider: Design) -> Analysis {
 
 fn fly(frame: Airframe, neutral_point: Mark, load: Balance, speeds: [Speed]) -> Flight {
   if not load.is_stable(neutral_point) {
-    return Flight { balance: load, verdict: :unstable, trims: [] }
+    return Flight { balance: load, verdict: :unstable, trims: [], stall: none }
   }
 
   trims = speeds.map(speed => SpeedTrim { speed, trim: frame.trim(load, speed) })
-  Flight { balance: load, verdict: :stable, trims }
+  slowest = stall.onset(frame, load.center()).map(onset => {
+    Stall { glide: frame.glide_with_lift(load, onset.lift), load: onset.load }
+  })
+
+  Flight { balance: load, verdict: :stable, trims, stall: slowest }
 }
 
 fn unsolvable() -> Refusal {

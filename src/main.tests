@@ -47,3 +47,16 @@ test "a tail that overlaps the wing is refused" with scenarios {
     }
   })
 }
+
+test "the report warns of a tip stall, and of a stall that the tail can't reach" with scenarios {
+  with_tool(() => {
+    usual = run_command("trainer.json").stdout
+    expect usual.contains("\nStall begins at ")
+    expect not usual.contains("tip stall") and not usual.contains("doesn't reach")
+
+    write_file("wash-in.json", trainer_with(`"twist": -1.5`, `"twist": 8`))
+    expect run_command("wash-in.json").stdout.contains("That's a tip stall")
+    write_file("stiff.json", trainer_with(`"min": -6`, `"min": 1.8`))
+    expect run_command("stiff.json").stdout.contains("The tail's travel doesn't reach")
+  })
+}

@@ -1,10 +1,13 @@
 // Puts an analysis into words and tables.
 import printf
 import unicode
-import ./analysis { Analysis, Flight, SpeedTrim, Verdict }
+import ./analysis { Analysis, Flight, SpeedTrim, Stall, Verdict }
 import ./design { Design, Grams, Surface }
 import ./planform { Planform }
 import ./trim { Obstacle }
+
+// A stall that begins further out than this on the wing gets a warning.
+const tip_stall_fraction = 0.6
 
 pub fn render(glider: Design, found: Analysis) -> Text {
   sections: List<Text> = [
@@ -45,8 +48,8 @@ fn flight_text(title: Str, flight: Flight, found: Analysis) -> Text {
   margin = 100.0 * (F64(found.neutral_point.units) / 10.0 - center) / found.wing.mean_chord()
   var text = "{title}: {grams(flight.balance.grams())}, balancing at x = {fixed(center, 1)} mm, "
   text.add("static margin {fixed(margin, 1)}%\n{label(flight.verdict)}\n")
-  if not flight.trims.is_empty() { text.add("\n{trim_table(flight.trims)}") }
-  text
+  if flight.verdict is :unstable { return text }
+  "{text}\n{trim_table(flight.trims)}\n{stall_text(flight.stall, found)}"
 }
 
 table label(verdict: Verdict) -> Str {
@@ -89,6 +92,32 @@ fn explain(obstacle: Obstacle) -> Text {
     :out_of_travel => "tail out of travel"
     :faster_than_dive => "faster than a vertical dive"
   }
+}
+
+fn stall_text(slowest: Stall?, found: Analysis) -> Text {
+  stall = slowest else return "Part of the wing or the tail is stalled at every speed.\n"
+  part = stall.load.part
+  outline = match part {
+    :wing => found.wing
+    :tail => found.tail
+  }
+
+  along = stall.load.strip.middle.along
+  fraction = along / outline.tip().along
+
+  // The speed is rounded up, so that the one that's printed isn't stalled.
+  speed = (stall.glide.speed * 100.0).ceil() / 100.0
+  var text = "Stall begins at {fixed(speed, 2)} m/s on the {part.name}, "
+  text.add("{fixed(along, 0)} mm from the root ({fixed(100.0 * fraction, 0)}% of the half span).\n")
+  if part is :wing and fraction > tip_stall_fraction {
+    text.add("That's a tip stall, which drops a wing. Washout or a wider tip moves it inboard.\n")
+  }
+
+  if not found.frame.can_reach(stall.glide.attitude.tail) {
+    text.add("The tail's travel doesn't reach the angle that holds that speed.\n")
+  }
+
+  text
 }
 
 fn grams(weight: Grams) -> Text { "{weight.text().without_trailing_zeros()} g" }

@@ -91,7 +91,11 @@ pub fn Airframe.obstacle(self, attitude: Attitude) -> Obstacle? {
     if lift_obstacle(load, attitude) is some(obstacle) { return obstacle }
   }
 
-  if @travel.min <= attitude.tail <= @travel.max { none } else { :out_of_travel }
+  if @can_reach(attitude.tail) { none } else { :out_of_travel }
+}
+
+pub fn Airframe.can_reach(self, tail_angle: F64) -> Bool {
+  @travel.min <= tail_angle <= @travel.max
 }
 
 fn lift_obstacle(load: StripLoad, attitude: Attitude) -> Obstacle? {
