@@ -3,10 +3,11 @@ import ./airflow { StripLoad }
 import ./balance { Balance, Mark }
 import ./design { Design, Refusal, Speed }
 import ./planform { Planform }
+import ./safe_range { SafeRange }
 import ./stall
 import ./trim { Airframe, Glide, Trim }
 
-pub type Verdict = unstable | stable
+pub type Verdict = unstable | tail_heavy | safe | nose_heavy | no_safe_range
 
 pub data SpeedTrim { speed: F64, trim: Trim }
 
@@ -21,6 +22,7 @@ pub data Analysis {
   tail: Planform,
   frame: Airframe,
   neutral_point: Mark,
+  safe: SafeRange,
   as_built: Flight,
 }
 
@@ -37,15 +39,26 @@ pub fn analyze(glider: Design) -> Analysis {
 
   built = Balance.of(glider.masses)
     else fail Refusal { message: "the masses come to more than 1000000 g" }
-  frame = Airframe.of(glider) else fail unsolvable()
-  neutral_point = balance.mark_ahead_of(frame.flow.neutral_point()) else fail unsolvable()
-  as_built = fly(frame, neutral_point, built, glider.speeds)
-  Analysis { wing, tail, frame, neutral_point, as_built }
+  frame = Airframe.of(glider)
+    else fail Refusal { message: "the lattice has no solution for this shape" }
+  neutral_point = balance.mark_ahead_of(frame.flow.neutral_point())
+    else fail Refusal { message: "the neutral point is more than 100000 mm from the datum" }
+  safe = safe_range.find(frame, neutral_point, wing.mean_chord(), glider.static_margin)
+  as_built = fly(frame, built, judge(built, neutral_point, safe), glider.speeds)
+  Analysis { wing, tail, frame, neutral_point, safe, as_built }
 }
 
-fn fly(frame: Airframe, neutral_point: Mark, load: Balance, speeds: [Speed]) -> Flight {
-  if not load.is_stable(neutral_point) {
-    return Flight { balance: load, verdict: :unstable, trims: [], stall: none }
+fn judge(load: Balance, neutral_point: Mark, safe: SafeRange) -> Verdict {
+  // At the neutral point itself nothing brings the nose back, so that isn't stable either.
+  if not load.is_ahead_of(neutral_point) { return :unstable }
+  :found(range) = safe else return :no_safe_range
+  if load.is_behind(range.aft) { return :tail_heavy }
+  if load.is_ahead_of(range.forward) { :nose_heavy } else { :safe }
+}
+
+fn fly(frame: Airframe, load: Balance, verdict: Verdict, speeds: [Speed]) -> Flight {
+  if verdict is :unstable {
+    return Flight { balance: load, verdict, trims: [], stall: none }
   }
 
   trims = speeds.map(speed => SpeedTrim { speed, trim: frame.trim(load, speed) })
@@ -53,9 +66,5 @@ fn fly(frame: Airframe, neutral_point: Mark, load: Balance, speeds: [Speed]) -> 
     Stall { glide: frame.glide_with_lift(load, onset.lift), load: onset.load }
   })
 
-  Flight { balance: load, verdict: :stable, trims, stall: slowest }
-}
-
-fn unsolvable() -> Refusal {
-  Refusal { message: "the lattice has no solution for this shape" }
+  Flight { balance: load, verdict, trims, stall: slowest }
 }

@@ -1,15 +1,20 @@
 // Where a glider balances, and whether it's stable there. All of this is exact, in milligrams and
 // micrometers.
-import ./design { Grams, Mass }
+import ./design { Grams, Mass, Offset }
 
 // A place along the body that the report names, in millimeters. What's printed is what's compared.
 pub type Tenths = Decimal(1)
 pub type Mark = Tenths where -1_000_000 <= it <= 1_000_000
 
-// Returns the nearest mark that isn't behind x, or none if x is nowhere near a glider.
-pub fn mark_ahead_of(x: F64) -> Mark? { Mark.of(try Tenths.from_float(x, :floor)) }
+pub data Range { forward: Mark, aft: Mark } where forward <= aft
 
-pub fn micrometers(mark: Mark) -> Int { mark.units * 100 }
+// Returns the nearest mark that isn't behind x, or none if x is outside a design's own range.
+// That leaves room among the marks for a safe range that's a whole chord further forward.
+pub fn mark_ahead_of(x: F64) -> Mark? { Mark.of(try Tenths.from_float(try Offset.of(x), :floor)) }
+
+pub fn millimeters(mark: Mark) -> F64 { F64(mark.units) / 10.0 }
+
+fn micrometers(mark: Mark) -> Int { mark.units * 100 }
 
 pub type Milligrams = Int where 1 <= it <= 1_000_000_000
 
@@ -33,10 +38,9 @@ pub fn Balance.grams(self) -> Grams { Grams.units(@milligrams) }
 // In millimeters. This is rounded, so it's for the report and the trim, and decides no label.
 pub fn Balance.center(self) -> F64 { F64(@moment) / F64(@milligrams) / 1000.0 }
 
-// At the neutral point itself nothing brings the nose back, so that isn't stable either.
-pub fn Balance.is_stable(self, neutral_point: Mark) -> Bool {
-  @moment < micrometers(neutral_point) * @milligrams
-}
+pub fn Balance.is_behind(self, mark: Mark) -> Bool { @moment > micrometers(mark) * @milligrams }
+
+pub fn Balance.is_ahead_of(self, mark: Mark) -> Bool { @moment < micrometers(mark) * @milligrams }
 
 // Whether the masses would tip the tail down, or stay level, on a pivot at this mark.
 pub spec fn tips_back(masses: [Mass], pivot: Mark) -> Bool {

@@ -15,15 +15,15 @@ test "masses of more than a tonne are refused" {
   expect Balance.of([mass(1_000_000, 100_000), mass(0.001, 0)]) is none
 }
 
-test "the smallest step onto the neutral point is unstable" {
-  expect balance_of([mass(900, 100), mass(0.001, 99.999)]).is_stable(100)
-  expect not balance_of([mass(900, 100)]).is_stable(100)
-  expect not balance_of([mass(900, 100), mass(0.001, 100.001)]).is_stable(100)
+test "the smallest step onto a mark is no longer ahead of it" {
+  expect balance_of([mass(900, 100), mass(0.001, 99.999)]).is_ahead_of(100)
+  expect not balance_of([mass(900, 100)]).is_ahead_of(100)
+  expect not balance_of([mass(900, 100), mass(0.001, 100.001)]).is_ahead_of(100)
 }
 
 test "a neutral point is rounded forward, on either side of the datum" {
   expect mark_ahead_of(12.39) == 12.3
   expect mark_ahead_of(-12.31) == -12.4
   expect mark_ahead_of(F64.nan()) is none
-  expect mark_ahead_of(1e12) is none
+  expect mark_ahead_of(-100_001.0) is none
 }

@@ -2,8 +2,10 @@
 import printf
 import unicode
 import ./analysis { Analysis, Flight, SpeedTrim, Stall, Verdict }
+import ./balance
 import ./design { Design, Grams, Surface }
 import ./planform { Planform }
+import ./safe_range { Lack }
 import ./trim { Obstacle }
 
 // A stall that begins further out than this on the wing gets a warning.
@@ -13,7 +15,7 @@ pub fn render(glider: Design, found: Analysis) -> Text {
   sections: List<Text> = [
     "{printf.replace_control_chars(glider.name)}\n",
     surfaces(glider, found),
-    "Neutral point: x = {found.neutral_point} mm\n",
+    "Neutral point: x = {found.neutral_point} mm\n{range_text(found)}\n",
     flight_text("As built", found.as_built, found),
   ]
 
@@ -43,18 +45,44 @@ fn surface_row(name: Str, surface: Surface, outline: Planform) -> List<Text> {
   ]
 }
 
+fn range_text(found: Analysis) -> Text {
+  match found.safe {
+    :found(range) => {
+      largest = margin(found, balance.millimeters(range.forward))
+      smallest = margin(found, balance.millimeters(range.aft))
+      "Safe balance range: x = {range.forward} to {range.aft} mm, static margin {largest} to {smallest}"
+    }
+    :lacking(lack) => "Safe balance range: none, since {explain_lack(lack)}"
+  }
+}
+
+fn explain_lack(lack: Lack) -> Text {
+  match lack {
+    :always_stalled => "part of the wing or the tail is stalled at every speed"
+    :no_approach(obstacle) => "a landing approach can't be trimmed: {explain(obstacle)}"
+    :too_narrow => "its limits are less than 0.1 mm apart"
+  }
+}
+
+// The static margin: how far x is ahead of the neutral point, in the wing's mean chords.
+fn margin(found: Analysis, x: F64) -> Text {
+  "{fixed(100.0 * (balance.millimeters(found.neutral_point) - x) / found.wing.mean_chord(), 1)}%"
+}
+
 fn flight_text(title: Str, flight: Flight, found: Analysis) -> Text {
   center = flight.balance.center()
-  margin = 100.0 * (F64(found.neutral_point.units) / 10.0 - center) / found.wing.mean_chord()
   var text = "{title}: {grams(flight.balance.grams())}, balancing at x = {fixed(center, 1)} mm, "
-  text.add("static margin {fixed(margin, 1)}%\n{label(flight.verdict)}\n")
+  text.add("static margin {margin(found, center)}\n{label(flight.verdict)}\n")
   if flight.verdict is :unstable { return text }
   "{text}\n{trim_table(flight.trims)}\n{stall_text(flight.stall, found)}"
 }
 
 table label(verdict: Verdict) -> Str {
-  :unstable => "UNSTABLE: it doesn't balance ahead of its neutral point. Don't fly it like this."
-  :stable   => "STABLE"
+  :unstable      => "UNSTABLE: it doesn't balance ahead of its neutral point. Don't fly it like this."
+  :tail_heavy    => "TAIL-HEAVY: it's stable, but balances behind its safe range."
+  :safe          => "SAFE: it balances within its safe range."
+  :nose_heavy    => "NOSE-HEAVY: it's stable, but balances ahead of its safe range."
+  :no_safe_range => "NOT SAFE: it's stable, but has no safe range to balance in."
 }
 
 fn trim_table(trims: [SpeedTrim]) -> Text {
