@@ -1,7 +1,8 @@
 // Works out all that the report says about a design.
 import ./airflow { StripLoad }
-import ./balance { Balance, Mark }
-import ./design { Design, Refusal, Speed }
+import ./balance { Balance, Mark, Range }
+import ./design { Design, Grams, Position, Refusal, Speed }
+import ./nose_weight
 import ./planform { Planform }
 import ./safe_range { SafeRange }
 import ./stall
@@ -17,6 +18,12 @@ pub data Stall { glide: Glide, load: StripLoad }
 // How the glider flies with one set of masses. An unstable one has no trims and no stall.
 pub data Flight { balance: Balance, verdict: Verdict, trims: List<SpeedTrim>, stall: Stall? }
 
+// A change of nose weight, which is negative if weight comes out. `least` reaches the safe range.
+// `advised` reaches its middle if a weight can, and `flight` is with that one in place.
+pub data Correction { least: Grams, advised: Grams, flight: Flight }
+
+pub type NoseWeight = not_needed | change(Correction) | cannot_help
+
 pub data Analysis {
   wing: Planform,
   tail: Planform,
@@ -24,11 +31,56 @@ pub data Analysis {
   neutral_point: Mark,
   safe: SafeRange,
   as_built: Flight,
+  nose_weight: NoseWeight,
+}
+
+spec fn sets_only_flyable(flight: Flight, frame: Airframe) -> Bool {
+  every row in flight.trims {
+    if row.trim is :set(glide) {
+      flight.verdict is not :unstable and trim.is_flyable(frame, glide.attitude)
+    }
+  }
+}
+
+spec fn cures(correction: Correction, built: Balance, nose: Position, range: Range) -> Bool {
+  nose_weight.is_cure(built, nose, range, correction.least.units)
+    and nose_weight.is_cure(built, nose, range, correction.advised.units)
 }
 
 pub fn analyze(glider: Design) -> Analysis {
   claim if succeeds {
     (result.as_built.verdict is :unstable) == balance.tips_back(glider.masses, result.neutral_point)
+  }
+
+  claim if succeeds and result.safe is :found(range) { range.aft < result.neutral_point }
+
+  // Every trim setting is within the limits, and the travel is the design's own.
+  claim if succeeds {
+    identical(result.frame.travel, glider.tail.travel)
+      and sets_only_flyable(result.as_built, result.frame)
+  }
+
+  claim if succeeds and result.nose_weight is :change(correction) {
+    sets_only_flyable(correction.flight, result.frame)
+  }
+
+  // Either weight, put with the design's masses, balances the glider in its safe range.
+  claim if succeeds { Balance.of(glider.masses) == result.as_built.balance }
+  claim if succeeds and result.nose_weight is :change(correction) {
+    result.safe is :found(range)
+      and cures(correction, result.as_built.balance, glider.nose_weight_x, range)
+      and correction.flight.verdict is :safe
+  }
+
+  // A glider is called safe, and told that it needs no weight, only in its safe range.
+  claim if succeeds {
+    (result.as_built.verdict is :safe)
+      == (result.safe is :found(range)
+        and nose_weight.is_cure(result.as_built.balance, glider.nose_weight_x, range, 0))
+  }
+
+  claim if succeeds {
+    (result.nose_weight is :not_needed) == (result.as_built.verdict is :safe)
   }
 
   wing = Planform.of(glider.wing.surface.value)
@@ -45,7 +97,43 @@ pub fn analyze(glider: Design) -> Analysis {
     else fail Refusal { message: "the neutral point is more than 100000 mm from the datum" }
   safe = safe_range.find(frame, neutral_point, wing.mean_chord(), glider.static_margin)
   as_built = fly(frame, built, judge(built, neutral_point, safe), glider.speeds)
-  Analysis { wing, tail, frame, neutral_point, safe, as_built }
+  advice: NoseWeight = match safe {
+    :found(_) if as_built.verdict is :safe => :not_needed
+    :found(range) => correct(glider, frame, built, neutral_point, range)
+    :lacking(_) => :cannot_help
+  }
+
+  Analysis { wing, tail, frame, neutral_point, safe, as_built, nose_weight: advice }
+}
+
+fn correct(
+  glider: Design,
+  frame: Airframe,
+  built: Balance,
+  neutral_point: Mark,
+  range: Range,
+) -> NoseWeight {
+  claim result is not :not_needed
+  claim if result is :change(correction) {
+    cures(correction, built, glider.nose_weight_x, range)
+      and sets_only_flyable(correction.flight, frame)
+  }
+
+  claim if result is :change(correction) and range.aft < neutral_point {
+    correction.flight.verdict is :safe
+  }
+
+  least = nose_weight.to_reach(built, glider.nose_weight_x, range) else return :cannot_help
+  far_half = if built.is_behind(range.aft) {
+    Range { ..range, aft: range.middle() }
+  } else {
+    Range { ..range, forward: range.middle() }
+  }
+
+  advised = nose_weight.to_reach(built, glider.nose_weight_x, far_half) else least
+  verdict = judge(advised.after, neutral_point, :found(range))
+  flight = fly(frame, advised.after, verdict, glider.speeds)
+  :change(Correction { least: least.grams, advised: advised.grams, flight })
 }
 
 fn judge(load: Balance, neutral_point: Mark, safe: SafeRange) -> Verdict {
@@ -57,6 +145,8 @@ fn judge(load: Balance, neutral_point: Mark, safe: SafeRange) -> Verdict {
 }
 
 fn fly(frame: Airframe, load: Balance, verdict: Verdict, speeds: [Speed]) -> Flight {
+  claim result.verdict == verdict and result.balance == load and sets_only_flyable(result, frame)
+
   if verdict is :unstable {
     return Flight { balance: load, verdict, trims: [], stall: none }
   }

@@ -8,13 +8,19 @@ pub type Mark = Tenths where -1_000_000 <= it <= 1_000_000
 
 pub data Range { forward: Mark, aft: Mark } where forward <= aft
 
+pub fn Range.middle(self) -> Mark {
+  claim @forward <= result <= @aft
+
+  @forward + (@aft - @forward).div(2, :down)
+}
+
 // Returns the nearest mark that isn't behind x, or none if x is outside a design's own range.
 // That leaves room among the marks for a safe range that's a whole chord further forward.
 pub fn mark_ahead_of(x: F64) -> Mark? { Mark.of(try Tenths.from_float(try Offset.of(x), :floor)) }
 
 pub fn millimeters(mark: Mark) -> F64 { F64(mark.units) / 10.0 }
 
-fn micrometers(mark: Mark) -> Int { mark.units * 100 }
+pub fn micrometers(mark: Mark) -> Int { mark.units * 100 }
 
 pub type Milligrams = Int where 1 <= it <= 1_000_000_000
 

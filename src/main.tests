@@ -33,8 +33,9 @@ test "a glider that balances behind its neutral point is labeled unstable" with 
     expect not run_command("trainer.json").stdout.contains("UNSTABLE")
     write_file("heavy.json", trainer_with(`"grams": 48`, `"grams": 90`))
     printed = run_command("heavy.json").stdout
-    expect printed.contains("\nUNSTABLE: ")
-    expect not printed.contains("Tail °")
+    as_built = printed.cut_text("Nose weight: ").0
+    expect as_built.contains("\nUNSTABLE: ")
+    expect not as_built.contains("Tail °")
   })
 }
 
@@ -58,5 +59,31 @@ test "the report warns of a tip stall, and of a stall that the tail can't reach"
     expect run_command("wash-in.json").stdout.contains("That's a tip stall")
     write_file("stiff.json", trainer_with(`"min": -6`, `"min": 1.8`))
     expect run_command("stiff.json").stdout.contains("The tail's travel doesn't reach")
+  })
+}
+
+test "with the advised nose weight among its masses, a glider is safe" with scenarios {
+  with_tool(() => {
+    heavy = trainer_with(`"grams": 48`, `"grams": 90`)
+    write_file("heavy.json", heavy)
+    (_, some(advice)) = run_command("heavy.json").stdout.cut_text("Nose weight: add ")
+      else panic("it needs nose weight")
+    lead = "\{ \"name\": \"lead\", \"grams\": {advice.cut(' ').0}, \"x\": 35 },"
+    write_file("cured.json", heavy.replace(`"masses": [`, "\"masses\": [{lead}"))
+
+    cured = run_command("cured.json").stdout
+    expect cured.contains("static margin 12.5%\nSAFE: ")
+    expect cured.contains("Nose weight: none is needed.")
+  })
+}
+
+test "the report says when weight has to come out, and when none can help" with scenarios {
+  with_tool(() => {
+    write_file("nose.json", trainer_with(`"grams": 62`, `"grams": 200`))
+    nose_heavy = run_command("nose.json").stdout
+    expect nose_heavy.contains("\nNOSE-HEAVY: ") and nose_heavy.contains("Nose weight: take out ")
+
+    write_file("aft.json", trainer_with(`"nose_weight_x": 35`, `"nose_weight_x": 365`))
+    expect run_command("aft.json").stdout.contains("Nose weight: x = 365 mm is too far aft")
   })
 }

@@ -17,6 +17,7 @@ pub fn render(glider: Design, found: Analysis) -> Text {
     surfaces(glider, found),
     "Neutral point: x = {found.neutral_point} mm\n{range_text(found)}\n",
     flight_text("As built", found.as_built, found),
+    nose_weight_text(glider, found),
   ]
 
   sections.join("\n")
@@ -67,6 +68,23 @@ fn explain_lack(lack: Lack) -> Text {
 // The static margin: how far x is ahead of the neutral point, in the wing's mean chords.
 fn margin(found: Analysis, x: F64) -> Text {
   "{fixed(100.0 * (balance.millimeters(found.neutral_point) - x) / found.wing.mean_chord(), 1)}%"
+}
+
+fn nose_weight_text(glider: Design, found: Analysis) -> Text {
+  place = "x = {glider.nose_weight_x.text().without_trailing_zeros()} mm"
+  match found.nose_weight {
+    :not_needed => "Nose weight: none is needed.\n"
+    :cannot_help if found.safe is :lacking(_) => "Nose weight: none helps without a safe range.\n"
+    :cannot_help => "Nose weight: {place} is too far aft for a weight to reach the safe range.\n"
+    :change(correction) => {
+      action = if correction.advised > 0 { "add" } else { "take out" }
+      """
+        Nose weight: {action} {grams(correction.advised.abs())} at {place}. The least that reaches the safe range is {grams(correction.least.abs())}.
+
+        {flight_text("With that change", correction.flight, found)}
+        """
+    }
+  }
 }
 
 fn flight_text(title: Str, flight: Flight, found: Analysis) -> Text {

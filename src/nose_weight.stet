@@ -1,0 +1,96 @@
+// Works out how much weight to add to the nose, or to take out of it.
+import ./balance { Balance, Mark, Milligrams, Range }
+import ./design { Grams, Position }
+
+// `grams` is negative if weight comes out. `after` is the glider with the change made.
+pub data Change { grams: Grams, after: Balance }
+
+// Whether this many more milligrams at the nose leave a glider that balances in the range.
+pub spec fn is_cure(before: Balance, nose: Position, range: Range, added: Int) -> Bool {
+  total = before.milligrams + added
+  moment = before.moment + added * nose.units
+  1 <= total <= 1_000_000_000
+    and range.forward.units * 100 * total <= moment <= range.aft.units * 100 * total
+}
+
+// Returns the change that brings the balance into the range. It's the least that will do, rounded
+// up to what a builder's scale can weigh unless that would carry the balance out the other side.
+pub fn to_reach(before: Balance, nose: Position, range: Range) -> Change? {
+  claim if result is some(change) {
+    is_cure(before, nose, range, change.grams.units)
+      and change.after.milligrams == before.milligrams + change.grams.units
+      and change.after.moment == before.moment + change.grams.units * nose.units
+  }
+
+  // If any added weight would cure a tail-heavy glider, one is found, less than 0.1 g above it.
+  claim every added: Int {
+    if added >= 0 and before.is_behind(range.aft) and is_cure(before, nose, range, added) {
+      result is some(change) and 0 < change.grams.units < added + 100
+    }
+  }
+
+  least = try least_milligrams(before, nose, range)
+  rounded = least.sign() * least.abs().round_up(scale_step(before))
+  try_change(before, nose, range, rounded) else try_change(before, nose, range, least)
+}
+
+// Returns the milligrams that bring the balance just inside the nearer end of the range, or none if
+// the nose isn't ahead of that end.
+fn least_milligrams(before: Balance, nose: Position, range: Range) -> Int? {
+  claim every added: Int {
+    if added >= 0 and before.is_behind(range.aft) and is_cure(before, nose, range, added) {
+      result is some(found) and 0 < found <= added and is_cure(before, nose, range, found)
+    }
+  }
+
+  if before.is_behind(range.aft) {
+    least = try milligrams_to_level(before, nose, range.aft)
+    prove every added: Int {
+      if added >= least and is_cure(before, nose, range, added) {
+        is_cure(before, nose, range, least)
+      }
+    } by {
+      less_stays_behind(before, nose.units, range.forward.units * 100, least, added)
+    }
+
+    return least
+  }
+
+  if before.is_ahead_of(range.forward) {
+    return -try milligrams_to_level(before, nose, range.forward)
+  }
+
+  0
+}
+
+// If a weight leaves the balance behind a limit, so does any smaller one.
+proof fn less_stays_behind(before: Balance, nose: Int, limit: Int, less: Int, more: Int) {
+  claim if 0 <= less <= more
+      and limit * before.milligrams <= before.moment
+      and limit * (before.milligrams + more) <= before.moment + more * nose {
+    limit * (before.milligrams + less) <= before.moment + less * nose
+  } by {
+    cases nose <= limit
+  }
+}
+
+// Returns the weight at the nose whose moment about the pivot is just as large as the glider's.
+fn milligrams_to_level(before: Balance, nose: Position, pivot: Mark) -> Int? {
+  arm = balance.micrometers(pivot) - nose.units
+  if arm <= 0 { return none }
+  (before.moment - balance.micrometers(pivot) * before.milligrams).abs().ceil_div(arm)
+}
+
+// In milligrams. A light glider needs a finer scale.
+fn scale_step(glider: Balance) -> Int {
+  if glider.milligrams >= 100_000 { 100 } else if glider.milligrams >= 10_000 { 10 } else { 1 }
+}
+
+fn try_change(before: Balance, nose: Position, range: Range, added: Int) -> Change? {
+  claim (result is not none) == is_cure(before, nose, range, added)
+
+  milligrams = try Milligrams.of(before.milligrams + added)
+  after = Balance { milligrams, moment: before.moment + added * nose.units }
+  if after.is_behind(range.aft) or after.is_ahead_of(range.forward) { return none }
+  Change { grams: Grams.units(added), after }
+}

@@ -1,0 +1,31 @@
+import ./samples { balanced }
+
+const range = Range { forward: 330.0, aft: 360.0 }
+
+fn grams_for(before: Balance, nose: Position, target: Range = range) -> Grams? {
+  to_reach(before, nose, target)?.grams
+}
+
+test "a tail-heavy glider needs the weight that levels it at the aft limit" {
+  expect grams_for(balanced(600, 380), 60) == 40
+  expect grams_for(balanced(600, 380), 50) == 38.8  // 38.71, rounded up.
+  expect grams_for(balanced(6, 380), 50) == 0.388
+}
+
+test "a glider in its range needs none" {
+  expect grams_for(balanced(600, each(330, 345, 360)), 60) == 0
+}
+
+test "a nose-heavy glider has weight taken out" {
+  expect grams_for(balanced(600, 320), 30) == -20
+  expect grams_for(balanced(600, 320), 40) == -20.7
+}
+
+test "rounding never carries the balance through a narrow range" {
+  expect grams_for(balanced(100, 380), -9000, Range { forward: 359.0, aft: 360.0 }) == 0.214
+}
+
+test "no weight helps unless the nose is ahead of the range and of the balance point" {
+  expect grams_for(balanced(600, 380), each(360, 370, 900)) is none
+  expect grams_for(balanced(600, 320), each(320, 325, 330)) is none
+}
