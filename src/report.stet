@@ -4,15 +4,17 @@ import unicode
 import ./analysis { Analysis, Flight, SpeedTrim, Stall, Verdict }
 import ./balance
 import ./design { Design, Grams, Surface }
+import ./numbers { fixed }
 import ./planform { Planform }
 import ./safe_range { Lack }
+import ./span_chart
 import ./trim { Obstacle }
 
 // A stall that begins further out than this on the wing gets a warning.
 const tip_stall_fraction = 0.6
 
 pub fn render(glider: Design, found: Analysis) -> Text {
-  sections: List<Text> = [
+  var sections: List<Text> = [
     "{printf.replace_control_chars(glider.name)}\n",
     surfaces(glider, found),
     "Neutral point: x = {found.neutral_point} mm\n{range_text(found)}\n",
@@ -20,6 +22,8 @@ pub fn render(glider: Design, found: Analysis) -> Text {
     nose_weight_text(glider, found),
   ]
 
+  last = if found.nose_weight is :change(correction) { correction.flight } else { found.as_built }
+  if span_chart.render(found.frame, last) is some(chart) { sections.push(chart) }
   sections.join("\n")
 }
 
@@ -167,6 +171,3 @@ fn stall_text(slowest: Stall?, found: Analysis) -> Text {
 }
 
 fn grams(weight: Grams) -> Text { "{weight.text().without_trailing_zeros()} g" }
-
-// Rounding first keeps a tiny negative number from printing as -0.0.
-fn fixed(number: F64, places: Int) -> Text { number.round_to(places).to_fixed(places) }

@@ -1,0 +1,35 @@
+import ./design { Design }
+import ./samples { coarse_trainer }
+
+expect bar(0.5, 1.0) == "###############+++++++++++++++|"
+expect bar(0.2, 0.1) == "######                        |"
+
+fn chart_of(glider: Design) -> Text {
+  found = analysis.analyze(glider)
+  render(found.frame, found.as_built) else panic("it's stable")
+}
+
+test "the chart has a row for each strip, and marks the one that stalls first" {
+  chart = chart_of(coarse_trainer())
+  expect chart.lines().count(line => line.contains("|")) == 1 + 8 + 4
+  [first] = chart.lines().filter(line => line.ends_with("+| stalls first")) else panic("just one")
+  expect first.words().get(4) == "1.150"
+}
+
+test "the lift in the chart adds up to the weight" {
+  found = analysis.analyze(coarse_trainer())
+  rows = chart_of(coarse_trainer()).lines()[2..].filter(line => line.contains("|"))
+  var newtons = 0.0
+  for i, row in rows {
+    per_meter = row.words().get(2)?.to_float() else panic("it's a number")
+    newtons += 2.0 * per_meter * found.frame.flow.loads[i].strip.projected_width() / 1000.0
+  }
+
+  expect newtons.is_near(0.660 * 9.80665, 0.02)
+}
+
+test "if no speed trims, the chart shows the stall" {
+  chart = chart_of(Design { ..coarse_trainer(), speeds: [1.0] })
+  expect chart.starts_with("Lift along the span as the stall begins")
+  expect chart.contains("#| stalls first")
+}
