@@ -14,6 +14,8 @@ import ./trim { Obstacle }
 const tip_stall_fraction = 0.6
 
 pub fn render(glider: Design, found: Analysis) -> Text {
+  claim if found.as_built.verdict is :unstable { result.contains("UNSTABLE") }
+
   var sections: List<Text> = [
     "{printf.replace_control_chars(glider.name)}\n",
     surfaces(glider, found),
@@ -92,6 +94,8 @@ fn nose_weight_text(glider: Design, found: Analysis) -> Text {
 }
 
 fn flight_text(title: Str, flight: Flight, found: Analysis) -> Text {
+  claim if flight.verdict is :unstable { result.contains("UNSTABLE") }
+
   center = flight.balance.center()
   var text = "{title}: {grams(flight.balance.grams())}, balancing at x = {fixed(center, 1)} mm, "
   text.add("static margin {margin(found, center)}\n{label(flight.verdict)}\n")
