@@ -1,0 +1,25 @@
+#!/bin/sh
+# Runs the built program, $PROGRAM, on the finest lattice allowed, and checks its exit codes.
+set -eu
+trainer="$(dirname "$0")/../examples/trainer.json"
+
+neutral_point() { sed -n 's/^Neutral point: x = \(.*\) mm$/\1/p' "$1"; }
+
+"$PROGRAM" "$trainer" > usual
+sed 's/"root_chord"/"strips": 200, "rows": 10, &/' "$trainer" > finest.json
+"$PROGRAM" finest.json > finest
+[ "$(grep -c ' 2000 + 2000$' finest)" = 2 ]
+
+# The usual lattice is within half a millimeter of the finest.
+awk -v a="$(neutral_point usual)" -v b="$(neutral_point finest)" \
+  'BEGIN { exit !(a > 0 && a - b < 0.5 && b - a < 0.5) }'
+
+code=0
+"$PROGRAM" missing.json > out 2> err || code=$?
+[ "$code" = 2 ]
+[ ! -s out ]
+grep -q 'no such file' err
+
+code=0
+"$PROGRAM" "$trainer" > /dev/full 2> err || code=$?
+[ "$code" = 3 ]
