@@ -194,5 +194,5 @@ fn core_radius(surfaces: [Mounted]) -> F64 {
     for strip in surface.lattice.strips { widest = max(widest, strip.width()) }
   }
 
-  0.6 * widest
+  0.7 * widest
 }

@@ -106,3 +106,21 @@ test "shimming both surfaces is the same as pitching the body" {
   expect after.lift.at(level).is_near(before.lift.at(pitched), 1e-12)
   expect after.moment.at(level).is_near(before.moment.at(pitched), 1e-9)
 }
+
+test "a tail that's close to the wake has the same neutral point on a fine lattice" {
+  panels: List<Panel> = [
+    Panel { span: 427.0, tip_chord: 91.0, dihedral: 8.0 },
+    Panel { span: 656.0, tip_chord: 143.0, dihedral: 10.0 },
+  ]
+
+  wing = Surface { ..rectangle(1.0, 171.0), panels, rows: 2 }
+  tail = Surface {
+    ..rectangle(1.0, 87.0),
+    x: 1314.0,
+    panels: [Panel { span: 234.0, tip_chord: 70.0, dihedral: 9.0 }],
+    rows: 2,
+  }
+
+  fine = together(Surface { ..wing, strips: 128 }, tail).neutral_point()
+  expect together(wing, tail).neutral_point().is_near(fine, 0.7)
+}

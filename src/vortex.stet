@@ -35,5 +35,12 @@ fn trailing(offset: Point, core: F64) -> Point {
 // Circles the x axis, at a speed of one over the distance outside the core.
 fn swirl(offset: Point, core: F64) -> Point {
   squared = offset.y * offset.y + offset.z * offset.z
-  vec3(0.0, -offset.z, offset.y) / (squared * squared + core * core * core * core).sqrt()
+  if core == 0.0 { return vec3(0.0, -offset.z, offset.y) / squared }
+  if squared == 0.0 { return vec3(0.0, 0.0, 0.0) }
+  vec3(0.0, -offset.z, offset.y) * (core_factor(squared / (core * core)) / squared)
 }
+
+// Scales the speed, by the square of the distance in core radii. It rises from 0, overshoots and
+// settles at 1. The overshoot makes up for what's lost in the middle: a core without one weakens
+// the downwash at the tail, which puts the neutral point too far aft.
+fn core_factor(squared: F64) -> F64 { 1.0 - (1.0 - 2.0 * squared) * (-squared).exp() }
