@@ -18,3 +18,20 @@
 5. Every point of the safe balance range is ahead of the neutral point.
 6. If I add the nose weight that I'm told to, my glider balances in the safe range.
 7. The lift and the neutral point agree with published lifting-surface results.
+
+## Other rules
+- A glider that balances exactly on its neutral point is unstable. The neutral point is rounded
+  forward to 0.1 mm, the safe range inward to 0.1 mm, and the stall speed up to 0.01 m/s.
+- The landing approach is flown at 1/1.44 of the CL at which the glider stalls with its smallest margin.
+- The advised nose weight reaches the middle of the safe range, or just its edge if no weight reaches
+  the middle. It's rounded up to 0.1 g, or to 0.01 g for a glider under 100 g and 0.001 g under 10 g.
+- A nose-heavy glider is told what to take out at `nose_weight_x`, whether or not that much is there.
+- A glider with no safe range gets no nose weight, and is told why it has no range.
+- A speed that a vertical dive wouldn't reach gets no trim setting.
+- The stall speed ignores the tail's travel, and the report says if the tail can't hold it. A stall
+  that begins beyond 60% of the wing's half span is called a tip stall.
+- The chart of lift is for the glider with its nose weight in place, at the listed speed with the best
+  glide ratio. There's none for a glider that stays unstable, or that's stalled at every speed.
+- A design is refused if its wing and tail overlap as seen from above, or it has an unknown field.
+- So is one with a number far outside any model's, such as a length over 100 m or a total mass over a
+  tonne. The message gives the range.

@@ -6,11 +6,19 @@ fn with_tool(scene: fn()) {
   scenarios.run(main, autostart: false, files: [("trainer.json", trainer_text())], scene)
 }
 
-test "a design gets a report" with scenarios {
+test "the trainer gets the report that README.md shows" with scenarios {
   with_tool(() => {
     outcome = run_command("trainer.json")
     expect outcome.exit_code == 0
     expect outcome.stdout.starts_with("Two-meter trainer\n")
+    lines = outcome.stdout.lines()
+    expect lines.has("Safe balance range: x = 331.4 to 362.6 mm, static margin 20.0% to 5.0%")
+    expect lines.has("As built: 660 g, balancing at x = 368.3 mm, static margin 2.3%")
+    expect outcome.stdout.contains(
+      "add 45.1 g at x = 35 mm. The least that reaches the safe range is 11.5 g."
+    )
+    expect lines.has("     5.50    6.18   -1.11  0.919      0.30         18.5")
+    expect outcome.stdout.contains("Stall begins at 5.09 m/s on the wing, 145 mm from the root")
   })
 }
 
