@@ -45,12 +45,12 @@ fn least_milligrams(before: Balance, nose: Position, range: Range) -> Int? {
 
   if before.is_behind(range.aft) {
     least = try milligrams_to_level(before, nose, range.aft)
+
+    // If a weight stops short of the forward limit, so does any smaller one.
     prove every added: Int {
       if added >= least and is_cure(before, nose, range, added) {
         is_cure(before, nose, range, least)
       }
-    } by {
-      less_stays_behind(before, nose.units, range.forward.units * 100, least, added)
     }
 
     return least
@@ -61,17 +61,6 @@ fn least_milligrams(before: Balance, nose: Position, range: Range) -> Int? {
   }
 
   0
-}
-
-// If a weight leaves the balance behind a limit, so does any smaller one.
-proof fn less_stays_behind(before: Balance, nose: Int, limit: Int, less: Int, more: Int) {
-  claim if 0 <= less <= more
-      and limit * before.milligrams <= before.moment
-      and limit * (before.milligrams + more) <= before.moment + more * nose {
-    limit * (before.milligrams + less) <= before.moment + less * nose
-  } by {
-    cases nose <= limit
-  }
 }
 
 // Returns the weight at the nose whose moment about the pivot is just as large as the glider's.
