@@ -54,12 +54,10 @@ pub fn analyze(glider: Design) -> Analysis {
 
   claim if succeeds and result.safe is :found(range) { range.aft < result.neutral_point }
 
-  // Every trim setting is within the limits, and the travel is the design's own.
-  claim if succeeds {
-    identical(result.frame.travel, glider.tail.travel)
-      and sets_only_flyable(result.as_built, result.frame)
-  }
+  claim if succeeds { trim.is_built_from(result.frame, glider) }
 
+  // Every trim setting is within the limits.
+  claim if succeeds { sets_only_flyable(result.as_built, result.frame) }
   claim if succeeds and result.nose_weight is :change(correction) {
     sets_only_flyable(correction.flight, result.frame)
   }
