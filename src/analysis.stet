@@ -52,7 +52,16 @@ pub fn analyze(glider: Design) -> Analysis {
     (result.as_built.verdict is :unstable) == balance.tips_back(glider.masses, result.neutral_point)
   }
 
+  // The neutral point that's reported is the lattice's, rounded forward.
+  claim if succeeds {
+    balance.is_just_ahead_of(result.neutral_point, result.frame.flow.neutral_point())
+  }
+
   claim if succeeds and result.safe is :found(range) { range.aft < result.neutral_point }
+  claim if succeeds and result.safe is :found(range) {
+    chord = Planform.of(glider.wing.surface.value).mean_chord()
+    safe_range.keeps_margins(range, result.neutral_point, chord, glider.static_margin)
+  }
 
   claim if succeeds { trim.is_built_from(result.frame, glider) }
 

@@ -6,6 +6,9 @@ import ./design { Grams, Mass, Offset }
 pub type Tenths = Decimal(1)
 pub type Mark = Tenths where -1_000_000 <= it <= 1_000_000
 
+// In millimeters. It allows for the rounding of floats, in a claim that compares one with a mark.
+pub const hair = 1e-6
+
 pub data Range { forward: Mark, aft: Mark } where forward <= aft
 
 pub fn Range.middle(self) -> Mark {
@@ -14,9 +17,36 @@ pub fn Range.middle(self) -> Mark {
   @forward + (@aft - @forward).div(2, :down)
 }
 
+pub spec fn is_just_ahead_of(mark: Mark, x: F64) -> Bool {
+  millimeters(mark) - hair <= x <= millimeters(mark) + 0.1 + hair
+}
+
 // Returns the nearest mark that isn't behind x, or none if x is outside a design's own range.
 // That leaves room among the marks for a safe range that's a whole chord further forward.
-pub fn mark_ahead_of(x: F64) -> Mark? { Mark.of(try Tenths.from_float(try Offset.of(x), :floor)) }
+pub fn mark_ahead_of(x: F64) -> Mark? {
+  claim (result is not none) == (-100_000.0 <= x <= 100_000.0)
+  claim if result is some(mark) { is_just_ahead_of(mark, x) }
+
+  round_forward(try Offset.of(x))
+}
+
+// These return none if x is beyond the marks.
+pub fn round_forward(x: F64) -> Mark? {
+  claim if -100_000.0 <= x <= 100_000.0 { result is not none }
+  claim if result is some(mark) { is_just_ahead_of(mark, x) }
+
+  if not (x.abs() <= 1_000_000.0) { return none }
+  Mark.of(Tenths.units(try (x * 10.0).floor().to_int()))
+}
+
+pub fn round_aft(x: F64) -> Mark? {
+  claim if result is some(mark) {
+    millimeters(mark) - 0.1 - hair <= x <= millimeters(mark) + hair
+  }
+
+  if not (x.abs() <= 1_000_000.0) { return none }
+  Mark.of(Tenths.units(try (x * 10.0).ceil().to_int()))
+}
 
 pub fn millimeters(mark: Mark) -> F64 { F64(mark.units) / 10.0 }
 

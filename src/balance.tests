@@ -27,3 +27,8 @@ test "a neutral point is rounded forward, on either side of the datum" {
   expect mark_ahead_of(F64.nan()) is none
   expect mark_ahead_of(-100_001.0) is none
 }
+
+test "a mark's own place rounds to that mark" (mark: Mark) {
+  expect round_forward(millimeters(mark)) == mark
+  expect round_aft(millimeters(mark)) == mark
+}

@@ -1,6 +1,6 @@
 // Finds the balance points at which a glider is safe to fly: stable by the builder's margins, and
 // able to hold a landing approach within the tail's travel and the sections' lift limits.
-import ./balance { Mark, Range, Tenths }
+import ./balance { Mark, Range, hair }
 import ./design { Margins }
 import ./interval { Interval }
 import ./stall
@@ -14,8 +14,16 @@ pub type Lack = always_stalled | no_approach(Obstacle) | too_narrow
 
 pub type SafeRange = found(Range) | lacking(Lack)
 
+// Every point of the range has a static margin that the builder accepts.
+pub spec fn keeps_margins(range: Range, neutral_point: Mark, chord: F64, margins: Margins) -> Bool {
+  neutral = balance.millimeters(neutral_point)
+  neutral - chord * margins.max / 100.0 <= balance.millimeters(range.forward) + hair
+    and balance.millimeters(range.aft) - hair <= neutral - chord * margins.min / 100.0
+}
+
 pub fn find(frame: Airframe, neutral_point: Mark, mean_chord: F64, margins: Margins) -> SafeRange {
   claim if result is :found(range) { range.forward <= range.aft < neutral_point }
+  claim if result is :found(range) { keeps_margins(range, neutral_point, mean_chord, margins) }
 
   neutral = balance.millimeters(neutral_point)
   stable_enough = Interval {
@@ -32,10 +40,12 @@ pub fn find(frame: Airframe, neutral_point: Mark, mean_chord: F64, margins: Marg
   }
 
   // Both ends are rounded inward, and even the smallest margin keeps one step from neutral.
-  forward = Tenths.from_float(safe.low, :ceiling) else panic("it's within a chord of a mark")
-  rounded = Tenths.from_float(safe.high, :floor) else panic("it's within a chord of a mark")
+  forward = balance.round_aft(safe.low) else panic("it's within a chord of a mark")
+  rounded = balance.round_forward(safe.high) else panic("it's within a chord of a mark")
   aft = min(rounded, neutral_point - 0.1)
   if forward > aft { return :lacking(:too_narrow) }
+
+  prove balance.millimeters(aft) - hair <= balance.millimeters(rounded) - hair
   :found(Range { forward, aft })
 }
 

@@ -1,6 +1,8 @@
 import format
-import ./design { Angle, Section, Surface, Travel }
-import ./samples { airframe, coarse_trainer }
+import ./analysis { Analysis }
+import ./design { Angle, Design, Section, Surface, Travel }
+import ./gliders { for_many_gliders }
+import ./samples { airframe, coarse_trainer, keeps_limits }
 
 fn range_of(frame: Airframe, margins: Margins = Margins {}) -> SafeRange {
   find(frame, 370.0, 200.0, margins)
@@ -49,4 +51,43 @@ test "the tightest margins never reach the neutral point" {
   expect range_of(frame, Margins { min: 1e-300, max: 1.0 })
     == :found(Range { forward: 368.0, aft: 369.9 })
   expect range_of(frame, Margins { min: 5.01, max: 5.02 }) == :lacking(:too_narrow)
+}
+
+// Whether a glider that balances at x is safe, by the words of NOTES.md.
+fn is_safe_at(glider: Design, found: Analysis, x: F64) -> Bool {
+  neutral = F64(found.neutral_point)
+  percent = found.wing.mean_chord() / 100.0
+  margins = glider.static_margin
+  if not (margins.min <= (neutral - x) / percent <= margins.max) { return false }
+
+  onset = stall.onset(found.frame, neutral - margins.min * percent) else return false
+  approach = found.frame.attitude(x, onset.lift / 1.44)
+  keeps_limits(glider, found.frame.flow, approach)
+}
+
+test "a range is just the points with the design's margins that can hold an approach" {
+  var whole = 0, cut = 0, lacking = 0
+  for_many_gliders(glider => {
+    found = analysis.analyze(glider)
+    chord = found.wing.mean_chord()
+    var safe = List<Mark>()
+    for tenths in reverse 0..chord.to_int_clamped() * 5 {
+      mark = found.neutral_point - balance.Tenths.units(tenths)
+      if is_safe_at(glider, found, F64(mark)) { safe.push(mark) }
+    }
+
+    :found(range) = found.safe else {
+      expect safe.is_empty()
+      lacking += 1
+      return
+    }
+
+    expect (safe.first(), safe.last()) == (some(range.forward), some(range.aft))
+    expect safe.size == (range.aft - range.forward).units + 1
+
+    allowed = (glider.static_margin.max - glider.static_margin.min) * chord / 100.0
+    if F64(range.aft - range.forward) > allowed - 0.2 { whole += 1 } else { cut += 1 }
+  })
+
+  expect whole > 20 and cut > 20 and lacking > 20
 }

@@ -1,5 +1,6 @@
 // Designs that the tests of several modules share.
 import format
+import ./airflow { Airflow, Attitude }
 import ./balance { Balance }
 import ./design { Design, Length, Offset, Panel, Section, Surface }
 import ./trim { Airframe }
@@ -45,4 +46,12 @@ pub fn airframe(glider: Design) -> Airframe { Airframe.of(glider) else panic("it
 
 pub fn balanced(grams: Int, x: Int) -> Balance {
   Balance { milligrams: grams * 1000, moment: grams * 1000 * x * 1000 }
+}
+
+// Whether these angles are within the travel and the lift limits that the design itself gives.
+pub fn keeps_limits(glider: Design, flow: Airflow, attitude: Attitude) -> Bool {
+  glider.tail.travel.min <= attitude.tail <= glider.tail.travel.max and flow.loads.all(load => {
+    surface = if load.part is :wing { glider.wing.surface } else { glider.tail.surface }
+    surface.value.section.cl_min <= load.cl.at(attitude) <= surface.value.section.cl_max
+  })
 }
