@@ -27,6 +27,8 @@
   the middle. It's rounded up to 0.1 g, or to 0.01 g for a glider under 100 g and 0.001 g under 10 g.
 - A nose-heavy glider is told what to take out at `nose_weight_x`, whether or not that much is there.
 - A glider with no safe range gets no nose weight, and is told why it has no range.
+- A setting's angles have two decimal places, or as many more as keep them within the tail's travel
+  and the lift limits as they're printed.
 - A speed that a vertical dive wouldn't reach gets no trim setting.
 - The stall speed ignores the tail's travel, and the report says if the tail can't hold it. A stall
   that begins beyond 60% of the wing's half span is called a tip stall.

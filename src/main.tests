@@ -95,3 +95,10 @@ test "the report says when weight has to come out, and when none can help" with 
     expect run_command("aft.json").stdout.contains("Nose weight: x = 365 mm is too far aft")
   })
 }
+
+test "an angle isn't rounded past the end of the tail's travel" with scenarios {
+  with_tool(() => {
+    write_file("stop.json", trainer_with(`"min": -6`, `"min": 1.742`))
+    expect run_command("stop.json").stdout.contains("\n     5.50   5.213   1.743  0.860 ")
+  })
+}

@@ -7,8 +7,9 @@ import ./design { Design, Grams, Surface }
 import ./numbers { fixed }
 import ./planform { Planform }
 import ./safe_range { Lack }
+import ./setting
 import ./span_chart
-import ./trim { Obstacle }
+import ./trim { Airframe, Obstacle }
 
 // A stall that begins further out than this on the wing gets a warning.
 const tip_stall_fraction = 0.6
@@ -100,7 +101,7 @@ fn flight_text(title: Str, flight: Flight, found: Analysis) -> Text {
   var text = "{title}: {grams(flight.balance.grams())}, balancing at x = {fixed(center, 1)} mm, "
   text.add("static margin {margin(found, center)}\n{label(flight.verdict)}\n")
   if flight.verdict is :unstable { return text }
-  "{text}\n{trim_table(flight.trims)}\n{stall_text(flight.stall, found)}"
+  "{text}\n{trim_table(found.frame, flight.trims)}\n{stall_text(flight.stall, found)}"
 }
 
 table label(verdict: Verdict) -> Str {
@@ -111,30 +112,32 @@ table label(verdict: Verdict) -> Str {
   :no_safe_range => "NOT SAFE: it's stable, but has no safe range to balance in."
 }
 
-fn trim_table(trims: [SpeedTrim]) -> Text {
+fn trim_table(frame: Airframe, trims: [SpeedTrim]) -> Text {
   header: List<Text> = ["Speed m/s", "Body °", "Tail °", "CL", "Sink m/s", "Glide ratio"]
-  unicode.format_table([header] + trims.map(trim_row), [
-    :right,
-    :right,
-    :right,
-    :right,
-    :right,
-    :right,
-    :left,
-  ])
+  rows = trims.map(row => trim_row(frame, row))
+  unicode.format_table([header] + rows, [:right, :right, :right, :right, :right, :right, :left])
 }
 
-fn trim_row(row: SpeedTrim) -> List<Text> {
+fn trim_row(frame: Airframe, row: SpeedTrim) -> List<Text> {
+  // The angles keep within the limits as they're printed, and a refused speed has none.
+  claim result.size >= 3 and match row.trim {
+    :set(_) => setting.reads_as_flyable(frame, result[1], result[2])
+    :refused(_) => result[1] == "-" and result[2] == "-"
+  }
+
   speed = fixed(row.speed, 2)
   match row.trim {
-    :set(glide) => [
-      speed,
-      fixed(glide.attitude.body, 2),
-      fixed(glide.attitude.tail, 2),
-      fixed(glide.lift, 3),
-      fixed(glide.sink_rate(), 2),
-      fixed(glide.ratio(), 1),
-    ]
+    :set(glide) => {
+      angles = setting.write(frame, glide.attitude)
+      [
+        speed,
+        angles.body,
+        angles.tail,
+        fixed(glide.lift, 3),
+        fixed(glide.sink_rate(), 2),
+        fixed(glide.ratio(), 1),
+      ]
+    }
     :refused(obstacle) => [speed, "-", "-", "-", "-", "-", "no trim: {explain(obstacle)}"]
   }
 }

@@ -1,7 +1,9 @@
 // These tests put generated designs through the whole analysis, and read the report.
 import format
+import ./airflow { Attitude }
 import ./design { Length, Mass, Offset, Panel, Position, Section, Tail, Travel, Wing }
-import ./samples { coarse_trainer }
+import ./gliders { for_many_gliders }
+import ./samples { coarse_trainer, keeps_limits }
 
 // Any surface that a file may hold, on a lattice that's quick to solve.
 data Shape {
@@ -75,4 +77,64 @@ fn number_after(text: Str, words: Str) -> F64 {
 test "a name can't forge a line of the report" {
   glider = Design { ..coarse_trainer(), name: "a\nSAFE" }
   expect render(glider, analysis.analyze(glider)).lines()[0] == "a\u{fffd}SAFE"
+}
+
+// Returns the words of each row of the trim tables.
+fn trim_rows(text: Str) -> List<List<Text>> {
+  var rows = List<List<Text>>()
+  for line in text.cut_text("Lift along").0.lines() {
+    words = line.words().map(word => Text(word))
+    if words.first()?.to_float() is not none { rows.push(words) }
+  }
+
+  rows
+}
+
+fn number(text: Str) -> F64 { text.to_float() else panic("{text} should be a number") }
+
+// Returns the glider with a speed just above its stall, and the tail's stops just beyond the
+// angles that it needs, which is where rounding could carry an angle past a limit.
+fn at_its_limits(take glider: Design) -> Design {
+  slowest = analysis.analyze(glider).as_built.stall else return glider
+  glider.speeds.push(slowest.glide.speed * 1.00001)
+
+  var angles = List<F64>()
+  for row in analysis.analyze(glider).as_built.trims {
+    if row.trim is :set(glide) { angles.push(glide.attitude.tail) }
+  }
+
+  angles.sort_by(angle => angle)
+  if angles is [least, .., most] { glider.tail.travel = Travel { min: least, max: most } }
+  glider
+}
+
+test "each printed setting is its glide's, rounded to angles that keep the design's limits" {
+  var longer = 0
+  for_many_gliders(drawn => {
+    for glider in [drawn, at_its_limits(drawn)] {
+      found = analysis.analyze(glider)
+      var trims = copy found.as_built.trims
+      if found.nose_weight is :change(correction) { trims += correction.flight.trims }
+
+      rows = trim_rows(render(glider, found))
+      expect rows.size == trims.size
+      for i, row in rows {
+        :set(glide) = trims[i].trim else {
+          expect row[1..8].join(" ") == "- - - - - no trim:"
+          continue
+        }
+
+        printed = Attitude { body: number(row[1]), tail: number(row[2]) }
+        expect keeps_limits(glider, found.frame.flow, printed)
+        expect printed.body.is_near(glide.attitude.body, 0.005)
+        expect printed.tail.is_near(glide.attitude.tail, 0.005)
+        expect number(row[3]).is_near(glide.lift, 0.0005)
+        expect number(row[4]).is_near(glide.sink_rate(), 0.005)
+        expect number(row[5]).is_near(glide.ratio(), 0.05)
+        if row[2] != fixed(glide.attitude.tail, 2) { longer += 1 }
+      }
+    }
+  })
+
+  expect longer > 50
 }
