@@ -42,6 +42,14 @@ spec fn sets_only_flyable(flight: Flight, frame: Airframe) -> Bool {
   }
 }
 
+// Unless the flight is unstable, each speed has its row, in order, and none is wrongly refused.
+spec fn answers_each(flight: Flight, frame: Airframe, speeds: [Speed]) -> Bool {
+  if flight.verdict is :unstable { return flight.trims.is_empty() }
+  flight.trims.size == speeds.size and every i, row in flight.trims {
+    identical(row.speed, speeds[i]) and trim.is_answer(frame, flight.balance, row.speed, row.trim)
+  }
+}
+
 spec fn cures(correction: Correction, built: Balance, nose: Position, range: Range) -> Bool {
   nose_weight.is_cure(built, nose, range, correction.least.units)
     and nose_weight.is_cure(built, nose, range, correction.advised.units)
@@ -69,6 +77,12 @@ pub fn analyze(glider: Design) -> Analysis {
   claim if succeeds { sets_only_flyable(result.as_built, result.frame) }
   claim if succeeds and result.nose_weight is :change(correction) {
     sets_only_flyable(correction.flight, result.frame)
+  }
+
+  // Every speed that can be flown gets a setting.
+  claim if succeeds { answers_each(result.as_built, result.frame, glider.speeds) }
+  claim if succeeds and result.nose_weight is :change(correction) {
+    answers_each(correction.flight, result.frame, glider.speeds)
   }
 
   // Either weight, put with the design's masses, balances the glider in its safe range.
@@ -124,6 +138,7 @@ fn correct(
   claim if result is :change(correction) {
     cures(correction, built, glider.nose_weight_x, range)
       and sets_only_flyable(correction.flight, frame)
+      and answers_each(correction.flight, frame, glider.speeds)
   }
 
   claim if result is :change(correction) and range.aft < neutral_point {
@@ -153,6 +168,7 @@ fn judge(load: Balance, neutral_point: Mark, safe: SafeRange) -> Verdict {
 
 fn fly(frame: Airframe, load: Balance, verdict: Verdict, speeds: [Speed]) -> Flight {
   claim result.verdict == verdict and result.balance == load and sets_only_flyable(result, frame)
+  claim answers_each(result, frame, speeds)
 
   if verdict is :unstable {
     return Flight { balance: load, verdict, trims: [], stall: none }

@@ -59,6 +59,12 @@ pub fn Airframe.glide_with_lift(self, balance: Balance, lift: F64) -> Glide {
 // Returns the glide at this speed, whatever limits it breaks, or none if even a vertical dive is
 // slower.
 fn Airframe.glide_at_speed(self, balance: Balance, speed: F64) -> Glide? {
+  claim (result is none) == (@glide_with_lift(balance, 0.0).speed <= speed)
+  claim if result is some(glide) {
+    identical(glide.speed, speed)
+      and identical(glide.attitude, @attitude(balance.center(), glide.lift))
+  }
+
   if @glide_with_lift(balance, 0.0).speed <= speed { return none }
 
   var too_little = 0.0, enough = @loading(balance) / (speed * speed)
@@ -82,8 +88,32 @@ pub spec fn is_flyable(frame: Airframe, attitude: Attitude) -> Bool {
   }
 }
 
+// The attitude really breaks the limit that the obstacle names.
+pub spec fn runs_into(frame: Airframe, attitude: Attitude, obstacle: Obstacle) -> Bool {
+  match obstacle {
+    :above_cl_max(part) => any load in frame.flow.loads {
+      load.part == part and not (load.cl.at(attitude) <= load.section.cl_max)
+    }
+    :below_cl_min(part) => any load in frame.flow.loads {
+      load.part == part and load.cl.at(attitude) < load.section.cl_min
+    }
+    :out_of_travel => not (frame.travel.min <= attitude.tail <= frame.travel.max)
+    :faster_than_dive => false
+  }
+}
+
+// A speed gets the glide that was solved for it, unless there's a true reason to refuse it.
+pub spec fn is_answer(frame: Airframe, balance: Balance, speed: F64, answer: Trim) -> Bool {
+  glide = frame.glide_at_speed(balance, speed) else return answer is :refused(:faster_than_dive)
+  match answer {
+    :set(given) => identical(given, glide)
+    :refused(obstacle) => runs_into(frame, glide.attitude, obstacle)
+  }
+}
+
 pub fn Airframe.trim(self, balance: Balance, speed: F64) -> Trim {
   claim if result is :set(glide) { is_flyable(self, glide.attitude) }
+  claim is_answer(self, balance, speed, result)
 
   glide = @glide_at_speed(balance, speed) else return :refused(:faster_than_dive)
   if @obstacle(glide.attitude) is some(obstacle) { :refused(obstacle) } else { :set(glide) }
@@ -91,6 +121,7 @@ pub fn Airframe.trim(self, balance: Balance, speed: F64) -> Trim {
 
 pub fn Airframe.obstacle(self, attitude: Attitude) -> Obstacle? {
   claim (result is none) == is_flyable(self, attitude)
+  claim if result is some(obstacle) { runs_into(self, attitude, obstacle) }
 
   for load in @flow.loads {
     if lift_obstacle(load, attitude) is some(obstacle) { return obstacle }

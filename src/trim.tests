@@ -1,6 +1,7 @@
 import format
 import ./design { Section, Surface }
-import ./samples { airframe, balanced, coarse_trainer }
+import ./gliders { for_many_gliders, newtons_per_gram }
+import ./samples { airframe, balanced, coarse_trainer, keeps_limits }
 
 // Returns the coarse trainer with a tail that can reach any angle.
 fn free_tailed() -> Design {
@@ -74,4 +75,29 @@ test "nothing glides faster than it dives" {
 
   :set(glide) = frame.trim(load, dive * 0.999) else panic("a steep dive should trim")
   expect glide.sink_rate() > 0.99 * glide.speed
+}
+
+// This goes from a CL to its speed, which takes no search, and then asks for that speed.
+test "the speed of any steady glide gets its angles, just if they keep the design's limits" {
+  var given = 0, refused = 0
+  for_many_gliders(glider => {
+    frame = airframe(glider)
+    load = Balance.of(glider.masses) else panic("it's light enough")
+    weight = F64(load.grams()) * newtons_per_gram
+    for lift in [0.02, 0.1, 0.3, 0.5, 0.7, 0.9, 1.1, 1.3] {
+      attitude = frame.attitude(load.center(), lift)
+      force = lift.hypot(frame.flow.drag(attitude)) * frame.flow.area / 1e6
+      answer = frame.trim(load, (2.0 * weight / (glider.air_density * force)).sqrt())
+      expect (answer is :set(_)) == keeps_limits(glider, frame.flow, attitude)
+      if answer is :set(glide) {
+        expect glide.attitude.body.is_near(attitude.body, 1e-6)
+        expect glide.attitude.tail.is_near(attitude.tail, 1e-6)
+        given += 1
+      } else {
+        refused += 1
+      }
+    }
+  })
+
+  expect given > 500 and refused > 500
 }
