@@ -21,7 +21,13 @@ pub fn Response.at(self, attitude: Attitude) -> F64 {
   @base + @per_body * attitude.body + @per_tail * attitude.tail
 }
 
-pub type Part = wing | tail
+pub table Part | title: Str {
+  wing         | "Wing"
+  tail         | "Tail"
+}
+
+// A surface as it's mounted on the body.
+pub data Mounted { part: Part, lattice: Lattice, section: Section, incidence: F64 }
 
 // What the air does to one strip, and to its mirror image. Velocities are fractions of the speed.
 pub data StripLoad {
@@ -35,6 +41,7 @@ pub data StripLoad {
 // The whole glider's forces, as coefficients on the wing's area.
 pub data Airflow {
   area: F64,
+  surfaces: List<Mounted>,  // Those that were solved.
   loads: List<StripLoad>,
   lift: Response,
   moment: Response,  // Nose up about x = 0, with its arm in millimeters.
@@ -59,25 +66,40 @@ pub fn Airflow.induced_drag(self, attitude: Attitude) -> F64 {
 
 pub fn Airflow.drag(self, attitude: Attitude) -> F64 { @profile_drag + @induced_drag(attitude) }
 
-// A surface as it's mounted on the body.
-data Mounted { part: Part, lattice: Lattice, section: Section, incidence: F64 }
-
 fn mount(part: Part, surface: Surface, incidence: F64) -> Mounted {
   Mounted { part, lattice: Lattice.of(surface), section: surface.section, incidence }
 }
 
+spec fn is_mounted(mounted: Mounted, part: Part, surface: Surface) -> Bool {
+  mounted.part == part
+    and mounted.lattice.left_half.size == surface.strips * surface.rows
+    and mounted.lattice.right_half.size == surface.strips * surface.rows
+}
+
+// The wing and the tail were solved with the elements that the design asks for.
+pub spec fn is_around(flow: Airflow, glider: Design) -> Bool {
+  flow.surfaces.size == 2
+    and is_mounted(flow.surfaces[0], :wing, glider.wing.surface.value)
+    and is_mounted(flow.surfaces[1], :tail, glider.tail.surface.value)
+}
+
 // Returns none if the lattice's equations have no solution.
 pub fn Airflow.of(glider: Design) -> Airflow? {
+  claim if result is some(flow) { is_around(flow, glider) }
+
   wing = mount(:wing, glider.wing.surface.value, glider.wing.incidence)
   tail = mount(:tail, glider.tail.surface.value, 0.0)
   solve([wing, tail], Planform.of(glider.wing.surface.value).area(), glider.extra_drag_area)
 }
 
 fn solve(surfaces: [Mounted], area: F64, extra_drag_area: F64) -> Airflow? {
+  claim if result is some(flow) { identical(flow.surfaces, surfaces) }
+
   core = core_radius(surfaces)
   strengths = try solve_strengths(surfaces, core)
   var flow = Airflow {
     area,
+    surfaces: copy surfaces,
     loads: [],
     lift: Response {},
     moment: Response {},

@@ -1,5 +1,5 @@
 // Works out all that the report says about a design.
-import ./airflow { StripLoad }
+import ./airflow { Part, StripLoad }
 import ./balance { Balance, Mark, Range }
 import ./design { Design, Grams, Position, Refusal, Speed }
 import ./nose_weight
@@ -32,6 +32,13 @@ pub data Analysis {
   safe: SafeRange,
   as_built: Flight,
   nose_weight: NoseWeight,
+}
+
+pub fn Analysis.outline(self, part: Part) -> read Planform {
+  match part {
+    :wing => @wing
+    :tail => @tail
+  }
 }
 
 spec fn sets_only_flyable(flight: Flight, frame: Airframe) -> Bool {

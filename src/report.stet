@@ -1,9 +1,10 @@
 // Puts an analysis into words and tables.
 import printf
 import unicode
+import ./airflow { Mounted }
 import ./analysis { Analysis, Flight, SpeedTrim, Stall, Verdict }
 import ./balance
-import ./design { Design, Grams, Surface }
+import ./design { Design, Grams }
 import ./numbers { fixed }
 import ./planform { Planform }
 import ./safe_range { Lack }
@@ -19,7 +20,7 @@ pub fn render(glider: Design, found: Analysis) -> Text {
 
   var sections: List<Text> = [
     "{printf.replace_control_chars(glider.name)}\n",
-    surfaces(glider, found),
+    surfaces(found),
     "Neutral point: x = {found.neutral_point} mm\n{range_text(found)}\n",
     flight_text("As built", found.as_built, found),
     nose_weight_text(glider, found),
@@ -30,26 +31,31 @@ pub fn render(glider: Design, found: Analysis) -> Text {
   sections.join("\n")
 }
 
-fn surfaces(glider: Design, found: Analysis) -> Text {
-  unicode.format_table(
-    [
-      ["", "Span mm", "Area dm²", "Mean chord mm", "Aspect ratio", "Elements left + right"],
-      surface_row("Wing", glider.wing.surface.value, found.wing),
-      surface_row("Tail", glider.tail.surface.value, found.tail),
-    ],
-    [:left, :right, :right, :right, :right, :right],
-  )
+fn surfaces(found: Analysis) -> Text {
+  header: List<Text> = [
+    "",
+    "Span mm",
+    "Area dm²",
+    "Mean chord mm",
+    "Aspect ratio",
+    "Elements left + right",
+  ]
+  rows = found.frame.flow.surfaces.map(surface => surface_row(surface, found.outline(surface.part)))
+  unicode.format_table([header] + rows, [:left, :right, :right, :right, :right, :right])
 }
 
-fn surface_row(name: Str, surface: Surface, outline: Planform) -> List<Text> {
-  elements = surface.strips * surface.rows
+fn surface_row(surface: Mounted, outline: Planform) -> List<Text> {
+  // Both counts are the same, and they're those of the lattice that was solved.
+  claim result.size == 6
+    and result[5] == "{surface.lattice.right_half.size} + {surface.lattice.right_half.size}"
+
   [
-    name,
+    surface.part.title,
     fixed(outline.span(), 0),
     fixed(outline.area() / 10_000.0, 2),
     fixed(outline.mean_chord(), 1),
     fixed(outline.span() * outline.span() / outline.area(), 1),
-    "{elements} + {elements}",
+    "{surface.lattice.left_half.size} + {surface.lattice.right_half.size}",
   ]
 }
 
@@ -154,13 +160,8 @@ fn explain(obstacle: Obstacle) -> Text {
 fn stall_text(slowest: Stall?, found: Analysis) -> Text {
   stall = slowest else return "Part of the wing or the tail is stalled at every speed.\n"
   part = stall.load.part
-  outline = match part {
-    :wing => found.wing
-    :tail => found.tail
-  }
-
   along = stall.load.strip.middle.along
-  fraction = along / outline.tip().along
+  fraction = along / found.outline(part).tip().along
 
   // The speed is rounded up, so that the one that's printed isn't stalled.
   speed = (stall.glide.speed * 100.0).ceil() / 100.0

@@ -1,9 +1,9 @@
 // These tests put generated designs through the whole analysis, and read the report.
 import format
 import ./airflow { Attitude }
-import ./design { Length, Mass, Offset, Panel, Position, Section, Tail, Travel, Wing }
+import ./design { Length, Mass, Offset, Panel, Position, Section, Surface, Tail, Travel, Wing }
 import ./gliders { for_many_gliders }
-import ./samples { coarse_trainer, keeps_limits }
+import ./samples { coarse_trainer, keeps_limits, trainer }
 
 // Any surface that a file may hold, on a lattice that's quick to solve.
 data Shape {
@@ -137,4 +137,16 @@ test "each printed setting is its glide's, rounded to angles that keep the desig
   })
 
   expect longer > 50
+}
+
+test "the table of surfaces has each one's sizes, and the elements that were solved" {
+  found = analysis.analyze(coarse_trainer())
+  expected = """
+          Span mm  Area dm²  Mean chord mm  Aspect ratio  Elements left + right
+    Wing     1979     40.56          208.6           9.7                16 + 16
+    Tail      540      5.94          111.2           4.9                  8 + 8
+    """
+
+  // The trainer's own design asks for a finer lattice, which isn't what this analysis solved.
+  expect render(trainer(), found).contains(expected)
 }

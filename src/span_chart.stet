@@ -34,12 +34,7 @@ fn best_glide(flight: Flight) -> Glide? {
 
 fn table_for(part: Part, frame: Airframe, glide: Glide, stall: Stall) -> Text {
   pressure = 0.5 * frame.air_density * glide.speed * glide.speed
-  title = match part {
-    :wing => "Wing mm"
-    :tail => "Tail mm"
-  }
-
-  var rows: List<List<Text>> = [[title, "Chord mm", "Lift N/m", "cl", "Stall cl"]]
+  var rows: List<List<Text>> = [["{part.title} mm", "Chord mm", "Lift N/m", "cl", "Stall cl"]]
   for load in frame.flow.loads {
     if load.part != part { continue }
     cl = load.cl.at(glide.attitude)

@@ -8,9 +8,11 @@ const newtons_per_milligram = 9.80665e-6
 // All that decides how a glider flies, apart from its masses.
 pub data Airframe { flow: Airflow, travel: Travel, air_density: F64 }
 
-// The limits and the air are the design's own.
+// The surfaces, the travel and the air are the design's own.
 pub spec fn is_built_from(frame: Airframe, glider: Design) -> Bool {
-  identical(frame.travel, glider.tail.travel) and identical(frame.air_density, glider.air_density)
+  airflow.is_around(frame.flow, glider)
+    and identical(frame.travel, glider.tail.travel)
+    and identical(frame.air_density, glider.air_density)
 }
 
 // Returns none if the lattice has no solution, or no angles can set both lift and moment.
