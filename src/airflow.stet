@@ -72,15 +72,36 @@ fn mount(part: Part, surface: Surface, incidence: F64) -> Mounted {
 
 spec fn is_mounted(mounted: Mounted, part: Part, surface: Surface) -> Bool {
   mounted.part == part
+    and identical(mounted.section, surface.section)
+    and mounted.lattice.strips.size == surface.strips
     and mounted.lattice.left_half.size == surface.strips * surface.rows
     and mounted.lattice.right_half.size == surface.strips * surface.rows
 }
 
-// The wing and the tail were solved with the elements that the design asks for.
+spec fn is_on(load: StripLoad, surface: Mounted, strip: Strip) -> Bool {
+  load.part == surface.part
+    and identical(load.section, surface.section)
+    and identical(load.strip, strip)
+}
+
+spec fn covers(loads: [StripLoad], surface: Mounted) -> Bool {
+  every strip in surface.lattice.strips {
+    any load in loads { is_on(load, surface, strip) }
+  }
+}
+
+// Each strip has a load, with its own surface's lift limits, and there's no other load.
+spec fn loads_each_strip(loads: [StripLoad], surfaces: [Mounted]) -> Bool {
+  loads.size == surfaces.sum(surface => surface.lattice.strips.size)
+    and every surface in surfaces { covers(loads, surface) }
+}
+
+// The wing and the tail were solved with the sections and the elements that the design asks for.
 pub spec fn is_around(flow: Airflow, glider: Design) -> Bool {
   flow.surfaces.size == 2
     and is_mounted(flow.surfaces[0], :wing, glider.wing.surface.value)
     and is_mounted(flow.surfaces[1], :tail, glider.tail.surface.value)
+    and loads_each_strip(flow.loads, flow.surfaces)
 }
 
 // Returns none if the lattice's equations have no solution.
@@ -94,6 +115,7 @@ pub fn Airflow.of(glider: Design) -> Airflow? {
 
 fn solve(surfaces: [Mounted], area: F64, extra_drag_area: F64) -> Airflow? {
   claim if result is some(flow) { identical(flow.surfaces, surfaces) }
+  claim if result is some(flow) { loads_each_strip(flow.loads, surfaces) }
 
   core = core_radius(surfaces)
   strengths = try solve_strengths(surfaces, core)
@@ -107,9 +129,18 @@ fn solve(surfaces: [Mounted], area: F64, extra_drag_area: F64) -> Airflow? {
   }
 
   var first = 0
-  for surface in surfaces {
+  for done, surface in surfaces {
+    invariant loads_each_strip(flow.loads, surfaces[..done])
+
+    spec before = flow.loads
     rows = surface.lattice.rows
     for index, strip in surface.lattice.strips {
+      invariant flow.loads.size == before.size + index
+      invariant every i in 0..before.size { identical(flow.loads[i], before[i]) }
+      invariant every i in 0..index {
+        is_on(flow.loads[before.size + i], surface, surface.lattice.strips[i])
+      }
+
       elements = surface.lattice.right_half[index * rows..(index + 1) * rows]
       wake = influences(surfaces, surface.part, core, (element, radius) => {
         -vortex.wake_velocity(element, elements[0].control, radius).dot(strip.normal())

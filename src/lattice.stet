@@ -61,6 +61,7 @@ pub type Lattice {
 
 pub fn Lattice.of(surface: Surface) -> Lattice {
   // Each half has just the elements that were asked for.
+  claim result.strips.size == surface.strips
   claim result.right_half.size == surface.strips * surface.rows
   claim result.left_half.size == surface.strips * surface.rows
 
