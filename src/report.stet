@@ -18,6 +18,12 @@ const tip_stall_fraction = 0.6
 pub fn render(glider: Design, found: Analysis) -> Text {
   claim if found.as_built.verdict is :unstable { result.contains("UNSTABLE") }
 
+  // Once nose weight is advised, the chart is of the glider with that weight in place.
+  claim if found.nose_weight is :change(correction)
+      and span_chart.render(found.frame, correction.flight) is some(chart) {
+    result.ends_with(chart)
+  }
+
   var sections: List<Text> = [
     "{printf.replace_control_chars(glider.name)}\n",
     surfaces(found),

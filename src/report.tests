@@ -2,7 +2,7 @@
 import format
 import ./airflow { Attitude }
 import ./design { Length, Mass, Offset, Panel, Position, Section, Surface, Tail, Travel, Wing }
-import ./gliders { for_many_gliders }
+import ./gliders { for_many_gliders, newtons_per_gram }
 import ./samples { coarse_trainer, keeps_limits, trainer }
 
 // Any surface that a file may hold, on a lattice that's quick to solve.
@@ -149,4 +149,48 @@ test "the table of surfaces has each one's sizes, and the elements that were sol
 
   // The trainer's own design asks for a finer lattice, which isn't what this analysis solved.
   expect render(trainer(), found).contains(expected)
+}
+
+test "the chart carries the weight with the nose weight in, at the best glide's speed" {
+  var corrected = 0, left_out = 0
+  for_many_gliders(glider => {
+    found = analysis.analyze(glider)
+    last = if found.nose_weight is :change(correction) { correction.flight } else { found.as_built }
+    (_, after) = render(glider, found).cut_text("Lift along the span ")
+    expect (after is none) == (last.stall is none)
+    chart = after else {
+      left_out += 1
+      return
+    }
+
+    stall = last.stall else return
+    var shown = stall.glide, best_ratio = 0.0
+    for row in last.trims {
+      if row.trim is :set(glide) and glide.ratio() > best_ratio {
+        shown = glide
+        best_ratio = glide.ratio()
+      }
+    }
+
+    expect chart.starts_with("as the stall begins") == (best_ratio == 0.0)
+    if best_ratio > 0.0 {
+      expect number_after(chart, "at ").is_near(shown.speed, 0.005)
+    }
+
+    rows = chart.lines()[2..].filter(line => line.contains("|"))
+    expect rows.size == found.frame.flow.loads.size
+    var newtons = 0.0
+    for i, load in found.frame.flow.loads {
+      [_, _, per_meter, _, stall_cl, ..] = rows[i].words().list() else panic("it has five numbers")
+      newtons += 2.0 * number(per_meter) * load.strip.projected_width() / 1000.0
+      expect number(stall_cl).is_near(load.cl.at(stall.glide.attitude), 0.0005)
+    }
+
+    carried = F64(last.balance.grams()) * newtons_per_gram * shown.ratio().atan().sin()
+    rounding = 0.0005 * (found.wing.span() + found.tail.span()) / 1000.0
+    expect newtons.is_near(carried, rounding)
+    if found.nose_weight is :change(_) { corrected += 1 }
+  })
+
+  expect corrected > 50 and left_out > 5
 }
