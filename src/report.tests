@@ -1,6 +1,6 @@
 // These tests put generated designs through the whole analysis, and read the report.
 import format
-import ./airflow { Attitude }
+import ./airflow { Attitude, Part }
 import ./design { Length, Mass, Offset, Panel, Position, Section, Surface, Tail, Travel, Wing }
 import ./gliders { for_many_gliders, newtons_per_gram }
 import ./samples { coarse_trainer, keeps_limits, trainer }
@@ -193,4 +193,55 @@ test "the chart carries the weight with the nose weight in, at the best glide's 
   })
 
   expect corrected > 50 and left_out > 5
+}
+
+// The trainer's wing has a half span of 1000 mm along its panels, and its tail one of 270 mm.
+fn warns_of_tip_stall(part: Part, along: F64) -> Bool {
+  found = analysis.analyze(coarse_trainer())
+  var stall = found.as_built.stall else panic("it flies")
+  stall.load.part = part
+  stall.load.strip.middle.along = along
+  stall_text(stall, found).contains("That's a tip stall")
+}
+
+test warns_of_tip_stall {
+  :wing, 0.0    => false
+  :wing, 600.0  => false
+  :wing, 600.01 => true
+  :wing, 1000.0 => true
+  :tail, 269.0  => false
+}
+
+test "the printed stall is the slowest unstalled speed, at the strip that reaches its limit" {
+  var at_tip = 0, inboard = 0, on_tail = 0
+  for_many_gliders(glider => {
+    found = analysis.analyze(glider)
+    stall = found.as_built.stall else return
+    text = render(glider, found).cut_text("Nose weight: ").0
+
+    speed = number_after(text, "Stall begins at ")
+    frame = Airframe { ..found.frame, travel: Travel { min: -45.0, max: 45.0 } }
+    expect stall.glide.speed <= speed < stall.glide.speed + 0.01
+    expect frame.trim(found.as_built.balance, stall.glide.speed * 1.000001) is :set(_)
+    expect frame.trim(found.as_built.balance, stall.glide.speed * 0.999999)
+      is :refused(:above_cl_max(_) | :below_cl_min(_))
+
+    part = stall.load.part
+    surface = if part is :wing { glider.wing.surface.value } else { glider.tail.surface.value }
+    cl = stall.load.cl.at(stall.glide.attitude)
+    expect cl.is_near(surface.section.cl_max, 1e-9) or cl.is_near(surface.section.cl_min, 1e-9)
+
+    along = stall.load.strip.middle.along
+    percent = 100.0 * along / surface.panels.sum(panel => panel.span)
+    expect text.contains(
+      "on the {part.name}, {fixed(along, 0)} mm from the root ({fixed(percent, 0)}% of"
+    )
+    expect text.contains("tip stall") == (part is :wing and percent > 60.0)
+
+    is_reached = glider.tail.travel.min <= stall.glide.attitude.tail <= glider.tail.travel.max
+    expect text.contains("travel doesn't reach") == not is_reached
+    if part is :tail { on_tail += 1 } else if percent > 60.0 { at_tip += 1 } else { inboard += 1 }
+  })
+
+  expect at_tip > 10 and inboard > 10 and on_tail > 10
 }
