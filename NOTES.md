@@ -26,6 +26,8 @@
 - The advised nose weight reaches the middle of the safe range, or just its edge if no weight reaches
   the middle. It's rounded up to 0.1 g, or to 0.01 g for a glider under 100 g and 0.001 g under 10 g.
 - A nose-heavy glider is told what to take out at `nose_weight_x`, whether or not that much is there.
+- No nose weight is given if `nose_weight_x` isn't ahead of both the balance point and the safe range's
+  aft end, or if no whole number of milligrams lands in the range. The report says which.
 - A glider with no safe range gets no nose weight, and is told why it has no range.
 - A setting's angles have two decimal places, or as many more as keep them within the tail's travel
   and the lift limits as they're printed.

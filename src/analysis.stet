@@ -60,6 +60,7 @@ spec fn answers_each(flight: Flight, frame: Airframe, speeds: [Speed]) -> Bool {
 spec fn cures(correction: Correction, built: Balance, nose: Position, range: Range) -> Bool {
   nose_weight.is_cure(built, nose, range, correction.least.units)
     and nose_weight.is_cure(built, nose, range, correction.advised.units)
+    and nose_weight.is_with(correction.flight.balance, built, nose, correction.advised.units)
 }
 
 pub fn analyze(glider: Design) -> Analysis {
@@ -98,6 +99,15 @@ pub fn analyze(glider: Design) -> Analysis {
     result.safe is :found(range)
       and cures(correction, result.as_built.balance, glider.nose_weight_x, range)
       and correction.flight.verdict is :safe
+  }
+
+  // If some weight would do it, the glider is given one.
+  claim if succeeds and result.safe is :found(range) {
+    every added: Int {
+      if nose_weight.can_help(result.as_built.balance, glider.nose_weight_x, range, added) {
+        result.nose_weight is :change(_)
+      }
+    }
   }
 
   // A glider is called safe, and told that it needs no weight, only in its safe range.
@@ -142,6 +152,10 @@ fn correct(
   range: Range,
 ) -> NoseWeight {
   claim result is not :not_needed
+  claim every added: Int {
+    if nose_weight.can_help(built, glider.nose_weight_x, range, added) { result is :change(_) }
+  }
+
   claim if result is :change(correction) {
     cures(correction, built, glider.nose_weight_x, range)
       and sets_only_flyable(correction.flight, frame)

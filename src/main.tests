@@ -102,3 +102,26 @@ test "an angle isn't rounded past the end of the tail's travel" with scenarios {
     expect run_command("stop.json").stdout.contains("\n     5.50   5.213   1.743  0.860 ")
   })
 }
+
+test "if no weight reaches the middle of the range, the advice is to reach its edge"
+    with scenarios {
+  with_tool(() => {
+    write_file("short.json", trainer_with(`"nose_weight_x": 35`, `"nose_weight_x": 350`))
+    [line] = run_command("short.json").stdout
+        .lines()
+        .filter(line => line.starts_with("Nose weight"))
+      else panic("it has one line of advice")
+    expect line
+      == "Nose weight: add 298.8 g at x = 350 mm. The least that reaches the safe range is 298.8 g."
+  })
+}
+
+test "a range that no milligram lands in isn't blamed on the nose's place" with scenarios {
+  with_tool(() => {
+    margins = `"static_margin": {"min": 5, "max": 5.05}, "speeds"`
+    write_file("narrow.json", trainer_with(`"speeds"`, margins))
+    printed = run_command("narrow.json").stdout
+    expect printed.contains("Safe balance range: x = 362.6 to 362.6 mm")
+    expect printed.contains("Nose weight: none at x = 35 mm lands in the safe range, in steps of")
+  })
+}

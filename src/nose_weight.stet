@@ -13,13 +13,32 @@ pub spec fn is_cure(before: Balance, nose: Position, range: Range, added: Int) -
     and range.forward.units * 100 * total <= moment <= range.aft.units * 100 * total
 }
 
+pub spec fn is_with(after: Balance, before: Balance, nose: Position, added: Int) -> Bool {
+  after.milligrams == before.milligrams + added
+    and after.moment == before.moment + added * nose.units
+}
+
+// Whether the glider is tail-heavy and adding this much cures it, or it's nose-heavy and taking
+// this much out of a nose that's ahead of the range does.
+pub spec fn can_help(before: Balance, nose: Position, range: Range, added: Int) -> Bool {
+  is_cure(before, nose, range, added)
+    and if added >= 0 {
+      before.is_behind(range.aft)
+    } else {
+      before.is_ahead_of(range.forward) and nose.units < range.forward.units * 100
+    }
+}
+
 // Returns the change that brings the balance into the range. It's the least that will do, rounded
 // up to what a builder's scale can weigh unless that would carry the balance out the other side.
 pub fn to_reach(before: Balance, nose: Position, range: Range) -> Change? {
   claim if result is some(change) {
     is_cure(before, nose, range, change.grams.units)
-      and change.after.milligrams == before.milligrams + change.grams.units
-      and change.after.moment == before.moment + change.grams.units * nose.units
+      and is_with(change.after, before, nose, change.grams.units)
+  }
+
+  claim every added: Int {
+    if can_help(before, nose, range, added) { result is not none }
   }
 
   // If any added weight would cure a tail-heavy glider, one is found, less than 0.1 g above it.
@@ -34,12 +53,24 @@ pub fn to_reach(before: Balance, nose: Position, range: Range) -> Change? {
   try_change(before, nose, range, rounded) else try_change(before, nose, range, least)
 }
 
+// Weight at the nose can only move the balance if the nose is ahead of it, and only as far forward
+// as the nose itself.
+pub fn is_too_far_aft(before: Balance, nose: Position, range: Range) -> Bool {
+  nose.units >= balance.micrometers(range.aft) or nose.units * before.milligrams >= before.moment
+}
+
 // Returns the milligrams that bring the balance just inside the nearer end of the range, or none if
 // the nose isn't ahead of that end.
 fn least_milligrams(before: Balance, nose: Position, range: Range) -> Int? {
   claim every added: Int {
     if added >= 0 and before.is_behind(range.aft) and is_cure(before, nose, range, added) {
       result is some(found) and 0 < found <= added and is_cure(before, nose, range, found)
+    }
+  }
+
+  claim every added: Int {
+    if added < 0 and can_help(before, nose, range, added) {
+      result is some(found) and added <= found < 0 and is_cure(before, nose, range, found)
     }
   }
 
@@ -57,7 +88,14 @@ fn least_milligrams(before: Balance, nose: Position, range: Range) -> Int? {
   }
 
   if before.is_ahead_of(range.forward) {
-    return -try milligrams_to_level(before, nose, range.forward)
+    least = -try milligrams_to_level(before, nose, range.forward)
+    prove every added: Int {
+      if added <= least and is_cure(before, nose, range, added) {
+        is_cure(before, nose, range, least)
+      }
+    }
+
+    return least
   }
 
   0

@@ -29,3 +29,17 @@ test "no weight helps unless the nose is ahead of the range and of the balance p
   expect grams_for(balanced(600, 380), each(360, 370, 900)) is none
   expect grams_for(balanced(600, 320), each(320, 325, 330)) is none
 }
+
+test "a lighter glider's weight is rounded to a finer step" {
+  expect grams_for(balanced(100, 380), 50) == 6.5  // 6.452
+  expect grams_for(balanced(99, 380), 50) == 6.39  // 6.387
+  expect grams_for(balanced(10, 380), 50) == 0.65  // 0.645
+  expect grams_for(balanced(9, 380), 50) == 0.581  // 0.5806
+}
+
+test "a nose is too far aft unless it's ahead of the range's end and of the balance point" {
+  expect is_too_far_aft(balanced(600, 380), each(360, 370, 900), range)
+  expect is_too_far_aft(balanced(600, 320), each(320, 325, 900), range)
+  expect not is_too_far_aft(balanced(600, 380), 359.999, range)
+  expect not is_too_far_aft(balanced(600, 320), 319.999, range)
+}

@@ -5,6 +5,7 @@ import ./airflow { Mounted }
 import ./analysis { Analysis, Flight, SpeedTrim, Stall, Verdict }
 import ./balance
 import ./design { Design, Grams }
+import ./nose_weight
 import ./numbers { fixed }
 import ./planform { Planform }
 import ./safe_range { Lack }
@@ -93,8 +94,14 @@ fn nose_weight_text(glider: Design, found: Analysis) -> Text {
   place = "x = {glider.nose_weight_x.text().without_trailing_zeros()} mm"
   match found.nose_weight {
     :not_needed => "Nose weight: none is needed.\n"
-    :cannot_help if found.safe is :lacking(_) => "Nose weight: none helps without a safe range.\n"
-    :cannot_help => "Nose weight: {place} is too far aft for a weight to reach the safe range.\n"
+    :cannot_help => {
+      :found(range) = found.safe else return "Nose weight: none helps without a safe range.\n"
+      if nose_weight.is_too_far_aft(found.as_built.balance, glider.nose_weight_x, range) {
+        "Nose weight: {place} is too far aft for a weight to reach the safe range.\n"
+      } else {
+        "Nose weight: none at {place} lands in the safe range, in steps of 0.001 g up to a tonne in all.\n"
+      }
+    }
     :change(correction) => {
       action = if correction.advised > 0 { "add" } else { "take out" }
       """

@@ -245,3 +245,72 @@ test "the printed stall is the slowest unstalled speed, at the strip that reache
 
   expect at_tip > 10 and inboard > 10 and on_tail > 10
 }
+
+// Where the design's masses balance, with this many more grams at the nose.
+fn center_with(glider: Design, added: F64) -> F64 {
+  moment = glider.masses.sum(mass => F64(mass.grams) * F64(mass.x))
+  (moment + added * F64(glider.nose_weight_x))
+    / (glider.masses.sum(mass => F64(mass.grams)) + added)
+}
+
+// Returns the label of the first flight in this part of a report.
+fn first_label(text: Str) -> Text {
+  rest = text.cut_text("balancing at").1 else panic("it has a flight")
+  rest.lines()[1].cut(':').0
+}
+
+test "the label and the nose weights agree with the range that's printed" {
+  var labels = Set<Text>()
+  for_many_gliders(glider => {
+    text = render(glider, analysis.analyze(glider))
+    (as_built, some(advice)) = text.cut_text("Nose weight: ") else panic("it's always there")
+    center = center_with(glider, 0.0)
+    is_unstable = center >= number_after(text, "Neutral point: x = ")
+    expect number_after(as_built, "balancing at x = ").is_near(center, 0.05)
+    expect as_built.contains("Tail °") == not is_unstable
+    labels.add(first_label(as_built))
+
+    if text.contains("Safe balance range: none") {
+      expect first_label(as_built) == if is_unstable { "UNSTABLE" } else { "NOT SAFE" }
+      expect advice.starts_with("none helps without a safe range.")
+      return
+    }
+
+    forward = number_after(text, "Safe balance range: x = ")
+    aft = number_after(text, " to ")
+    if forward <= center <= aft {
+      expect first_label(as_built) == "SAFE" and advice.starts_with("none is needed.")
+      return
+    }
+
+    heavy_end = if center > aft { "TAIL-HEAVY" } else { "NOSE-HEAVY" }
+    expect first_label(as_built) == if is_unstable { "UNSTABLE" } else { heavy_end }
+    if forward == aft {
+      expect advice.starts_with("none at x = ")
+    } else {
+      expect_cure(glider, advice, forward, aft)
+    }
+  })
+
+  expect labels.size == 5
+}
+
+// Each weight is the first step of the scale that reaches its aim.
+fn expect_cure(glider: Design, advice: Str, forward: F64, aft: F64) {
+  (action, sign) = if advice.starts_with("add ") { ("add ", 1.0) } else { ("take out ", -1.0) }
+  advised = sign * number_after(advice, action)
+  least = sign * number_after(advice, "the safe range is ")
+  expect number_after(advice, "at x = ") == F64(glider.nose_weight_x)
+  expect forward <= center_with(glider, advised) <= aft
+  expect forward <= center_with(glider, least) <= aft
+  expect first_label(advice) == "SAFE"
+
+  grams = glider.masses.sum(mass => F64(mass.grams))
+  step = sign * if grams < 10.0 { 0.001 } else if grams < 100.0 { 0.01 } else { 0.1 }
+  expect not (forward <= center_with(glider, least - step) <= aft)
+
+  // The middle is itself rounded to 0.1 mm.
+  middle = (forward + aft) / 2.0
+  expect sign * (center_with(glider, advised) - middle) < 0.051
+  expect sign * (center_with(glider, advised - step) - middle) > -0.051
+}
