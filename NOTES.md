@@ -30,7 +30,7 @@
   aft end, or if no whole number of milligrams lands in the range. The report says which.
 - A glider with no safe range gets no nose weight, and is told why it has no range.
 - A setting's angles have two decimal places, or as many more as keep them within the tail's travel
-  and the lift limits as they're printed.
+  and the lift limits as they're printed. A listed speed is never rounded.
 - A speed that a vertical dive wouldn't reach gets no trim setting.
 - The stall speed ignores the tail's travel, and the report says if the tail can't hold it. A stall
   that begins beyond 60% of the wing's half span is called a tip stall.

@@ -125,3 +125,12 @@ test "a range that no milligram lands in isn't blamed on the nose's place" with 
     expect printed.contains("Nose weight: none at x = 35 mm lands in the safe range, in steps of")
   })
 }
+
+test "a speed just above the stall isn't printed as one below it" with scenarios {
+  with_tool(() => {
+    write_file("slow.json", trainer_with("[4,", "[4.85, 4.854,"))
+    lines = run_command("slow.json").stdout.cut_text("Nose weight").0.lines()
+    expect lines.any(line => line.starts_with("     4.85       -") and line.ends_with("cl_max"))
+    expect lines.any(line => line.starts_with("    4.854    7.85    1.57"))
+  })
+}

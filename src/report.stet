@@ -6,7 +6,7 @@ import ./analysis { Analysis, Flight, SpeedTrim, Stall, Verdict }
 import ./balance
 import ./design { Design, Grams }
 import ./nose_weight
-import ./numbers { fixed }
+import ./numbers { fixed, unrounded }
 import ./planform { Planform }
 import ./safe_range { Lack }
 import ./setting
@@ -144,7 +144,8 @@ fn trim_row(frame: Airframe, row: SpeedTrim) -> List<Text> {
     :refused(_) => result[1] == "-" and result[2] == "-"
   }
 
-  speed = fixed(row.speed, 2)
+  // Rounding could show a setting beside a speed that's stalled.
+  speed = unrounded(row.speed, 2)
   match row.trim {
     :set(glide) => {
       angles = setting.write(frame, glide.attitude)

@@ -119,6 +119,7 @@ test "each printed setting is its glide's, rounded to angles that keep the desig
       rows = trim_rows(render(glider, found))
       expect rows.size == trims.size
       for i, row in rows {
+        expect number(row[0]) == glider.speeds[i % glider.speeds.size]
         :set(glide) = trims[i].trim else {
           expect row[1..8].join(" ") == "- - - - - no trim:"
           continue
@@ -173,9 +174,7 @@ test "the chart carries the weight with the nose weight in, at the best glide's 
     }
 
     expect chart.starts_with("as the stall begins") == (best_ratio == 0.0)
-    if best_ratio > 0.0 {
-      expect number_after(chart, "at ").is_near(shown.speed, 0.005)
-    }
+    if best_ratio > 0.0 { expect number_after(chart, "at ") == shown.speed }
 
     rows = chart.lines()[2..].filter(line => line.contains("|"))
     expect rows.size == found.frame.flow.loads.size

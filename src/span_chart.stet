@@ -2,7 +2,7 @@
 import unicode
 import ./airflow { Part, StripLoad }
 import ./analysis { Flight, Stall }
-import ./numbers { fixed }
+import ./numbers { fixed, unrounded }
 import ./trim { Airframe, Glide }
 
 const bar_width = 30
@@ -12,7 +12,7 @@ pub fn render(frame: Airframe, flight: Flight) -> Text? {
   stall = try flight.stall
   cruise = best_glide(flight)
   var text = if cruise is some(glide) {
-    "Lift along the span at {fixed(glide.speed, 2)} m/s, the best glide of those speeds\n"
+    "Lift along the span at {unrounded(glide.speed, 2)} m/s, the best glide of those speeds\n"
   } else {
     "Lift along the span as the stall begins, since none of those speeds trims\n"
   }
