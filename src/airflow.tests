@@ -124,3 +124,9 @@ test "a tail that's close to the wake has the same neutral point on a fine latti
   fine = together(Surface { ..wing, strips: 128 }, tail).neutral_point()
   expect together(wing, tail).neutral_point().is_near(fine, 0.7)
 }
+
+test "a panel with dihedral drags by its own area, and not its shadow's" {
+  panels: List<Panel> = [Panel { span: 500.0, tip_chord: 100.0, dihedral: 60.0 }]
+  flow = alone(Surface { ..rectangle(1.0, 100.0), panels })
+  expect flow.profile_drag.is_near(2.0 * plain_section.cd, 1e-12)
+}

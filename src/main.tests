@@ -134,3 +134,19 @@ test "a speed just above the stall isn't printed as one below it" with scenarios
     expect lines.any(line => line.starts_with("    4.854    7.85    1.57"))
   })
 }
+
+test "a canard that overlaps the wing is refused, and so is more than a tonne" with scenarios {
+  with_tool(() => {
+    write_file("canard.json", trainer_with(`"x": 1020`, `"x": 150`))
+    expect run_command("canard.json") == CommandResult {
+      exit_code: 2,
+      stderr: "glider-trim: canard.json: the wing and the tail overlap, as seen from above\n",
+    }
+
+    write_file("heavy.json", trainer_with(`"grams": 310`, `"grams": 999651`))
+    expect run_command("heavy.json") == CommandResult {
+      exit_code: 2,
+      stderr: "glider-trim: heavy.json: the masses come to more than 1000000 g\n",
+    }
+  })
+}

@@ -42,3 +42,13 @@ test "a surface is ahead of another only if it is along all the span that they s
   expect not long_tail.is_ahead_of(wing)
   expect not wing.is_ahead_of(wing)
 }
+
+test "each panel's twist is from the surface's root, and not from the panel before" {
+  panels: List<Panel> = [
+    Panel { span: 300.0, tip_chord: 100.0, twist: -1.0 },
+    Panel { span: 300.0, tip_chord: 100.0, twist: -3.0 },
+  ]
+
+  outline = Planform.of(Surface { ..rectangle(1.0, 100.0), panels })
+  expect outline.stations.map(station => station.twist) == [0.0, -1.0, -3.0]
+}

@@ -180,8 +180,10 @@ test "the chart carries the weight with the nose weight in, at the best glide's 
     expect rows.size == found.frame.flow.loads.size
     var newtons = 0.0
     for i, load in found.frame.flow.loads {
-      [_, _, per_meter, _, stall_cl, ..] = rows[i].words().list() else panic("it has five numbers")
+      [_, _, per_meter, cl, stall_cl, ..] = rows[i].words().list() else panic("it has five numbers")
       newtons += 2.0 * number(per_meter) * load.strip.projected_width() / 1000.0
+      expect rows[i].ends_with("stalls first") == (load == stall.load)
+      expect number(cl).is_near(load.cl.at(shown.attitude), 0.0005)
       expect number(stall_cl).is_near(load.cl.at(stall.glide.attitude), 0.0005)
     }
 
@@ -312,4 +314,17 @@ fn expect_cure(glider: Design, advice: Str, forward: F64, aft: F64) {
   middle = (forward + aft) / 2.0
   expect sign * (center_with(glider, advised) - middle) < 0.051
   expect sign * (center_with(glider, advised - step) - middle) > -0.051
+}
+
+test explain {
+  :above_cl_max(:tail) => "tail past its cl_max"
+  :below_cl_min(:wing) => "wing past its cl_min"
+  :out_of_travel       => "tail out of travel"
+  :faster_than_dive    => "faster than a vertical dive"
+}
+
+test explain_lack {
+  :always_stalled              => "part of the wing or the tail is stalled at every speed"
+  :no_approach(:out_of_travel) => "a landing approach can't be trimmed: tail out of travel"
+  :too_narrow                  => "its limits are less than 0.1 mm apart"
 }

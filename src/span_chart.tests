@@ -33,3 +33,9 @@ test "if no speed trims, the chart shows the stall" {
   expect chart.starts_with("Lift along the span as the stall begins")
   expect chart.contains("#| stalls first")
 }
+
+test "a strip that pushes down is measured against cl_min" {
+  wing_root = analysis.analyze(coarse_trainer()).frame.flow.loads[0]
+  expect share_of_limit(wing_root, 1.15) == 1.0
+  expect share_of_limit(wing_root, -0.35) == 1.0
+}

@@ -47,3 +47,11 @@ test "a wing whose tip is past one limit until its root is past the other never 
   wing.panels[0].twist = -30.0
   expect onset(airframe(with_wing(wing)), 340.0) is none
 }
+
+test "a wing that's only unstalled while the glider pushes down never flies" {
+  var wing = Surface { ..rectangle(1000.0, 200.0), section: Section { cl_max: 0.05, cl_min: -5.0 } }
+  wing.panels[0].twist = 10.0
+  frame = airframe(with_wing(wing))
+  expect frame.obstacle(frame.attitude(340.0, -0.5)) is none | some(:out_of_travel)
+  expect onset(frame, 340.0) is none
+}
