@@ -3,7 +3,8 @@
 
 This one shares only the small-angle theory. It has even strips, solves both halves with no use of
 symmetry, and has the textbook's formula for a vortex, with no core. It takes each printed trim
-setting, and checks that it carries the weight and leaves no moment about the balance point.
+setting, and checks that it carries the weight and leaves no moment about the balance point, at sea
+level and in thinner air.
 """
 import json
 import math
@@ -103,10 +104,16 @@ def check(path):
             lift, moment = lift + force, moment - force * (a[0] + b[0]) / 2
         return lift, moment
 
-    def expect_near(what, got, wanted, tolerance):
-        assert abs(got - wanted) <= tolerance, f"{path.name}: {what} is {got}, and not {wanted}"
+    for air_density in (1.225, 0.95):
+        check_report(path.name, {**design, "air_density": air_density}, forces)
 
-    report = subprocess.run([os.environ["PROGRAM"], path], check=True, capture_output=True, encoding="utf-8").stdout
+
+def check_report(name, design, forces):
+    def expect_near(what, got, wanted, tolerance):
+        assert abs(got - wanted) <= tolerance, f"{name}: {what} is {got}, and not {wanted}"
+
+    pathlib.Path(name).write_text(json.dumps(design))
+    report = subprocess.run([os.environ["PROGRAM"], name], check=True, capture_output=True, encoding="utf-8").stdout
     area, chord = map(float, re.search(r"^Wing +\S+ +(\S+) +(\S+)", report, re.M).groups())
     lift, moment = forces([0, 1, 0])
     neutral = float(re.search(r"Neutral point: x = (\S+)", report)[1])
@@ -120,11 +127,11 @@ def check(path):
             speed, body, tail, _, sink, _ = map(float, line.split())
             lift, moment = forces([1, body, tail])
             carried = grams * 0.00980665 * math.sqrt(1 - (sink / speed) ** 2)
-            needed = carried / (0.5 * 1.225 * speed**2) * 1e6
+            needed = carried / (0.5 * design["air_density"] * speed**2) * 1e6
             expect_near(f"CL at {speed}", lift / area / 1e4, needed / area / 1e4, 0.005)
             expect_near(f"Cm at {speed}", (moment + lift * center) / area / 1e4 / chord, 0, 0.004)
             settings += 1
-    assert settings >= 3, f"{path.name} has only {settings} trim settings"
+    assert settings >= 3, f"{name} has only {settings} trim settings"
 
 
 examples = sorted((pathlib.Path(__file__).resolve().parent.parent / "examples").glob("*.json"))
