@@ -2,6 +2,7 @@ import cli
 import io
 import system
 import ./analysis
+import ./balance
 import ./design
 import ./report
 
@@ -12,6 +13,13 @@ data Options { file: cli.File }
 Options is cli.Cli { file as "DESIGN" }
 
 fn report_on(source: Str) -> Text {
+  claim if succeeds
+      and design.parse(source) returns glider
+      and analysis.analyze(glider) returns found
+      and balance.tips_back(glider.masses, found.neutral_point) {
+    result.contains("UNSTABLE")
+  }
+
   glider = design.parse(source)
   report.render(glider, analysis.analyze(glider))
 }
