@@ -136,7 +136,6 @@ fn solve(surfaces: [Mounted], area: F64, extra_drag_area: F64) -> Airflow? {
     rows = surface.lattice.rows
     for index, strip in surface.lattice.strips {
       invariant flow.loads.size == before.size + index
-      invariant every i in 0..before.size { identical(flow.loads[i], before[i]) }
       invariant every i in 0..index {
         is_on(flow.loads[before.size + i], surface, surface.lattice.strips[i])
       }

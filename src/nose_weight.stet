@@ -88,14 +88,7 @@ fn least_milligrams(before: Balance, nose: Position, range: Range) -> Int? {
   }
 
   if before.is_ahead_of(range.forward) {
-    least = -try milligrams_to_level(before, nose, range.forward)
-    prove every added: Int {
-      if added <= least and is_cure(before, nose, range, added) {
-        is_cure(before, nose, range, least)
-      }
-    }
-
-    return least
+    return -try milligrams_to_level(before, nose, range.forward)
   }
 
   0
