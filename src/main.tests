@@ -1,6 +1,9 @@
 // These tests run the real main on a simulated machine.
+import format
+import json
 import server/scenarios { CommandResult, run_command, write_file }
-import ./samples { trainer_text, trainer_with }
+import ./design { Design, Mass, Panel, Position, Surface }
+import ./samples { trainer, trainer_text, trainer_with }
 
 fn with_tool(scene: fn()) {
   scenarios.run(main, autostart: false, files: [("trainer.json", trainer_text())], scene)
@@ -149,4 +152,32 @@ test "a canard that overlaps the wing is refused, and so is more than a tonne" w
       stderr: "glider-trim: heavy.json: the masses come to more than 1000000 g\n",
     }
   })
+}
+
+// Returns the trainer with all of its weight at x.
+fn trainer_at(x: Position) -> Design {
+  Design { ..trainer(), masses: [Mass { name: "all", grams: 660, x }] }
+}
+
+fn with_wing(take glider: Design, panels: [Panel], strips: design.StripCount = 16) -> Design {
+  wing = Surface { ..glider.wing.surface.value, panels: copy panels, strips }
+  glider.wing.surface = format.Flat(wing)
+  glider
+}
+
+// Returns the report as far as the end of the glider as built.
+fn as_built(glider: Design) -> Text { report_on(json.encode(glider)).cut_text("Nose weight: ").0 }
+
+test "a glider behind its neutral point is unstable, however few strips it asks for" {
+  panels: List<Panel> = [Panel { span: 1000.0, tip_chord: 140.0, sweep: 150.0 }]
+  expect as_built(with_wing(trainer_at(432), panels, each(1, 2, 16, 100))).contains("\nUNSTABLE: ")
+}
+
+test "a glider behind its neutral point is unstable, though its tip takes up the usual strips" {
+  var panels: List<Panel> = [Panel { span: 850.0, tip_chord: 170.0, sweep: 150.0 }]
+  for i in 1..=15 {
+    panels.push(Panel { span: 10.0, tip_chord: 170.0 - 6.0 * F64(i), sweep: 6.0 })
+  }
+
+  expect as_built(with_wing(trainer_at(444), panels, each(16, 100))).contains("\nUNSTABLE: ")
 }
