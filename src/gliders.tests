@@ -46,6 +46,33 @@ pub fn random_glider(seed: Int) -> Design {
   glider
 }
 
+// Returns a glider whose wing may be well swept, with a tail that may be as wide as the wing. Each
+// surface may have a tip of many panels, and a lattice from the coarsest allowed to the usual.
+pub fn with_any_lattice(seed: Int) -> Design {
+  var glider = random_glider(seed)
+  var rng = random.new(seed + 1000)
+  var wing = copy glider.wing.surface.value, tail = copy glider.tail.surface.value
+  slope = between(edit rng, 0.0, 0.25)
+  for edit panel in wing.panels { panel.sweep = slope * panel.span }
+  if rng.chance(0.25) { tail = Surface { ..wing, x: tail.x, z: 0.0 } }
+
+  glider.wing.surface = format.Flat(divided(edit rng, wing))
+  glider.tail.surface = format.Flat(divided(edit rng, tail))
+  glider
+}
+
+fn divided(edit rng: Rng, take whole: Surface) -> Surface {
+  var panels = copy whole.panels
+  for _ in 0..if rng.chance(0.3) { rng.between(1, 13) } else { 0 } {
+    last = panels[panels.size - 1]
+    span = 0.05 * whole.root_chord
+    panels.push(Panel { ..last, span, tip_chord: 0.95 * last.tip_chord, sweep: 0.5 * span })
+  }
+
+  strips = if rng.chance(0.4) { 16 } else { panels.size + rng.below(5) }
+  Surface { ..whole, panels, strips, rows: rng.between(1, 6) }
+}
+
 fn surface(edit rng: Rng, root_chord: F64, most_dihedral: F64) -> Surface {
   count = rng.between(1, 3)
   var panels = List<Panel>()

@@ -2,8 +2,11 @@
 import format
 import json
 import server/scenarios { CommandResult, run_command, write_file }
+import ./airflow { Attitude }
 import ./design { Design, Mass, Panel, Position, Surface }
-import ./samples { trainer, trainer_text, trainer_with }
+import ./gliders { newtons_per_gram }
+import ./planform { Planform }
+import ./samples { airframe, number, number_after, trainer, trainer_text, trainer_with, trim_rows }
 
 fn with_tool(scene: fn()) {
   scenarios.run(main, autostart: false, files: [("trainer.json", trainer_text())], scene)
@@ -180,4 +183,38 @@ test "a glider behind its neutral point is unstable, though its tip takes up the
   }
 
   expect as_built(with_wing(trainer_at(444), panels, each(16, 100))).contains("\nUNSTABLE: ")
+}
+
+// The truth here is a lattice that the design has no say in, and that the program never solves.
+test "whatever lattice a design asks for, its report is true of a fine one" {
+  set_time_limit(120s)
+  var settings = 0
+  for seed in 0..60 {
+    var glider = gliders.with_any_lattice(seed)
+    wing = glider.wing.surface.value
+    chord = Planform.of(wing).mean_chord()
+    var fine = copy glider
+    fine.wing.surface = format.Flat(Surface { ..wing, strips: 100, rows: 5 })
+    fine.tail.surface = format.Flat(Surface { ..glider.tail.surface.value, strips: 90, rows: 5 })
+    flow = airframe(fine).flow
+
+    center = flow.neutral_point() - 0.1 * chord
+    x = design.Millimeters.from_float(center, :half_even) else panic("it's finite")
+    for edit mass in glider.masses { mass.x = x }
+    weight = glider.masses.sum(mass => F64(mass.grams)) * newtons_per_gram
+    glider.speeds = List.filled_by(60, i => glider.speeds[0] * 1.015.powi(i))
+
+    text = as_built(glider)
+    expect number_after(text, "Neutral point: x = ").is_near(flow.neutral_point(), 0.01 * chord)
+    for row in trim_rows(text).filter(row => row[1] != "-") {
+      attitude = Attitude { body: number(row[1]), tail: number(row[2]) }
+      force = 0.5 * glider.air_density * number(row[0]).powi(2) * flow.area / 1e6
+      expect flow.lift.at(attitude).hypot(flow.drag(attitude)).is_near(weight / force, 0.03)
+      expect (flow.moment_about(center).at(attitude) / chord).is_near(0.0, 0.015)
+      expect flow.loads.all(load => load.cl.at(attitude) <= 1.05 * load.section.cl_max)
+      settings += 1
+    }
+  }
+
+  expect settings > 500
 }

@@ -3,7 +3,7 @@ import format
 import ./airflow { Attitude, Part }
 import ./design { Length, Mass, Offset, Panel, Position, Section, Surface, Tail, Travel, Wing }
 import ./gliders { for_many_gliders, newtons_per_gram }
-import ./samples { coarse_trainer, keeps_limits, trainer }
+import ./samples { coarse_trainer, keeps_limits, number, number_after, trainer, trim_rows }
 
 // Any surface that a file may hold, on a lattice that's quick to solve.
 data Shape {
@@ -69,28 +69,10 @@ test "what's printed keeps the rules, wherever the glider balances" (x: Place, a
   }
 }
 
-fn number_after(text: Str, words: Str) -> F64 {
-  rest = text.cut_text(words).1 else panic("the report has no {words}")
-  rest.cut(' ').0.to_float() else panic("a number follows")
-}
-
 test "a name can't forge a line of the report" {
   glider = Design { ..coarse_trainer(), name: "a\nSAFE" }
   expect render(glider, analysis.analyze(glider)).lines()[0] == "a\u{fffd}SAFE"
 }
-
-// Returns the words of each row of the trim tables.
-fn trim_rows(text: Str) -> List<List<Text>> {
-  var rows = List<List<Text>>()
-  for line in text.cut_text("Lift along").0.lines() {
-    words = line.words().map(word => Text(word))
-    if words.first()?.to_float() is not none { rows.push(words) }
-  }
-
-  rows
-}
-
-fn number(text: Str) -> F64 { text.to_float() else panic("{text} should be a number") }
 
 // Returns the glider with a speed just above its stall, and the tail's stops just beyond the
 // angles that it needs, which is where rounding could carry an angle past a limit.

@@ -1,4 +1,4 @@
-// Designs that the tests of several modules share.
+// Designs, and readers of a report, that the tests of several modules share.
 import format
 import ./airflow { Airflow, Attitude }
 import ./balance { Balance }
@@ -55,3 +55,21 @@ pub fn keeps_limits(glider: Design, flow: Airflow, attitude: Attitude) -> Bool {
     surface.value.section.cl_min <= load.cl.at(attitude) <= surface.value.section.cl_max
   })
 }
+
+pub fn number_after(text: Str, words: Str) -> F64 {
+  rest = text.cut_text(words).1 else panic("the report has no {words}")
+  rest.cut(' ').0.to_float() else panic("a number follows")
+}
+
+// Returns the words of each row of the trim tables.
+pub fn trim_rows(text: Str) -> List<List<Text>> {
+  var rows = List<List<Text>>()
+  for line in text.cut_text("Lift along").0.lines() {
+    words = line.words().map(word => Text(word))
+    if words.first()?.to_float() is not none { rows.push(words) }
+  }
+
+  rows
+}
+
+pub fn number(text: Str) -> F64 { text.to_float() else panic("{text} should be a number") }
