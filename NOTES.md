@@ -22,6 +22,11 @@
 ## Other rules
 - A glider that balances exactly on its neutral point is unstable. The neutral point is rounded
   forward to 0.1 mm, the safe range inward to 0.1 mm, and the stall speed up to 0.01 m/s.
+- A design's own lattice is kept only if it agrees with the fine one. Its neutral point has to be
+  within 0.5% of the mean chord, and less than the smallest margin behind. At the smallest and the
+  largest margin, its trims have to be within 0.02 in CL and 0.01 in Cm, and its stall within 2% in
+  CL, though the fine one may stall sooner in the last 1% of a half span. The masses and the speeds
+  play no part.
 - The landing approach is flown at 1/1.44 of the CL at which the glider stalls with its smallest margin.
 - The advised nose weight reaches the middle of the safe range, or just its edge if no weight reaches
   the middle. It's rounded up to 0.1 g, or to 0.01 g for a glider under 100 g and 0.001 g under 10 g.

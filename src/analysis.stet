@@ -68,6 +68,14 @@ pub fn analyze(glider: Design) -> Analysis {
     (result.as_built.verdict is :unstable) == balance.tips_back(glider.masses, result.neutral_point)
   }
 
+  claim every pivot: Mark {
+    if succeeds
+        and result.frame.flow.neutral_point() <= balance.millimeters(pivot)
+        and balance.tips_back(glider.masses, pivot) {
+      result.as_built.verdict is :unstable
+    }
+  }
+
   // The neutral point that's reported is the lattice's, rounded forward.
   claim if succeeds {
     balance.is_just_ahead_of(result.neutral_point, result.frame.flow.neutral_point())
@@ -80,6 +88,9 @@ pub fn analyze(glider: Design) -> Analysis {
   }
 
   claim if succeeds { trim.is_built_from(result.frame, glider) }
+  claim if succeeds {
+    Airframe.of(glider) is some(frame) and identical(result.frame, frame)
+  }
 
   // Every trim setting is within the limits.
   claim if succeeds { sets_only_flyable(result.as_built, result.frame) }

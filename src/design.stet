@@ -18,8 +18,9 @@ pub type MinLift = F64 where -5.0 <= it <= 0.0, "must be -5 to 0"
 pub type SectionMoment = F64 where -1.0 <= it <= 1.0, "must be -1 to 1"
 pub type SectionDrag = F64 where 0.0 < it <= 1.0, "must be above 0, and at most 1"
 
-// The lattice's memory grows as the square of its element count, and its time as the cube.
-pub type StripCount = Int where 1 <= it <= 200
+// The lattice's memory grows as the square of its element count, and its time as the cube. The
+// strips leave room for the fine lattice of a surface with the most panels.
+pub type StripCount = Int where 1 <= it <= 264
 pub type RowCount = Int where 1 <= it <= 10
 
 // Masses and their positions are exact, so that rounding never decides which side of a limit a
@@ -29,7 +30,7 @@ pub type Millimeters = Decimal(3)
 pub type Weight = Grams where 0 < it <= 1_000_000, "must be above 0, and at most 1000000"
 pub type Position = Millimeters where -100_000 <= it <= 100_000, "must be -100000 to 100000 mm"
 
-pub type Panels = List<Panel> where it.size > 0, "needs at least one panel"
+pub type Panels = List<Panel> where 1 <= it.size <= 200, "needs 1 to 200 panels"
 pub type Masses = List<Mass> where it.size > 0, "needs at least one mass"
 pub type Speeds = List<Speed> where it.size > 0, "needs at least one speed"
 

@@ -26,7 +26,7 @@ test "strips cover any surface from root to tip, with no gap" (
   rows: RowCount,
 ) {
   var panels: List<Panel> = [Panel { span: 300.0, tip_chord: 100.0 }]
-  for (span, tip_chord, dihedral) in pieces.first_items(strips - 1) {
+  for (span, tip_chord, dihedral) in pieces.first_items(min(strips, 200) - 1) {
     panels.push(Panel { span, tip_chord, dihedral })
   }
 

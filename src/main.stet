@@ -4,6 +4,7 @@ import system
 import ./analysis
 import ./balance
 import ./design
+import ./refinement
 import ./report
 
 // Finds a model glider's trim angles and safe balance range. DESIGN is a JSON file that describes
@@ -15,13 +16,23 @@ Options is cli.Cli { file as "DESIGN" }
 fn report_on(source: Str) -> Text {
   claim if succeeds
       and design.parse(source) returns glider
-      and analysis.analyze(glider) returns found
+      and analysis.analyze(refinement.fine_enough(glider)) returns found
       and balance.tips_back(glider.masses, found.neutral_point) {
     result.contains("UNSTABLE")
   }
 
+  // No lattice that a design can ask for hides it.
+  claim every pivot: balance.Mark {
+    if succeeds
+        and design.parse(source) returns glider
+        and refinement.is_behind_fine_neutral_point(glider, pivot)
+        and balance.tips_back(glider.masses, pivot) {
+      result.contains("UNSTABLE")
+    }
+  }
+
   glider = design.parse(source)
-  report.render(glider, analysis.analyze(glider))
+  report.render(glider, analysis.analyze(refinement.fine_enough(glider)))
 }
 
 fn report_error(exit_code: u8, message: Str) -> u8 {

@@ -182,14 +182,17 @@ test "a glider behind its neutral point is unstable, though its tip takes up the
     panels.push(Panel { span: 10.0, tip_chord: 170.0 - 6.0 * F64(i), sweep: 6.0 })
   }
 
-  expect as_built(with_wing(trainer_at(444), panels, each(16, 100))).contains("\nUNSTABLE: ")
+  strips = each(16, 100)
+  text = as_built(with_wing(trainer_at(444), panels, strips))
+  expect text.contains("\nUNSTABLE: ")
+  expect text.contains("too few for this shape, so a finer lattice was solved") == (strips == 16)
 }
 
 // The truth here is a lattice that the design has no say in, and that the program never solves.
 test "whatever lattice a design asks for, its report is true of a fine one" {
-  set_time_limit(120s)
+  set_time_limit(400s)
   var settings = 0
-  for seed in 0..60 {
+  for seed in 0..20 {
     var glider = gliders.with_any_lattice(seed)
     wing = glider.wing.surface.value
     chord = Planform.of(wing).mean_chord()

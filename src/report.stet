@@ -27,7 +27,7 @@ pub fn render(glider: Design, found: Analysis) -> Text {
 
   var sections: List<Text> = [
     "{printf.replace_control_chars(glider.name)}\n",
-    surfaces(found),
+    surfaces(found) + refinement_note(glider, found),
     "Neutral point: x = {found.neutral_point} mm\n{range_text(found)}\n",
     flight_text("As built", found.as_built, found),
     nose_weight_text(glider, found),
@@ -49,6 +49,13 @@ fn surfaces(found: Analysis) -> Text {
   ]
   rows = found.frame.flow.surfaces.map(surface => surface_row(surface, found.outline(surface.part)))
   unicode.format_table([header] + rows, [:left, :right, :right, :right, :right, :right])
+}
+
+fn refinement_note(glider: Design, found: Analysis) -> Str {
+  asked = [glider.wing.surface.value, glider.tail.surface.value].sum(it => it.strips * it.rows)
+  solved = found.frame.flow.surfaces.sum(surface => surface.lattice.right_half.size)
+  if solved <= asked { return "" }
+  "The design's strips and rows are too few for this shape, so a finer lattice was solved.\n"
 }
 
 fn surface_row(surface: Mounted, outline: Planform) -> List<Text> {

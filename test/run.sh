@@ -6,9 +6,9 @@ trainer="$(dirname "$0")/../examples/trainer.json"
 neutral_point() { sed -n 's/^Neutral point: x = \(.*\) mm$/\1/p' "$1"; }
 
 "$PROGRAM" "$trainer" > usual
-sed 's/"root_chord"/"strips": 200, "rows": 10, &/' "$trainer" > finest.json
+sed 's/"root_chord"/"strips": 264, "rows": 10, &/' "$trainer" > finest.json
 "$PROGRAM" finest.json > finest
-[ "$(grep -c ' 2000 + 2000$' finest)" = 2 ]
+[ "$(grep -c ' 2640 + 2640$' finest)" = 2 ]
 
 # The usual lattice is within half a millimeter of the finest.
 awk -v a="$(neutral_point usual)" -v b="$(neutral_point finest)" \
