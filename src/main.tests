@@ -221,3 +221,19 @@ test "whatever lattice a design asks for, its report is true of a fine one" {
 
   expect settings > 500
 }
+
+test "a wing that only lifts enough when it's flown backward gets no setting, and isn't safe" {
+  var glider = with_wing(trainer_at(249), [Panel { span: 20.0, tip_chord: 230.0 }])
+  stub = Surface { ..samples.rectangle(15.0, 100.0), x: 1020.0, z: 40.0 }
+  glider.tail = design.Tail {
+    surface: format.Flat(stub),
+    travel: design.Travel { min: -45.0, max: 45.0 },
+  }
+
+  glider.masses[0].grams = 20
+  glider.speeds = [5.0, 6.0]
+
+  text = as_built(glider)
+  expect trim_rows(text).map(row => row[1]) == ["-", "-"]
+  expect text.contains("\nNOT SAFE: ")
+}
