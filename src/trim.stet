@@ -83,11 +83,14 @@ pub type Obstacle = above_cl_max(Part) | below_cl_min(Part) | out_of_travel | fa
 
 pub type Trim = set(Glide) | refused(Obstacle)
 
-// No strip is past its section's lift limits, and the tail is within its travel.
+// No strip is past its section's lift limits, the tail is within its travel, and the body points
+// more along the flight path than across it.
 pub spec fn is_flyable(frame: Airframe, attitude: Attitude) -> Bool {
-  frame.travel.min <= attitude.tail <= frame.travel.max and every load in frame.flow.loads {
-    load.section.cl_min <= load.cl.at(attitude) <= load.section.cl_max
-  }
+  -45.0 <= attitude.body <= 45.0
+    and frame.travel.min <= attitude.tail <= frame.travel.max
+    and every load in frame.flow.loads {
+      load.section.cl_min <= load.cl.at(attitude) <= load.section.cl_max
+    }
 }
 
 // The attitude really breaks the limit that the obstacle names.
