@@ -6,6 +6,9 @@
 - **What makes a balance point safe?** SPEC.md doesn't say. Here it needs a static margin of 5% to
   20% of the wing's mean chord, which a design may change, and a tail that can hold a landing
   approach at about 1.2 times the stall speed.
+- **How steep may the body be?** SPEC.md gives no limit, but the small-angle model would fly a stubby
+  wing backward. So a setting or a landing approach needs a body angle within 45°. A lower limit, such
+  as 20°, would refuse the rough settings too, and the slow glides of some very short wings.
 - **Does an unstable glider get trim settings?** It has angles at which the forces cancel, but it
   won't stay at them. So it gets none, and the report trims it with its nose weight in place.
 
@@ -34,10 +37,10 @@
 - No nose weight is given if `nose_weight_x` isn't ahead of both the balance point and the safe range's
   aft end, or if no whole number of milligrams lands in the range. The report says which.
 - A glider with no safe range gets no nose weight, and is told why it has no range.
-- A setting's angles have two decimal places, or as many more as keep them within the tail's travel
-  and the lift limits as they're printed. A listed speed is never rounded.
+- A setting's angles have two decimal places, or as many more as keep them within their limits and
+  the lift limits as they're printed. A listed speed is never rounded.
 - A speed that a vertical dive wouldn't reach gets no trim setting.
-- The stall speed ignores the tail's travel, and the report says if the tail can't hold it. A stall
+- The stall speed ignores the limits on the angles, and the report says if it breaks one. A stall
   that begins beyond 60% of the wing's half span is called a tip stall.
 - The chart of lift is for the glider with its nose weight in place, at the listed speed with the best
   glide ratio. There's none for a glider that stays unstable, or that's stalled at every speed.

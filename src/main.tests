@@ -68,6 +68,7 @@ test "the report warns of a tip stall, and of a stall that the tail can't reach"
     usual = run_command("trainer.json").stdout
     expect usual.contains("\nStall begins at ")
     expect not usual.contains("tip stall") and not usual.contains("doesn't reach")
+    expect not usual.contains("steeper")
 
     write_file("wash-in.json", trainer_with(`"twist": -1.5`, `"twist": 8`))
     expect run_command("wash-in.json").stdout.contains("That's a tip stall")
@@ -236,4 +237,6 @@ test "a wing that only lifts enough when it's flown backward gets no setting, an
   text = as_built(glider)
   expect trim_rows(text).map(row => row[1]) == ["-", "-"]
   expect text.contains("\nNOT SAFE: ")
+  expect text.contains("a landing approach can't be trimmed: body steeper than 45°")
+  expect text.contains("That speed needs a body steeper than 45°, so don't trust it.")
 }

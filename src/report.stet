@@ -174,6 +174,7 @@ fn explain(obstacle: Obstacle) -> Text {
     :above_cl_max(part) => "{part.name} past its cl_max"
     :below_cl_min(part) => "{part.name} past its cl_min"
     :out_of_travel => "tail out of travel"
+    :too_steep => "body steeper than {trim.steepest_body}°"
     :faster_than_dive => "faster than a vertical dive"
   }
 }
@@ -194,6 +195,10 @@ fn stall_text(slowest: Stall?, found: Analysis) -> Text {
 
   if not found.frame.can_reach(stall.glide.attitude.tail) {
     text.add("The tail's travel doesn't reach the angle that holds that speed.\n")
+  }
+
+  if trim.is_too_steep(stall.glide.attitude) {
+    text.add("That speed needs a {explain(:too_steep)}, so don't trust it.\n")
   }
 
   text

@@ -302,6 +302,7 @@ test explain {
   :above_cl_max(:tail) => "tail past its cl_max"
   :below_cl_min(:wing) => "wing past its cl_min"
   :out_of_travel       => "tail out of travel"
+  :too_steep           => "body steeper than 45°"
   :faster_than_dive    => "faster than a vertical dive"
 }
 

@@ -1,10 +1,10 @@
 // Finds the balance points at which a glider is safe to fly: stable by the builder's margins, and
-// able to hold a landing approach within the tail's travel and the sections' lift limits.
+// able to hold a landing approach within the limits on a trim setting.
 import ./balance { Mark, Range, hair }
 import ./design { Margins }
 import ./interval { Interval }
 import ./stall
-import ./trim { Airframe, Obstacle }
+import ./trim { Airframe, Obstacle, steepest_body }
 
 // An approach is flown at this multiple of the stall speed at the smallest margin.
 const approach_factor = 1.2
@@ -54,7 +54,9 @@ pub fn find(frame: Airframe, neutral_point: Mark, mean_chord: F64, margins: Marg
 fn where_trimmable(frame: Airframe, lift: F64) -> Interval {
   at_zero = frame.attitude(0.0, lift)
   at_one = frame.attitude(1.0, lift)
-  var points = interval.where_between(at_zero.tail, at_one.tail, frame.travel.min, frame.travel.max)
+  reached = interval.where_between(at_zero.tail, at_one.tail, frame.travel.min, frame.travel.max)
+  shallow = interval.where_between(at_zero.body, at_one.body, -steepest_body, steepest_body)
+  var points = reached.intersection(shallow)
   for load in frame.flow.loads {
     points = points.intersection(stall.where_unstalled(load, at_zero, at_one))
   }

@@ -5,6 +5,10 @@ import ./design { Design, Travel }
 
 const newtons_per_milligram = 9.80665e-6
 
+// In degrees. The lattice's lift grows with the body's angle without end, and a real wing's
+// doesn't.
+pub const steepest_body = 45.0
+
 // All that decides how a glider flies, apart from its masses.
 pub data Airframe { flow: Airflow, travel: Travel, air_density: F64 }
 
@@ -79,7 +83,12 @@ fn Airframe.glide_at_speed(self, balance: Balance, speed: F64) -> Glide? {
 }
 
 // Why a speed gets no trim setting.
-pub type Obstacle = above_cl_max(Part) | below_cl_min(Part) | out_of_travel | faster_than_dive
+pub type Obstacle =
+  | above_cl_max(Part)
+  | below_cl_min(Part)
+  | out_of_travel
+  | too_steep
+  | faster_than_dive
 
 pub type Trim = set(Glide) | refused(Obstacle)
 
@@ -103,6 +112,7 @@ pub spec fn runs_into(frame: Airframe, attitude: Attitude, obstacle: Obstacle) -
       load.part == part and load.cl.at(attitude) < load.section.cl_min
     }
     :out_of_travel => not (frame.travel.min <= attitude.tail <= frame.travel.max)
+    :too_steep => not (-45.0 <= attitude.body <= 45.0)
     :faster_than_dive => false
   }
 }
@@ -132,7 +142,12 @@ pub fn Airframe.obstacle(self, attitude: Attitude) -> Obstacle? {
     if lift_obstacle(load, attitude) is some(obstacle) { return obstacle }
   }
 
-  if @can_reach(attitude.tail) { none } else { :out_of_travel }
+  if not @can_reach(attitude.tail) { return :out_of_travel }
+  if is_too_steep(attitude) { :too_steep } else { none }
+}
+
+pub fn is_too_steep(attitude: Attitude) -> Bool {
+  not (-steepest_body <= attitude.body <= steepest_body)
 }
 
 pub fn Airframe.can_reach(self, tail_angle: F64) -> Bool {
