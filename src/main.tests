@@ -240,3 +240,9 @@ test "a wing that only lifts enough when it's flown backward gets no setting, an
   expect text.contains("a landing approach can't be trimmed: body steeper than 45°")
   expect text.contains("That speed needs a body steeper than 45°, so don't trust it.")
 }
+
+test "a glider that's called stable isn't said to balance on its neutral point" {
+  text = as_built(trainer_at(373.06))
+  expect text.contains("Neutral point: x = 373.1 mm") and text.contains("it's stable")
+  expect number_after(text, "balancing at x = ") < 373.1
+}
