@@ -278,6 +278,34 @@ test "the label and the nose weights agree with the range that's printed" {
   expect labels.size == 5
 }
 
+test "a label follows from the printed numbers alone, however close the glider is to a limit" {
+  var glider = coarse_trainer()
+  found = analysis.analyze(glider)
+  :found(range) = found.safe else panic("it has one")
+  limit = each(range.forward, range.aft, found.neutral_point).units * 100
+  place = limit + each(-100, -51, -50, -49, -1, 0, 1, 49, 50, 51, 100)
+
+  // The speck moves the balance point by far less than a micrometer.
+  glider.masses = [
+    Mass { name: "all", grams: 660, x: design.Millimeters.units(place) },
+    Mass { name: "speck", grams: 0.001, x: design.Millimeters.units(place + each(-1, 0, 1)) },
+  ]
+
+  text = render(glider, analysis.analyze(glider))
+  center = number_after(text, "balancing at x = ")
+  expect center.is_near(center_with(glider, 0.0), 0.0501)
+  expect first_label(text)
+    == if center >= number_after(text, "Neutral point: x = ") {
+      "UNSTABLE"
+    } else if center > number_after(text, " to ") {
+      "TAIL-HEAVY"
+    } else if center < number_after(text, "Safe balance range: x = ") {
+      "NOSE-HEAVY"
+    } else {
+      "SAFE"
+    }
+}
+
 // Each weight is the first step of the scale that reaches its aim.
 fn expect_cure(glider: Design, advice: Str, forward: F64, aft: F64) {
   (action, sign) = if advice.starts_with("add ") { ("add ", 1.0) } else { ("take out ", -1.0) }
