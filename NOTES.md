@@ -25,6 +25,8 @@
 ## Other rules
 - A glider that balances exactly on its neutral point is unstable. The neutral point is rounded
   forward to 0.1 mm, the safe range inward to 0.1 mm, and the stall speed up to 0.01 m/s.
+- A balance point is printed to 0.1 mm, or to 0.001 mm where that would put it on the neutral point
+  or on an end of the safe range.
 - A design's own lattice is kept only if it agrees with the fine one. Its neutral point has to be
   within 0.5% of the mean chord, and less than the smallest margin behind. At the smallest and the
   largest margin, its trims have to be within 0.02 in CL and 0.01 in Cm, and its stall within 2% in

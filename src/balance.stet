@@ -1,6 +1,6 @@
 // Where a glider balances, and whether it's stable there. All of this is exact, in milligrams and
 // micrometers.
-import ./design { Grams, Mass, Offset }
+import ./design { Grams, Mass, Millimeters, Offset }
 
 // A place along the body that the report names, in millimeters. What's printed is what's compared.
 pub type Tenths = Decimal(1)
@@ -71,8 +71,25 @@ pub fn Balance.of(masses: [Mass]) -> Balance? {
 
 pub fn Balance.grams(self) -> Grams { Grams.units(@milligrams) }
 
-// In millimeters. This is rounded, so it's for the report and the trim, and decides no label.
+// In millimeters. This is rounded, so it's for the margin and the trim, and decides no label.
 pub fn Balance.center(self) -> F64 { F64(@moment) / F64(@milligrams) / 1000.0 }
+
+// Returns the center to the nearest 0.1 mm. If that's one of the limits, it's to 0.001 mm instead,
+// and rounded away from that limit.
+pub fn Balance.center_among(self, limits: [Mark]) -> Millimeters {
+  claim every limit in limits {
+    (result.units > micrometers(limit)) == @is_behind(limit)
+      and (result.units < micrometers(limit)) == @is_ahead_of(limit)
+  }
+
+  nearest = 100 * (@moment + 50 * @milligrams).floor_div(100 * @milligrams)
+  if not limits.any(limit => micrometers(limit) == nearest) { return Millimeters.units(nearest) }
+
+  is_aft = @moment > nearest * @milligrams
+  Millimeters.units(
+    if is_aft { @moment.ceil_div(@milligrams) } else { @moment.floor_div(@milligrams) }
+  )
+}
 
 pub fn Balance.is_behind(self, mark: Mark) -> Bool { @moment > micrometers(mark) * @milligrams }
 

@@ -3,7 +3,7 @@ import printf
 import unicode
 import ./airflow { Mounted }
 import ./analysis { Analysis, Flight, SpeedTrim, Stall, Verdict }
-import ./balance
+import ./balance { Mark }
 import ./design { Design, Grams }
 import ./nose_weight
 import ./numbers { fixed, unrounded }
@@ -123,9 +123,11 @@ fn nose_weight_text(glider: Design, found: Analysis) -> Text {
 fn flight_text(title: Str, flight: Flight, found: Analysis) -> Text {
   claim if flight.verdict is :unstable { result.contains("UNSTABLE") }
 
-  center = flight.balance.center()
-  var text = "{title}: {grams(flight.balance.grams())}, balancing at x = {fixed(center, 1)} mm, "
-  text.add("static margin {margin(found, center)}\n{label(flight.verdict)}\n")
+  var limits: List<Mark> = [found.neutral_point]
+  if found.safe is :found(range) { limits += [range.forward, range.aft] }
+  place = unrounded(F64(flight.balance.center_among(limits)), 1)
+  var text = "{title}: {grams(flight.balance.grams())}, balancing at x = {place} mm, "
+  text.add("static margin {margin(found, flight.balance.center())}\n{label(flight.verdict)}\n")
   if flight.verdict is :unstable { return text }
   "{text}\n{trim_table(found.frame, flight.trims)}\n{stall_text(flight.stall, found)}"
 }
