@@ -246,3 +246,22 @@ test "a glider that's called stable isn't said to balance on its neutral point" 
   expect text.contains("Neutral point: x = 373.1 mm") and text.contains("it's stable")
   expect number_after(text, "balancing at x = ") < 373.1
 }
+
+test "a glider that gets a setting within its margins isn't said to be stalled at all of them" {
+  var glider = trainer_at(335)
+  glider.wing.surface.value.section.cl_min = 0.0
+  glider.wing.surface.value.section.cm = 0.05
+  glider.wing.surface.value.panels[1].twist = -4.0
+  glider.tail.surface.value.section.cl_max = 0.2
+
+  text = as_built(glider)
+  expect text.contains("static margin 18.3%") and text.contains("\n     8.00    0.42    3.60 ")
+  expect not text.contains("since part of the wing or the tail is stalled at every speed")
+}
+
+test "the report doesn't deny that a weight would reach the safe range, where one would" {
+  glider = Design { ..trainer_at(320), nose_weight_x: 900 }
+  lead = Mass { name: "lead", grams: 30, x: 900 }
+  expect as_built(Design { ..glider, masses: glider.masses + [lead] }).contains("\nSAFE: ")
+  expect not report_on(json.encode(glider)).contains("too far aft for a weight to reach")
+}
