@@ -326,6 +326,62 @@ fn expect_cure(glider: Design, advice: Str, forward: F64, aft: F64) {
   expect sign * (center_with(glider, advised - step) - middle) > -0.051
 }
 
+// Whether some speed leaves every strip within its limits, at this static margin.
+fn flies_at(found: Analysis, margin: F64) -> Bool {
+  center = F64(found.neutral_point) - found.wing.mean_chord() * margin / 100.0
+  List.filled_by(200, i => found.frame.attitude(center, 0.01 * F64(i + 1))).any(attitude => {
+    found.frame.obstacle(attitude) is not some(:above_cl_max(_) | :below_cl_min(_))
+  })
+}
+
+test "a glider is stalled at every speed, at each margin where the report says so" {
+  var stalled = 0, flies_further_forward = 0
+  for_many_gliders(drawn => {
+    var glider = copy drawn
+    glider.wing.surface.value.section.cl_min = 0.0
+    glider.wing.surface.value.section.cm += 0.1
+    glider.tail.surface.value.section.cl_max *= 0.3
+    found = analysis.analyze(glider)
+    reason = range_text(found)
+    if not reason.contains("stalled at every speed") { return }
+
+    stalled += 1
+    expect not flies_at(found, glider.static_margin.min)
+    if flies_at(found, glider.static_margin.max) {
+      expect reason.contains("at the smallest margin")
+      flies_further_forward += 1
+    }
+  })
+
+  expect stalled > 20 and flies_further_forward > 5
+}
+
+test "a weight that would reach the range is only withheld by a rule that the report names" {
+  var withheld = 0
+  for_many_gliders(drawn => {
+    found = analysis.analyze(drawn)
+    :found(range) = found.safe else return
+    center = center_with(drawn, 0.0)
+    grams = F64(found.as_built.balance.grams())
+    for place in [-5.0, -0.1, 0.1, 5.0].map(chords => center + chords * found.wing.mean_chord()) {
+      nose_weight_x = design.Millimeters.from_float(place, :half_even) else panic("it's finite")
+      glider = Design { ..drawn, nose_weight_x }
+      advice = nose_weight_text(glider, analysis.analyze(glider))
+      is_curable = List.filled_by(400, i => grams * (1.01.powi(i - 200) - 1.0)).any(added => {
+        F64(range.forward) <= center_with(glider, added) <= F64(range.aft)
+      })
+
+      if is_curable and not advice.contains("SAFE") and not advice.contains("none is needed") {
+        expect advice.contains("has to be ahead of the balance point and the safe range's aft end")
+        expect place >= min(center, F64(range.aft))
+        withheld += 1
+      }
+    }
+  })
+
+  expect withheld > 50
+}
+
 test explain {
   :above_cl_max(:tail) => "tail past its cl_max"
   :below_cl_min(:wing) => "wing past its cl_min"
