@@ -53,8 +53,7 @@ pub fn to_reach(before: Balance, nose: Position, range: Range) -> Change? {
   try_change(before, nose, range, rounded) else try_change(before, nose, range, least)
 }
 
-// Weight at the nose can only move the balance if the nose is ahead of it, and only as far forward
-// as the nose itself.
+// Weight only moves the balance forward if it's put ahead of it, and only as far as its own place.
 pub fn is_too_far_aft(before: Balance, nose: Position, range: Range) -> Bool {
   nose.units >= balance.micrometers(range.aft) or nose.units * before.milligrams >= before.moment
 }

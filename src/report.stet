@@ -86,7 +86,8 @@ fn range_text(found: Analysis) -> Text {
 
 fn explain_lack(lack: Lack) -> Text {
   match lack {
-    :always_stalled => "part of the wing or the tail is stalled at every speed"
+    :always_stalled =>
+      "at the smallest margin, part of the wing or the tail is stalled at every speed"
     :no_approach(obstacle) => "a landing approach can't be trimmed: {explain(obstacle)}"
     :too_narrow => "its limits are less than 0.1 mm apart"
   }
@@ -104,7 +105,7 @@ fn nose_weight_text(glider: Design, found: Analysis) -> Text {
     :cannot_help => {
       :found(range) = found.safe else return "Nose weight: none helps without a safe range.\n"
       if nose_weight.is_too_far_aft(found.as_built.balance, glider.nose_weight_x, range) {
-        "Nose weight: {place} is too far aft for a weight to reach the safe range.\n"
+        "Nose weight: {place} is too far aft. It has to be ahead of the balance point and the safe range's aft end.\n"
       } else {
         "Nose weight: none at {place} lands in the safe range, in steps of 0.001 g up to a tonne in all.\n"
       }

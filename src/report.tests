@@ -340,7 +340,8 @@ test "a glider is stalled at every speed, at each margin where the report says s
     var glider = copy drawn
     glider.wing.surface.value.section.cl_min = 0.0
     glider.wing.surface.value.section.cm += 0.1
-    glider.tail.surface.value.section.cl_max *= 0.3
+    glider.tail.surface.value.section.cl_max *= 0.15
+    glider.static_margin = design.Margins { min: 1.0, max: 40.0 }
     found = analysis.analyze(glider)
     reason = range_text(found)
     if not reason.contains("stalled at every speed") { return }
@@ -391,7 +392,7 @@ test explain {
 }
 
 test explain_lack {
-  :always_stalled              => "part of the wing or the tail is stalled at every speed"
+  :always_stalled              => "at the smallest margin, part of the wing or the tail is stalled at every speed"
   :no_approach(:out_of_travel) => "a landing approach can't be trimmed: tail out of travel"
   :too_narrow                  => "its limits are less than 0.1 mm apart"
 }

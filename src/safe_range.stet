@@ -9,7 +9,7 @@ import ./trim { Airframe, Obstacle, steepest_body }
 // An approach is flown at this multiple of the stall speed at the smallest margin.
 const approach_factor = 1.2
 
-// Why no balance point is safe.
+// Why no balance point is safe. The stall and the obstacle are those at the smallest margin.
 pub type Lack = always_stalled | no_approach(Obstacle) | too_narrow
 
 pub type SafeRange = found(Range) | lacking(Lack)
