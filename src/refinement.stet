@@ -63,7 +63,11 @@ pub fn fine_enough(glider: Design) -> Design {
 }
 
 // Returns the design with the fine lattice, or its own wherever that's finer.
-pub fn refined(take glider: Design) -> Design {
+fn refined(take glider: Design) -> Design {
+  claim every surface in [result.wing.surface.value, result.tail.surface.value] {
+    surface.strips >= 64 + surface.panels.size and surface.rows >= 6
+  }
+
   glider.wing.surface = format.Flat(refined_surface(glider.wing.surface.value))
   glider.tail.surface = format.Flat(refined_surface(glider.tail.surface.value))
   glider
