@@ -5,7 +5,18 @@
   elevator. So the whole tail pitches, as an all-moving tail or a shimmed one does.
 - **What makes a balance point safe?** SPEC.md doesn't say. Here it needs a static margin of 5% to
   20% of the wing's mean chord, which a design may change, and a tail that can hold a landing
-  approach at about 1.2 times the stall speed.
+  approach at about 1.2 times the stall speed. That's the stall speed at the smallest margin, so a
+  glider that can't fly there gets no range, even if it flies further forward. Each point could be
+  judged by its own stall instead, but the safe points might then not be one range.
+- **Is a canard safe if its wing stalls first?** It would pitch up into a deeper stall. The report
+  names the surface that stalls first, and may still say SAFE. It could warn, or cut the range there.
+- **Does a pointed tip's last sliver count as a stall?** Every strip counts, and on a tip chord of a
+  millimeter or so the last one's cl grows with the number of strips. So an elliptic wing can be told
+  a stall speed that's far too high. Leaving out the last 1% of the span would lessen that, and would
+  loosen rule 2.
+- **What if there's no nose weight to take out?** A nose-heavy glider is told what to take out at
+  `nose_weight_x`, whether or not that much is there, and is trimmed and charted without it. It could
+  be told to move its masses aft instead, and be charted as built.
 - **How steep may the body be?** SPEC.md gives no limit, but the small-angle model would fly a stubby
   wing backward. So a setting or a landing approach needs a body angle within 45°. A lower limit, such
   as 20°, would refuse the rough settings too, and the slow glides of some very short wings.
@@ -35,12 +46,11 @@
 - The landing approach is flown at 1/1.44 of the CL at which the glider stalls with its smallest margin.
 - The advised nose weight reaches the middle of the safe range, or just its edge if no weight reaches
   the middle. It's rounded up to 0.1 g, or to 0.01 g for a glider under 100 g and 0.001 g under 10 g.
-- A nose-heavy glider is told what to take out at `nose_weight_x`, whether or not that much is there.
 - No nose weight is given if `nose_weight_x` isn't ahead of both the balance point and the safe range's
   aft end, or if no whole number of milligrams lands in the range. The report says which.
 - A glider with no safe range gets no nose weight, and is told why it has no range.
-- A setting's angles have two decimal places, or as many more as keep them within their limits and
-  the lift limits as they're printed. A listed speed is never rounded.
+- A setting's angles have two decimal places, or as many more as keep them within the tail's travel,
+  45° for the body and the lift limits, as they're printed. A listed speed is never rounded.
 - A speed that a vertical dive wouldn't reach gets no trim setting.
 - The stall speed ignores the limits on the angles, and the report says if it breaks one. A stall
   that begins beyond 60% of the wing's half span is called a tip stall.
@@ -48,4 +58,4 @@
   glide ratio. There's none for a glider that stays unstable, or that's stalled at every speed.
 - A design is refused if its wing and tail overlap as seen from above, or it has an unknown field.
 - So is one with a number far outside any model's, such as a length over 100 m or a total mass over a
-  tonne. The message gives the range.
+  tonne. The message gives the range. So is a shape for which the fine lattice has no solution.
