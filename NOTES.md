@@ -1,13 +1,6 @@
 # Notes
 
 ## Open questions
-- **What is the tail angle?** SPEC.md speaks of tail angles and the tail's travel, and of no
-  elevator. So the whole tail pitches, as an all-moving tail or a shimmed one does.
-- **What makes a balance point safe?** SPEC.md doesn't say. Here it needs a static margin of 5% to
-  20% of the wing's mean chord, which a design may change, and a tail that can hold a landing
-  approach at about 1.2 times the stall speed. That's the stall speed at the smallest margin, so a
-  glider that can't fly there gets no range, even if it flies further forward. Each point could be
-  judged by its own stall instead, but the safe points might then not be one range.
 - **Is a canard safe if its wing stalls first?** It would pitch up into a deeper stall. The report
   names the surface that stalls first, and may still say SAFE. It could warn, or cut the range there.
 - **Does a pointed tip's last sliver count as a stall?** Every strip counts, and on a tip chord of a
@@ -17,11 +10,6 @@
 - **What if there's no nose weight to take out?** A nose-heavy glider is told what to take out at
   `nose_weight_x`, whether or not that much is there, and is trimmed and charted without it. It could
   be told to move its masses aft instead, and be charted as built.
-- **How steep may the body be?** SPEC.md gives no limit, but the small-angle model would fly a stubby
-  wing backward. So a setting or a landing approach needs a body angle within 45°. A lower limit, such
-  as 20°, would refuse the rough settings too, and the slow glides of some very short wings.
-- **Does an unstable glider get trim settings?** It has angles at which the forces cancel, but it
-  won't stay at them. So it gets none, and the report trims it with its nose weight in place.
 
 ## Rules that must always hold
 1. A glider that balances behind its neutral point is always labeled unstable.
@@ -44,6 +32,7 @@
   CL, though the fine one may stall sooner in the last 1% of a half span. The masses and the speeds
   play no part.
 - The landing approach is flown at 1/1.44 of the CL at which the glider stalls with its smallest margin.
+  So a glider that can't fly there gets no safe range, even if it flies further forward.
 - The advised nose weight reaches the middle of the safe range, or just its edge if no weight reaches
   the middle. It's rounded up to 0.1 g, or to 0.01 g for a glider under 100 g and 0.001 g under 10 g.
 - No nose weight is given if `nose_weight_x` isn't ahead of both the balance point and the safe range's
