@@ -265,3 +265,47 @@ test "the report doesn't deny that a weight would reach the safe range, where on
   expect as_built(Design { ..glider, masses: glider.masses + [lead] }).contains("\nSAFE: ")
   expect not report_on(json.encode(glider)).contains("too far aft for a weight to reach")
 }
+
+// Returns the report from its line on nose weight to its end.
+fn advice_for(glider: Design) -> Text {
+  report_on(json.encode(glider)).cut_text("Nose weight: ").1 else panic("it's always there")
+}
+
+fn lead_at(x: Position, grams: design.Weight) -> Mass { Mass { name: "lead", grams, x } }
+
+fn trainer_carrying(battery: design.Weight, lead: [Mass]) -> Design {
+  var glider = design.parse(trainer_with(`"grams": 62`, "\"grams\": {battery}"))
+  glider.masses.extend(lead)
+  glider
+}
+
+test "a glider with nothing at its nose is told to move its balance, and is charted as built" {
+  lines = advice_for(trainer_carrying(200, [])).lines()
+  expect lines[..3].join("\n") == """
+    only 0 g is listed at x = 35 mm, and 39.6 g would have to come out. Or move the balance point 14.7 mm aft.
+
+    Lift along the span at 6.00 m/s, the best glide of those speeds
+    """
+  expect lines[6].starts_with("   48.5     229.1     4.954  0.981     1.150 ")
+}
+
+test "the masses at the nose count together toward what can come out" {
+  advice = advice_for(trainer_carrying(62, [lead_at(35, 60), lead_at(35, 60)]))
+  expect advice.starts_with("""
+    take out 75 g at x = 35 mm. The least that reaches the safe range is 37.9 g.
+
+    With that change: 705 g, balancing at x = 347.0 mm, static margin 12.5%
+    SAFE: it balances within its safe range.
+    """)
+}
+
+test "if what's at exactly the nose only just reaches the safe range, all of it comes out" {
+  advice = advice_for(trainer_carrying(120, [lead_at(35, 45.25), lead_at(36, 30)]))
+  expect advice.starts_with("""
+    take out 45.25 g at x = 35 mm. The least that reaches the safe range is 44.2 g.
+
+    With that change: 748 g, balancing at x = 331.8 mm, static margin 19.8%
+    SAFE: it balances within its safe range.
+    """)
+  expect advice.contains("\n     5.50    7.05   -3.44  0.975      0.30         18.3\n")
+}
