@@ -63,6 +63,12 @@ spec fn cures(correction: Correction, built: Balance, nose: Position, range: Ran
     and nose_weight.is_with(correction.flight.balance, built, nose, correction.advised.units)
 }
 
+// Whether the design lists at least this many milligrams at the place for nose weight.
+spec fn can_spare(glider: Design, milligrams: Int) -> Bool {
+  milligrams
+    <= glider.masses.sum(mass => if mass.x == glider.nose_weight_x { mass.grams.units } else { 0 })
+}
+
 pub fn analyze(glider: Design) -> Analysis {
   claim if succeeds {
     (result.as_built.verdict is :unstable) == balance.tips_back(glider.masses, result.neutral_point)
@@ -110,6 +116,11 @@ pub fn analyze(glider: Design) -> Analysis {
     result.safe is :found(range)
       and cures(correction, result.as_built.balance, glider.nose_weight_x, range)
       and correction.flight.verdict is :safe
+  }
+
+  // Neither takes out more than is there.
+  claim if succeeds and result.nose_weight is :change(correction) {
+    can_spare(glider, -correction.advised.units) and can_spare(glider, -correction.least.units)
   }
 
   // If some weight would do it, the glider is given one.
