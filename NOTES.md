@@ -7,9 +7,6 @@
   millimeter or so the last one's cl grows with the number of strips. So an elliptic wing can be told
   a stall speed that's far too high. Leaving out the last 1% of the span would lessen that, and would
   loosen rule 2.
-- **What if there's no nose weight to take out?** A nose-heavy glider is told what to take out at
-  `nose_weight_x`, whether or not that much is there, and is trimmed and charted without it. It could
-  be told to move its masses aft instead, and be charted as built.
 
 ## Rules that must always hold
 1. A glider that balances behind its neutral point is always labeled unstable.
@@ -18,8 +15,10 @@
 3. A trim setting holds a steady glide: the air carries the weight, and the nose stays where it is.
 4. The left and right halves of a surface have exactly as many elements as each other.
 5. Every point of the safe balance range is ahead of the neutral point.
-6. If I add the nose weight that I'm told to, my glider balances in the safe range.
+6. If I make the change of nose weight that I'm told to, my glider balances in the safe range. If the
+   place is ahead of the range, and taking out some of what's there would do that, I'm told how much.
 7. The lift and the neutral point agree with published lifting-surface results.
+8. I'm never told to take out more than my design lists at the place for nose weight.
 
 ## Other rules
 - A glider that balances exactly on its neutral point is unstable. The neutral point is rounded
@@ -35,6 +34,11 @@
   So a glider that can't fly there gets no safe range, even if it flies further forward.
 - The advised nose weight reaches the middle of the safe range, or just its edge if no weight reaches
   the middle. It's rounded up to 0.1 g, or to 0.01 g for a glider under 100 g and 0.001 g under 10 g.
+- What can come out is the sum of the masses at exactly `nose_weight_x`. If that's less than the advice
+  would be, but reaches the safe range, all of it is advised, unrounded, and the least is no more than it.
+- If it doesn't reach the range, the report gives that sum, the least that would have to come out, and
+  the distance from the exact balance point to the range's forward end, rounded up to 0.1 mm. There are
+  then no second trims, and the chart is of the glider as built.
 - No nose weight is given if `nose_weight_x` isn't ahead of both the balance point and the safe range's
   aft end, or if no whole number of milligrams lands in the range. The report says which.
 - A glider with no safe range gets no nose weight, and is told why it has no range.

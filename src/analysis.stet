@@ -1,6 +1,6 @@
 // Works out all that the report says about a design.
 import ./airflow { Part, StripLoad }
-import ./balance { Balance, Mark, Range }
+import ./balance { Balance, Mark, Range, Tenths }
 import ./design { Design, Grams, Position, Refusal, Speed }
 import ./nose_weight
 import ./planform { Planform }
@@ -19,10 +19,14 @@ pub data Stall { glide: Glide, load: StripLoad }
 pub data Flight { balance: Balance, verdict: Verdict, trims: List<SpeedTrim>, stall: Stall? }
 
 // A change of nose weight, which is negative if weight comes out. `least` reaches the safe range.
-// `advised` reaches its middle if a weight can, and `flight` is with that one in place.
+// `advised` reaches its middle if that's practical, and `flight` is with that one in place.
 pub data Correction { least: Grams, advised: Grams, flight: Flight }
 
-pub type NoseWeight = not_needed | change(Correction) | cannot_help
+// `needed` would have to come out of the nose, where the design has only `listed`. The balance
+// point is `distance` millimeters ahead of the safe range.
+pub data Shortfall { listed: Grams, needed: Grams, distance: Tenths }
+
+pub type NoseWeight = not_needed | change(Correction) | too_little(Shortfall) | cannot_help
 
 pub data Analysis {
   wing: Planform,
@@ -123,11 +127,12 @@ pub fn analyze(glider: Design) -> Analysis {
     can_spare(glider, -correction.advised.units) and can_spare(glider, -correction.least.units)
   }
 
-  // If some weight would do it, the glider is given one.
+  // If some weight would do it, the glider is given one, unless that much isn't there to come out.
   claim if succeeds and result.safe is :found(range) {
     every added: Int {
       if nose_weight.can_help(result.as_built.balance, glider.nose_weight_x, range, added) {
         result.nose_weight is :change(_)
+          or (result.nose_weight is :too_little(_) and not can_spare(glider, -added))
       }
     }
   }
@@ -175,7 +180,13 @@ fn correct(
 ) -> NoseWeight {
   claim result is not :not_needed
   claim every added: Int {
-    if nose_weight.can_help(built, glider.nose_weight_x, range, added) { result is :change(_) }
+    if nose_weight.can_help(built, glider.nose_weight_x, range, added) {
+      result is :change(_) or (result is :too_little(_) and not can_spare(glider, -added))
+    }
+  }
+
+  claim if result is :change(correction) {
+    can_spare(glider, -correction.advised.units) and can_spare(glider, -correction.least.units)
   }
 
   claim if result is :change(correction) {
@@ -195,10 +206,18 @@ fn correct(
     Range { ..range, forward: range.middle() }
   }
 
-  advised = nose_weight.to_reach(built, glider.nose_weight_x, far_half) else least
+  var advised = nose_weight.to_reach(built, glider.nose_weight_x, far_half) else least
+  listed = nose_weight.listed_at(glider.masses, glider.nose_weight_x)
+  if advised.grams < -listed {
+    advised = nose_weight.try_change(built, glider.nose_weight_x, range, -listed.units) else {
+      distance = built.distance_ahead_of(range.forward)
+      return :too_little(Shortfall { listed, needed: -least.grams, distance })
+    }
+  }
+
   verdict = judge(advised.after, neutral_point, :found(range))
   flight = fly(frame, advised.after, verdict, glider.speeds)
-  :change(Correction { least: least.grams, advised: advised.grams, flight })
+  :change(Correction { least: max(least.grams, -listed), advised: advised.grams, flight })
 }
 
 fn judge(load: Balance, neutral_point: Mark, safe: SafeRange) -> Verdict {

@@ -95,6 +95,14 @@ pub fn Balance.is_behind(self, mark: Mark) -> Bool { @moment > micrometers(mark)
 
 pub fn Balance.is_ahead_of(self, mark: Mark) -> Bool { @moment < micrometers(mark) * @milligrams }
 
+// Returns how far the center has to move aft to reach the mark, rounded up to 0.1 mm.
+pub fn Balance.distance_ahead_of(self, mark: Mark) -> Tenths {
+  claim @moment + 100 * result.units * @milligrams >= micrometers(mark) * @milligrams
+  claim @moment + 100 * (result.units - 1) * @milligrams < micrometers(mark) * @milligrams
+
+  Tenths.units(mark.units - @moment.floor_div(100 * @milligrams))
+}
+
 // Whether the masses would tip the tail down, or stay level, on a pivot at this mark.
 pub spec fn tips_back(masses: [Mass], pivot: Mark) -> Bool {
   masses.sum(mass => mass.grams.units * mass.x.units)

@@ -32,3 +32,9 @@ test "a mark's own place rounds to that mark" (mark: Mark) {
   expect round_forward(millimeters(mark)) == mark
   expect round_aft(millimeters(mark)) == mark
 }
+
+test "the distance to a mark is rounded up from the exact center, and has one decimal place" {
+  expect balance_of([mass(900, 100)]).distance_ahead_of(103).text() == "3.0"
+  expect balance_of([mass(900, 100), mass(0.001, 99.999)]).distance_ahead_of(103) == 3.1
+  expect balance_of([mass(900, -100.01)]).distance_ahead_of(-100) == 0.1
+}

@@ -15,7 +15,7 @@ pub fn for_many_gliders(check: fn(Design)) {
 }
 
 // Returns a glider with a plain tail, a V-tail or a canard. It may be stable or not, and its speeds
-// run from below the stall to beyond a dive.
+// run from below the stall to beyond a dive. Most have some weight that can come out of the nose.
 pub fn random_glider(seed: Int) -> Design {
   var rng = random.new(seed)
   chord = between(edit rng, 50.0, 300.0)
@@ -43,7 +43,20 @@ pub fn random_glider(seed: Int) -> Design {
 
   center = airframe(glider).flow.neutral_point() - chord * between(edit rng, -0.1, 0.4)
   glider.masses = [mass(0.75 * grams, center + chord), mass(0.25 * grams, center - 3.0 * chord)]
+  if rng.chance(0.9) {
+    move_to_nose(edit glider, grams * between(edit rng, 0.01, 0.2))
+  }
+
   glider
+}
+
+// Moves part of the first mass to the nose, and the rest of it aft, to keep the same balance.
+fn move_to_nose(edit glider: Design, grams: F64) {
+  nose = F64(glider.nose_weight_x)
+  x = F64(glider.masses[0].x)
+  rest = F64(glider.masses[0].grams) - grams
+  glider.masses[0] = mass(rest, x + (x - nose) * grams / rest)
+  glider.masses.push(mass(grams, nose))
 }
 
 // Returns a glider whose wing may be well swept, with a tail that may be as wide as the wing. Each

@@ -94,7 +94,7 @@ test "with the advised nose weight among its masses, a glider is safe" with scen
 
 test "the report says when weight has to come out, and when none can help" with scenarios {
   with_tool(() => {
-    write_file("nose.json", trainer_with(`"grams": 62`, `"grams": 200`))
+    write_file("nose.json", json.encode(trainer_carrying(62, [lead_at(35, 120)])))
     nose_heavy = run_command("nose.json").stdout
     expect nose_heavy.contains("\nNOSE-HEAVY: ") and nose_heavy.contains("Nose weight: take out ")
 
@@ -308,4 +308,19 @@ test "if what's at exactly the nose only just reaches the safe range, all of it 
     SAFE: it balances within its safe range.
     """)
   expect advice.contains("\n     5.50    7.05   -3.44  0.975      0.30         18.3\n")
+}
+
+// Returns the advice to a glider of 600 g that balances at 320 mm, with this much of it at the
+// nose, 300 mm ahead. It has to lose 21.966 g to be safe, and 49.542 g to reach the middle.
+fn advice_with_lead(grams: design.Weight) -> Text {
+  masses: List<Mass> = [lead_at(20, grams), lead_at(620, grams), lead_at(320, 600 - grams * 2)]
+  advice_for(Design { ..trainer(), masses, nose_weight_x: 20 }).lines()[0]
+}
+
+test advice_with_lead {
+  49.6   => "take out 49.6 g at x = 20 mm. The least that reaches the safe range is 22 g."
+  49.601 => "take out 49.6 g at x = 20 mm. The least that reaches the safe range is 22 g."
+  49.599 => "take out 49.599 g at x = 20 mm. The least that reaches the safe range is 22 g."
+  21.966 => "take out 21.966 g at x = 20 mm. The least that reaches the safe range is 21.966 g."
+  21.965 => "only 21.965 g is listed at x = 20 mm, and 22 g would have to come out. Or move the balance point 11.4 mm aft."
 }

@@ -1,6 +1,6 @@
 // Works out how much weight to add to the nose, or to take out of it.
 import ./balance { Balance, Mark, Milligrams, Range }
-import ./design { Grams, Position }
+import ./design { Grams, Mass, Position }
 
 // `grams` is negative if weight comes out. `after` is the glider with the change made.
 pub data Change { grams: Grams, after: Balance }
@@ -51,6 +51,11 @@ pub fn to_reach(before: Balance, nose: Position, range: Range) -> Change? {
   least = try least_milligrams(before, nose, range)
   rounded = least.sign() * least.abs().round_up(scale_step(before))
   try_change(before, nose, range, rounded) else try_change(before, nose, range, least)
+}
+
+// Returns all that can come out, which is the masses at exactly this place.
+pub fn listed_at(masses: [Mass], nose: Position) -> Grams {
+  Grams.units(masses.sum(mass => if mass.x == nose { mass.grams.units } else { 0 }))
 }
 
 // Weight only moves the balance forward if it's put ahead of it, and only as far as its own place.
@@ -105,7 +110,8 @@ fn scale_step(glider: Balance) -> Int {
   if glider.milligrams >= 100_000 { 100 } else if glider.milligrams >= 10_000 { 10 } else { 1 }
 }
 
-fn try_change(before: Balance, nose: Position, range: Range, added: Int) -> Change? {
+// Returns none unless this many more milligrams at the nose balance the glider in the range.
+pub fn try_change(before: Balance, nose: Position, range: Range, added: Int) -> Change? {
   claim (result is not none) == is_cure(before, nose, range, added)
 
   milligrams = try Milligrams.of(before.milligrams + added)

@@ -110,6 +110,9 @@ fn nose_weight_text(glider: Design, found: Analysis) -> Text {
         "Nose weight: none at {place} lands in the safe range, in steps of 0.001 g up to a tonne in all.\n"
       }
     }
+    :too_little(shortfall) => "Nose weight: only {grams(shortfall.listed)} is listed at {place}, "
+      + "and {grams(shortfall.needed)} would have to come out. "
+      + "Or move the balance point {shortfall.distance} mm aft.\n"
     :change(correction) => {
       action = if correction.advised > 0 { "add" } else { "take out" }
       """

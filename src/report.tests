@@ -243,7 +243,7 @@ fn first_label(text: Str) -> Text {
 }
 
 test "the label and the nose weights agree with the range that's printed" {
-  var labels = Set<Text>()
+  var labels = Set<Text>(), too_little = 0, all_out = 0, part_out = 0
   for_many_gliders(glider => {
     text = render(glider, analysis.analyze(glider))
     (as_built, some(advice)) = text.cut_text("Nose weight: ") else panic("it's always there")
@@ -270,12 +270,19 @@ test "the label and the nose weights agree with the range that's printed" {
     expect first_label(as_built) == if is_unstable { "UNSTABLE" } else { heavy_end }
     if forward == aft {
       expect advice.starts_with("none at x = ")
+    } else if advice.starts_with("only ") {
+      expect_shortfall(glider, advice, forward)
+      too_little += 1
     } else {
       expect_cure(glider, advice, forward, aft)
+      if not advice.starts_with("take out ") { return }
+      is_all = number_after(advice, "take out ") == grams_at_nose(glider)
+      if is_all { all_out += 1 } else { part_out += 1 }
     }
   })
 
   expect labels.size == 5
+  expect too_little > 5 and all_out > 5 and part_out > 5
 }
 
 test "a label follows from the printed numbers alone, however close the glider is to a limit" {
@@ -306,7 +313,29 @@ test "a label follows from the printed numbers alone, however close the glider i
     }
 }
 
-// Each weight is the first step of the scale that reaches its aim.
+fn grams_at_nose(glider: Design) -> F64 {
+  glider.masses.filter(mass => mass.x == glider.nose_weight_x).sum(mass => F64(mass.grams))
+}
+
+fn scale_step(glider: Design) -> F64 {
+  grams = glider.masses.sum(mass => F64(mass.grams))
+  if grams < 10.0 { 0.001 } else if grams < 100.0 { 0.01 } else { 0.1 }
+}
+
+// All that's at the nose isn't enough, and the weight and the distance each only just are.
+fn expect_shortfall(glider: Design, advice: Str, forward: F64) {
+  expect number_after(advice, "only ") == grams_at_nose(glider)
+  expect number_after(advice, "at x = ") == F64(glider.nose_weight_x)
+  expect center_with(glider, -grams_at_nose(glider)) < forward
+  expect not advice.contains("With that change")
+
+  needed = number_after(advice, ", and ")
+  expect center_with(glider, scale_step(glider) - needed) < forward <= center_with(glider, -needed)
+  moved = center_with(glider, 0.0) + number_after(advice, "move the balance point ")
+  expect forward <= moved < forward + 0.1
+}
+
+// Each weight is the first step of the scale that reaches its aim, or else all that can come out.
 fn expect_cure(glider: Design, advice: Str, forward: F64, aft: F64) {
   (action, sign) = if advice.starts_with("add ") { ("add ", 1.0) } else { ("take out ", -1.0) }
   advised = sign * number_after(advice, action)
@@ -315,14 +344,14 @@ fn expect_cure(glider: Design, advice: Str, forward: F64, aft: F64) {
   expect forward <= center_with(glider, advised) <= aft
   expect forward <= center_with(glider, least) <= aft
   expect first_label(advice) == "SAFE"
+  expect least.abs() <= advised.abs() and -advised <= grams_at_nose(glider)
 
-  grams = glider.masses.sum(mass => F64(mass.grams))
-  step = sign * if grams < 10.0 { 0.001 } else if grams < 100.0 { 0.01 } else { 0.1 }
+  step = sign * scale_step(glider)
   expect not (forward <= center_with(glider, least - step) <= aft)
 
   // The middle is itself rounded to 0.1 mm.
   middle = (forward + aft) / 2.0
-  expect sign * (center_with(glider, advised) - middle) < 0.051
+  expect sign * (center_with(glider, advised) - middle) < 0.051 or -advised == grams_at_nose(glider)
   expect sign * (center_with(glider, advised - step) - middle) > -0.051
 }
 
@@ -372,7 +401,11 @@ test "a weight that would reach the range is only withheld by a rule that the re
         F64(range.forward) <= center_with(glider, added) <= F64(range.aft)
       })
 
-      if is_curable and not advice.contains("SAFE") and not advice.contains("none is needed") {
+      if advice.starts_with("Nose weight: only ") {
+        expect_shortfall(glider, advice, F64(range.forward))
+      } else if is_curable
+          and not advice.contains("SAFE")
+          and not advice.contains("none is needed") {
         expect advice.contains("has to be ahead of the balance point and the safe range's aft end")
         expect place >= min(center, F64(range.aft))
         withheld += 1
