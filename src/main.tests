@@ -324,3 +324,14 @@ test advice_with_lead {
   21.966 => "take out 21.966 g at x = 20 mm. The least that reaches the safe range is 21.966 g."
   21.965 => "only 21.965 g is listed at x = 20 mm, and 22 g would have to come out. Or move the balance point 11.4 mm aft."
 }
+
+test "a glider that would need more than its own weight to reach the middle is told the least" {
+  advice = advice_for(Design { ..trainer(), nose_weight_x: 346 })
+  expect advice.lines()[..3].join("\n") == """
+    add 226.8 g at x = 346 mm. The least that reaches the safe range is 226.8 g.
+
+    With that change: 886.8 g, balancing at x = 362.599 mm, static margin 5.0%
+    """
+  expect advice.contains("\n     6.00    6.51    0.87  0.971      0.33         18.2\n")
+  expect advice.contains("\nLift along the span at 7.00 m/s")
+}
