@@ -73,6 +73,19 @@ spec fn can_spare(glider: Design, milligrams: Int) -> Bool {
     <= glider.masses.sum(mass => if mass.x == glider.nose_weight_x { mass.grams.units } else { 0 })
 }
 
+spec fn is_light_enough(
+  correction: Correction,
+  built: Balance,
+  nose: Position,
+  range: Range,
+) -> Bool {
+  correction.advised.units <= built.milligrams or every added: Int {
+    if added >= 0 and nose_weight.is_cure(built, nose, range, added) {
+      correction.advised.units < added + 100
+    }
+  }
+}
+
 pub fn analyze(glider: Design) -> Analysis {
   claim if succeeds {
     (result.as_built.verdict is :unstable) == balance.tips_back(glider.masses, result.neutral_point)
@@ -125,6 +138,11 @@ pub fn analyze(glider: Design) -> Analysis {
   // Neither takes out more than is there.
   claim if succeeds and result.nose_weight is :change(correction) {
     can_spare(glider, -correction.advised.units) and can_spare(glider, -correction.least.units)
+  }
+
+  // The advice only outweighs the glider if no weight that's 0.1 g lighter would do.
+  claim if succeeds and result.safe is :found(range) and result.nose_weight is :change(correction) {
+    is_light_enough(correction, result.as_built.balance, glider.nose_weight_x, range)
   }
 
   // If some weight would do it, the glider is given one, unless that much isn't there to come out.
@@ -193,6 +211,10 @@ fn correct(
     cures(correction, built, glider.nose_weight_x, range)
       and sets_only_flyable(correction.flight, frame)
       and answers_each(correction.flight, frame, glider.speeds)
+  }
+
+  claim if result is :change(correction) {
+    is_light_enough(correction, built, glider.nose_weight_x, range)
   }
 
   claim if result is :change(correction) and range.aft < neutral_point {
