@@ -34,6 +34,7 @@
   So a glider that can't fly there gets no safe range, even if it flies further forward.
 - The advised nose weight reaches the middle of the safe range, or just its edge if no weight reaches
   the middle. It's rounded up to 0.1 g, or to 0.01 g for a glider under 100 g and 0.001 g under 10 g.
+- If that would add more than the glider weighs as built, the least is advised, however large it is.
 - What can come out is the sum of the masses at exactly `nose_weight_x`. If that's less than the advice
   would be, but reaches the safe range, all of it is advised, unrounded, and the least is no more than it.
 - If it doesn't reach the range, the report gives that sum, the least that would have to come out, and

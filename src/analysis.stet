@@ -229,6 +229,8 @@ fn correct(
   }
 
   var advised = nose_weight.to_reach(built, glider.nose_weight_x, far_half) else least
+  if advised.grams > built.grams() { advised = least }
+
   listed = nose_weight.listed_at(glider.masses, glider.nose_weight_x)
   if advised.grams < -listed {
     advised = nose_weight.try_change(built, glider.nose_weight_x, range, -listed.units) else {

@@ -335,3 +335,14 @@ test "a glider that would need more than its own weight to reach the middle is t
   expect advice.contains("\n     6.00    6.51    0.87  0.971      0.33         18.2\n")
   expect advice.contains("\nLift along the span at 7.00 m/s")
 }
+
+fn advice_with_nose(center: Position, nose_weight_x: Position) -> Text {
+  advice_for(Design { ..trainer_at(center), nose_weight_x }).lines()[0]
+}
+
+// The glider weighs 660 g, and the middle of its range is at 347 mm.
+test advice_with_nose {
+  367, 327     => "add 660 g at x = 327 mm. The least that reaches the safe range is 81.6 g."
+  367, 327.001 => "add 81.6 g at x = 327.001 mm. The least that reaches the safe range is 81.6 g."
+  400, 346     => "add 1487 g at x = 346 mm. The least that reaches the safe range is 1487 g."
+}
