@@ -346,3 +346,25 @@ test advice_with_nose {
   367, 327.001 => "add 81.6 g at x = 327.001 mm. The least that reaches the safe range is 81.6 g."
   400, 346     => "add 1487 g at x = 346 mm. The least that reaches the safe range is 1487 g."
 }
+
+fn stalls_of(glider: Design) -> Text { samples.stalls(report_on(json.encode(glider))).join("\n") }
+
+test "a canard whose wing stalls first is warned, even once it's SAFE" {
+  var glider = samples.canard()
+  glider.tail.surface.value.section.cl_max = 1.1
+  expect advice_for(glider).contains("\nSAFE: ")
+  expect stalls_of(glider) == """
+    Stall begins at 2.94 m/s on the wing, 103 mm from the root (51% of the half span).
+    WARNING: the wing stalls before the canard, so the nose will rise into a deeper stall.
+    Stall begins at 2.96 m/s on the wing, 119 mm from the root (60% of the half span).
+    WARNING: the wing stalls before the canard, so the nose will rise into a deeper stall.
+    """
+}
+
+test "the canard example is warned only as built, since its nose weight moves the stall" {
+  expect stalls_of(samples.canard()) == """
+    Stall begins at 2.94 m/s on the wing, 103 mm from the root (51% of the half span).
+    WARNING: the wing stalls before the canard, so the nose will rise into a deeper stall.
+    Stall begins at 3.12 m/s on the tail, 23 mm from the root (29% of the half span).
+    """
+}

@@ -17,6 +17,12 @@ pub fn trainer_with(piece: Str, replacement: Str) -> Text {
 
 pub fn trainer() -> Design { design.parse(trainer_text()) }
 
+const canard_file: [u8] = embed "../examples/canard.json"
+
+pub fn canard() -> Design {
+  design.parse(canard_file.utf8() else panic("the example is UTF-8"))
+}
+
 // A symmetric airfoil.
 pub const plain_section = Section { cl_max: 1.0, cl_min: -1.0 }
 
@@ -70,6 +76,11 @@ pub fn trim_rows(text: Str) -> List<List<Text>> {
   }
 
   rows
+}
+
+// Returns each stall of a report, with the lines that are under it.
+pub fn stalls(text: Str) -> List<Text> {
+  text.split_text("\n\n").filter(part => part.starts_with("Stall begins")).map(part => Text(part))
 }
 
 pub fn number(text: Str) -> F64 { text.to_float() else panic("{text} should be a number") }
