@@ -16,8 +16,21 @@ import ./trim { Airframe, Obstacle }
 // A stall that begins further out than this on the wing gets a warning.
 const tip_stall_fraction = 0.6
 
+// The tail is in front, and the flight has a stall that begins on the wing.
+spec fn rears_up(flight: Flight, found: Analysis) -> Bool {
+  found.tail.is_ahead_of(found.wing)
+    and flight.verdict is not :unstable
+    and flight.stall is some(stall)
+    and stall.load.part is :wing
+}
+
 pub fn render(glider: Design, found: Analysis) -> Text {
   claim if found.as_built.verdict is :unstable { result.contains("UNSTABLE") }
+
+  claim if rears_up(found.as_built, found)
+      or (found.nose_weight is :change(correction) and rears_up(correction.flight, found)) {
+    result.contains("WARNING: the wing stalls before the canard")
+  }
 
   // Once nose weight is advised, the chart is of the glider with that weight in place.
   claim if found.nose_weight is :change(correction)
@@ -126,6 +139,9 @@ fn nose_weight_text(glider: Design, found: Analysis) -> Text {
 
 fn flight_text(title: Str, flight: Flight, found: Analysis) -> Text {
   claim if flight.verdict is :unstable { result.contains("UNSTABLE") }
+  claim if rears_up(flight, found) {
+    result.contains("WARNING: the wing stalls before the canard")
+  }
 
   var limits: List<Mark> = [found.neutral_point]
   if found.safe is :found(range) { limits += [range.forward, range.aft] }

@@ -229,6 +229,27 @@ test "the printed stall is the slowest unstalled speed, at the strip that reache
   expect at_tip > 10 and inboard > 10 and on_tail > 10
 }
 
+test "each stall on a canard's wing ends with a warning, whatever the label, and no other has one" {
+  var warned = Set<Verdict>()
+  for_many_gliders(drawn => {
+    var glider = copy drawn
+    glider.tail.surface.value.section.cl_max *= 1.5
+    is_canard = glider.tail.surface.value.x < glider.wing.surface.value.x
+    found = analysis.analyze(glider)
+    for i, stall in samples.stalls(render(glider, found)) {
+      if is_canard and stall.contains(" on the wing, ") {
+        expect stall.ends_with("so the nose will rise into a deeper stall.")
+        if i == 0 { warned.add(found.as_built.verdict) }
+      } else {
+        expect not stall.contains("WARNING")
+      }
+    }
+  })
+
+  // An unstable glider's first stall is the one with its nose weight in.
+  expect warned == Set.of(Verdict.all)
+}
+
 // Where the design's masses balance, with this many more grams at the nose.
 fn center_with(glider: Design, added: F64) -> F64 {
   moment = glider.masses.sum(mass => F64(mass.grams) * F64(mass.x))
