@@ -1,8 +1,6 @@
 # Notes
 
 ## Open questions
-- **Is a canard safe if its wing stalls first?** It would pitch up into a deeper stall. The report
-  names the surface that stalls first, and may still say SAFE. It could warn, or cut the range there.
 - **Does a pointed tip's last sliver count as a stall?** Every strip counts, and on a tip chord of a
   millimeter or so the last one's cl grows with the number of strips. So an elliptic wing can be told
   a stall speed that's far too high. Leaving out the last 1% of the span would lessen that, and would
@@ -19,6 +17,7 @@
    place is ahead of the range, and taking out some of what's there would do that, I'm told how much.
 7. The lift and the neutral point agree with published lifting-surface results.
 8. I'm never told to take out more than my design lists at the place for nose weight.
+9. A canard whose stall begins on the wing is always warned.
 
 ## Other rules
 - A glider that balances exactly on its neutral point is unstable. The neutral point is rounded
@@ -48,7 +47,8 @@
 - A speed that a vertical dive wouldn't reach gets no trim setting.
 - The stall speed ignores the limits on the angles, and the report says if it breaks one. A stall
   that begins beyond 60% of the wing's half span is called a tip stall.
-- The chart of lift is for the glider with its nose weight in place, at the listed speed with the best
+- A canard's warning is the last line under each stall on its wing. It changes no label, range or setting.
+ is for the glider with its nose weight in place, at the listed speed with the best
   glide ratio. There's none for a glider that stays unstable, or that's stalled at every speed.
 - A design is refused if its wing and tail overlap as seen from above, or it has an unknown field.
 - So is one with a number far outside any model's, such as a length over 100 m or a total mass over a

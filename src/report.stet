@@ -223,6 +223,12 @@ fn stall_text(slowest: Stall?, found: Analysis) -> Text {
     text.add("That speed needs a {explain(:too_steep)}, so don't trust it.\n")
   }
 
+  if part is :wing and found.tail.is_ahead_of(found.wing) {
+    text.add(
+      "WARNING: the wing stalls before the canard, so the nose will rise into a deeper stall.\n"
+    )
+  }
+
   text
 }
 
