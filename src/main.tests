@@ -368,3 +368,40 @@ test "the canard example is warned only as built, since its nose weight moves th
     Stall begins at 3.12 m/s on the tail, 23 mm from the root (29% of the half span).
     """
 }
+
+fn elliptic_trainer(tip_chord: design.Length) -> Design {
+  with_wing(trainer(), [
+    Panel { span: 309.0, tip_chord: 218.7, sweep: 6.8 },
+    Panel { span: 278.8, tip_chord: 186.1, sweep: 19.6 },
+    Panel { span: 221.2, tip_chord: 135.2, sweep: 30.5 },
+    Panel { span: 142.0, tip_chord: 71.1, sweep: 38.5 },
+    Panel { span: 48.9, tip_chord, sweep: 42.0 },
+  ])
+}
+
+test "a pointed tip's stall speed is given with a warning that it may be far too high" {
+  expect not stalls_of(elliptic_trainer(25.0)).contains("last 1%")
+  expect stalls_of(elliptic_trainer(1.0)) == """
+    Stall begins at 7.54 m/s on the wing, 999 mm from the root (100% of the half span).
+    That's a tip stall, which drops a wing. Washout or a wider tip moves it inboard.
+    That's in the last 1% of the half span, where the lattice is rough, so the real stall may be much slower.
+    """
+}
+
+test "a canard with a pointed wing gets both warnings, with the canard's last" {
+  glider = with_wing(samples.canard(), [
+    Panel { span: 170.0, tip_chord: 55.0, sweep: 25.0, dihedral: 8.0 },
+    Panel { span: 30.0, tip_chord: 0.5, sweep: 45.0, dihedral: 8.0 },
+  ])
+
+  expect stalls_of(glider) == """
+    Stall begins at 4.91 m/s on the wing, 200 mm from the root (100% of the half span).
+    That's a tip stall, which drops a wing. Washout or a wider tip moves it inboard.
+    That's in the last 1% of the half span, where the lattice is rough, so the real stall may be much slower.
+    WARNING: the wing stalls before the canard, so the nose will rise into a deeper stall.
+    Stall begins at 4.95 m/s on the wing, 200 mm from the root (100% of the half span).
+    That's a tip stall, which drops a wing. Washout or a wider tip moves it inboard.
+    That's in the last 1% of the half span, where the lattice is rough, so the real stall may be much slower.
+    WARNING: the wing stalls before the canard, so the nose will rise into a deeper stall.
+    """
+}
