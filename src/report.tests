@@ -179,12 +179,16 @@ test "the chart carries the weight with the nose weight in, at the best glide's 
 }
 
 // The trainer's wing has a half span of 1000 mm along its panels, and its tail one of 270 mm.
-fn warns_of_tip_stall(part: Part, along: F64) -> Bool {
+fn stall_text_at(part: Part, along: F64) -> Text {
   found = analysis.analyze(coarse_trainer())
   var stall = found.as_built.stall else panic("it flies")
   stall.load.part = part
   stall.load.strip.middle.along = along
-  stall_text(stall, found).contains("That's a tip stall")
+  stall_text(stall, found)
+}
+
+fn warns_of_tip_stall(part: Part, along: F64) -> Bool {
+  stall_text_at(part, along).contains("That's a tip stall")
 }
 
 test warns_of_tip_stall {
@@ -193,6 +197,55 @@ test warns_of_tip_stall {
   :wing, 600.01 => true
   :wing, 1000.0 => true
   :tail, 269.0  => false
+}
+
+fn is_called_rough(part: Part, along: F64) -> Bool {
+  stall_text_at(part, along).contains("That's in the last 1%")
+}
+
+test is_called_rough {
+  :wing, 269.0  => false
+  :wing, 990.0  => false
+  :wing, 990.01 => true
+  :tail, 267.29 => false
+  :tail, 267.31 => true
+}
+
+test "each stall in the last 1% of its surface says so, below all but a canard's warning" {
+  var on_wing = 0, on_tail = 0, just_inboard = 0
+  for_many_gliders(drawn => {
+    for pointed in Part.all {
+      var glider = copy drawn
+      edit surface = if pointed is :wing {
+        glider.wing.surface.value
+      } else {
+        glider.tail.surface.value
+      }
+
+      surface.panels[surface.panels.size - 1].tip_chord = 0.5
+      surface.strips = 4 + surface.panels.size
+      found = analysis.analyze(glider)
+      var flights: List<Flight> = [found.as_built]
+      if found.nose_weight is :change(correction) { flights.push(correction.flight) }
+
+      printed = samples.stalls(render(glider, found))
+      for i, stall in flights.filter_map(flight => flight.stall) {
+        part = stall.load.part
+        stalled = if part is :wing { glider.wing.surface.value } else { glider.tail.surface.value }
+        percent = 100.0 * stall.load.strip.middle.along / stalled.panels.sum(panel => panel.span)
+        text = printed[i].cut_text("\nWARNING").0
+        if percent > 99.0 {
+          expect text.ends_with("so the real stall may be much slower.")
+          if part is :wing { on_wing += 1 } else { on_tail += 1 }
+        } else {
+          expect not printed[i].contains("last 1%")
+          if percent > 98.0 { just_inboard += 1 }
+        }
+      }
+    }
+  })
+
+  expect on_wing > 10 and on_tail > 10 and just_inboard > 10
 }
 
 test "the printed stall is the slowest unstalled speed, at the strip that reaches its limit" {
