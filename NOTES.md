@@ -1,10 +1,7 @@
 # Notes
 
 ## Open questions
-- **Does a pointed tip's last sliver count as a stall?** Every strip counts, and on a tip chord of a
-  millimeter or so the last one's cl grows with the number of strips. So an elliptic wing can be told
-  a stall speed that's far too high. Leaving out the last 1% of the span would lessen that, and would
-  loosen rule 2.
+None.
 
 ## Rules that must always hold
 1. A glider that balances behind its neutral point is always labeled unstable.
@@ -47,6 +44,8 @@
 - A speed that a vertical dive wouldn't reach gets no trim setting.
 - The stall speed ignores the limits on the angles, and the report says if it breaks one. A stall
   that begins beyond 60% of the wing's half span is called a tip stall.
+- Every strip counts toward the lift limits. A stall whose unrounded place is beyond 99% of its own
+  surface's half span, wing or tail, is said to be rough there. That changes no label, range or setting.
 - A canard's warning is the last line under each stall on its wing. It changes no label, range or setting.
  is for the glider with its nose weight in place, at the listed speed with the best
   glide ratio. There's none for a glider that stays unstable, or that's stalled at every speed.

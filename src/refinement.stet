@@ -22,7 +22,7 @@ const moment_tolerance = 0.01
 const stall_tolerance = 0.02
 
 // Beyond this fraction of the half span, a pointed tip's cl grows with the number of strips.
-const settled_fraction = 0.99
+pub const settled_fraction = 0.99
 
 spec fn only_refines(finer: Surface, surface: Surface) -> Bool {
   finer.strips >= surface.strips

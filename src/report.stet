@@ -8,6 +8,7 @@ import ./design { Design, Grams }
 import ./nose_weight
 import ./numbers { fixed, unrounded }
 import ./planform { Planform }
+import ./refinement
 import ./safe_range { Lack }
 import ./setting
 import ./span_chart
@@ -221,6 +222,11 @@ fn stall_text(slowest: Stall?, found: Analysis) -> Text {
 
   if trim.is_too_steep(stall.glide.attitude) {
     text.add("That speed needs a {explain(:too_steep)}, so don't trust it.\n")
+  }
+
+  if fraction > refinement.settled_fraction {
+    text.add("That's in the last 1% of the half span, where the lattice is rough, ")
+    text.add("so the real stall may be much slower.\n")
   }
 
   if part is :wing and found.tail.is_ahead_of(found.wing) {
