@@ -73,6 +73,14 @@ spec fn can_spare(glider: Design, milligrams: Int) -> Bool {
     <= glider.masses.sum(mass => if mass.x == glider.nose_weight_x { mass.grams.units } else { 0 })
 }
 
+// Just `listed` is there, and that's less than `needed`, which would balance the glider.
+spec fn falls_short(shortfall: Shortfall, glider: Design, built: Balance, range: Range) -> Bool {
+  can_spare(glider, shortfall.listed.units)
+    and not can_spare(glider, shortfall.listed.units + 1)
+    and shortfall.listed < shortfall.needed
+    and nose_weight.is_cure(built, glider.nose_weight_x, range, -shortfall.needed.units)
+}
+
 spec fn is_light_enough(
   correction: Correction,
   built: Balance,
@@ -108,6 +116,11 @@ pub fn analyze(glider: Design) -> Analysis {
   claim if succeeds and result.safe is :found(range) {
     chord = Planform.of(glider.wing.surface.value).mean_chord()
     safe_range.keeps_margins(range, result.neutral_point, chord, glider.static_margin)
+  }
+
+  claim if succeeds {
+    identical(result.wing, Planform.of(glider.wing.surface.value))
+      and identical(result.tail, Planform.of(glider.tail.surface.value))
   }
 
   claim if succeeds { trim.is_built_from(result.frame, glider) }
@@ -153,6 +166,10 @@ pub fn analyze(glider: Design) -> Analysis {
           or (result.nose_weight is :too_little(_) and not can_spare(glider, -added))
       }
     }
+  }
+
+  claim if succeeds and result.nose_weight is :too_little(shortfall) {
+    result.safe is :found(range) and falls_short(shortfall, glider, result.as_built.balance, range)
   }
 
   // A glider is called safe, and told that it needs no weight, only in its safe range.
@@ -217,6 +234,7 @@ fn correct(
     is_light_enough(correction, built, glider.nose_weight_x, range)
   }
 
+  claim if result is :too_little(shortfall) { falls_short(shortfall, glider, built, range) }
   claim if result is :change(correction) and range.aft < neutral_point {
     correction.flight.verdict is :safe
   }
@@ -233,6 +251,13 @@ fn correct(
 
   listed = nose_weight.listed_at(glider.masses, glider.nose_weight_x)
   if advised.grams < -listed {
+    proof nose_weight.cures_between(
+      built,
+      glider.nose_weight_x,
+      range,
+      advised.grams.units,
+      -listed.units,
+    )
     advised = nose_weight.try_change(built, glider.nose_weight_x, range, -listed.units) else {
       distance = built.distance_ahead_of(range.forward)
       return :too_little(Shortfall { listed, needed: -least.grams, distance })

@@ -13,6 +13,16 @@ pub spec fn is_cure(before: Balance, nose: Position, range: Range, added: Int) -
     and range.forward.units * 100 * total <= moment <= range.aft.units * 100 * total
 }
 
+// A weight that lies between two cures is one too.
+pub proof fn cures_between(before: Balance, nose: Position, range: Range, low: Int, middle: Int) {
+  require low <= middle, is_cure(before, nose, range, low)
+  claim every high: Int {
+    if middle <= high and is_cure(before, nose, range, high) {
+      is_cure(before, nose, range, middle)
+    }
+  }
+}
+
 pub spec fn is_with(after: Balance, before: Balance, nose: Position, added: Int) -> Bool {
   after.milligrams == before.milligrams + added
     and after.moment == before.moment + added * nose.units
