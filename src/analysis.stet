@@ -247,6 +247,9 @@ fn correct(
   }
 
   var advised = nose_weight.to_reach(built, glider.nose_weight_x, far_half) else least
+
+  // A weight that lands in half of the range lands in the range.
+  prove nose_weight.is_cure(built, glider.nose_weight_x, range, advised.grams.units)
   if advised.grams > built.grams() { advised = least }
 
   listed = nose_weight.listed_at(glider.masses, glider.nose_weight_x)
