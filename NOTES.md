@@ -47,7 +47,7 @@ None.
 - Every strip counts toward the lift limits. A stall whose unrounded place is beyond 99% of its own
   surface's half span, wing or tail, is said to be rough there. That changes no label, range or setting.
 - A canard's warning is the last line under each stall on its wing. It changes no label, range or setting.
- is for the glider with its nose weight in place, at the listed speed with the best
+- The chart of lift is for the glider with its nose weight in place, at the listed speed with the best
   glide ratio. There's none for a glider that stays unstable, or that's stalled at every speed.
 - A design is refused if its wing and tail overlap as seen from above, or it has an unknown field.
 - So is one with a number far outside any model's, such as a length over 100 m or a total mass over a
