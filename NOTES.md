@@ -15,6 +15,12 @@ None.
 7. The lift and the neutral point agree with published lifting-surface results.
 8. I'm never told to take out more than my design lists at the place for nose weight.
 9. A canard whose stall begins on the wing is always warned.
+10. A hands-off speed is only given for a stable, steady glide in which nothing is stalled. Setting the
+    stabilizer to the printed angle gives me such a glide, within 1% of my cruise speed.
+11. I'm never given an elevator angle or a throw that stalls part of the wing or the tail, or that my
+    elevator can't reach.
+12. A design with no elevator is trimmed by its whole tail, and its report has no throws, hands-off glide
+    or cruise.
 
 ## Other rules
 - A glider that balances exactly on its neutral point is unstable. The neutral point is rounded
@@ -49,6 +55,18 @@ None.
 - A canard's warning is the last line under each stall on its wing. It changes no label, range or setting.
 - The chart of lift is for the glider with its nose weight in place, at the listed speed with the best
   glide ratio. There's none for a glider that stays unstable, or that's stalled at every speed.
+- A throw has one decimal place, or as many more as keep the angle that it sets, with the printed body
+  angle, within every limit. A V-tail's elevator angle and throw are measured square to its own panel.
+- The hands-off speed is rounded up to 0.01 m/s, and its sink rate is that of the unrounded glide. A glide
+  whose CL isn't positive is said to dive, whatever limits it also breaks.
+- The stabilizer's angle for a cruise has two decimal places, or as many more as give a hands-off glide
+  within 1% of that speed. If no digits do, the reason given is "it can't be set finely enough".
+- That angle is found and checked on the report's lattice. A design with the new `stabilizer_angle` has
+  its lattice chosen afresh.
+- A cruise that needs the stabilizer beyond 45° gets the all-moving tail's reason, "tail out of travel".
+- The shim is from `stabilizer_angle` to the printed angle, to the nearest 0.1 mm, and is left out if
+  that's 0.0. The rest of the report keeps the stabilizer as built.
+- An `elevator` or a `cruise_speed` that's `null` counts as left out.
 - A design is refused if its wing and tail overlap as seen from above, or it has an unknown field.
 - So is one with a number far outside any model's, such as a length over 100 m or a total mass over a
   tonne. The message gives the range. So is a shape for which the fine lattice has no solution.
