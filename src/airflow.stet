@@ -3,13 +3,15 @@
 // Angles are taken to be small, so every force is linear in the body and tail angles, and one
 // solution serves for every speed and balance point.
 import parallel
-import ./design { Design, Section, Surface }
+import ./design { Design, Section, Surface, Tail }
 import ./equations
+import ./flap { Flap }
 import ./lattice { Element, Lattice, Strip }
 import ./planform { Planform }
 import ./vortex
 
-// In degrees: the body's axis from the flight path, and the tail's root from the body's axis.
+// In degrees: the body's axis from the flight path, and the tail's root from the body's axis. If
+// the tail has an elevator, `tail` is the elevator's angle from the stabilizer.
 pub data Attitude { body: F64, tail: F64 }
 
 // How a quantity depends on the attitude.
@@ -27,7 +29,7 @@ pub table Part | title: Str {
 }
 
 // A surface as it's mounted on the body.
-pub data Mounted { part: Part, lattice: Lattice, section: Section, incidence: F64 }
+pub data Mounted { part: Part, lattice: Lattice, section: Section, incidence: F64, flap: Flap? }
 
 // What the air does to one strip, and to its mirror image. Velocities are fractions of the speed.
 pub data StripLoad {
@@ -67,7 +69,13 @@ pub fn Airflow.induced_drag(self, attitude: Attitude) -> F64 {
 pub fn Airflow.drag(self, attitude: Attitude) -> F64 { @profile_drag + @induced_drag(attitude) }
 
 fn mount(part: Part, surface: Surface, incidence: F64) -> Mounted {
-  Mounted { part, lattice: Lattice.of(surface), section: surface.section, incidence }
+  Mounted { part, lattice: Lattice.of(surface), section: surface.section, incidence, flap: none }
+}
+
+fn mount_tail(tail: Tail) -> Mounted {
+  elevator = tail.elevator else return mount(:tail, tail.surface.value, 0.0)
+  stabilizer = mount(:tail, tail.surface.value, elevator.stabilizer_angle)
+  Mounted { ..stabilizer, flap: Flap.of(elevator.chord_percent) }
 }
 
 spec fn is_mounted(mounted: Mounted, part: Part, surface: Surface) -> Bool {
@@ -109,7 +117,7 @@ pub fn Airflow.of(glider: Design) -> Airflow? {
   claim if result is some(flow) { is_around(flow, glider) }
 
   wing = mount(:wing, glider.wing.surface.value, glider.wing.incidence)
-  tail = mount(:tail, glider.tail.surface.value, 0.0)
+  tail = mount_tail(glider.tail)
   solve([wing, tail], Planform.of(glider.wing.surface.value).area(), glider.extra_drag_area)
 }
 
@@ -176,6 +184,10 @@ fn Airflow.add_strip(
   section = surface.section
   chord = (strip.inner.chord + strip.outer.chord) / 2.0
   @moment.base += section.cm * chord * chord * both_widths / @area
+  if surface.flap is some(hinged) {
+    @moment.per_tail -= hinged.cm_drop.to_radians() * chord * chord * both_widths / @area
+  }
+
   @profile_drag += section.cd * chord * 2.0 * strip.width() / @area
 
   cl = circulation * (2.0 / strip.middle.chord)
@@ -206,7 +218,8 @@ fn solve_strengths(surfaces: [Mounted], core: F64) -> List<Response>? {
 }
 
 // The angle in radians at which the oncoming air meets a strip's line of zero lift. Dihedral tilts
-// the strip, which then feels only part of a change in pitch.
+// the strip, which then feels only part of a change in pitch. A hinge tilts with the strip, so an
+// elevator loses nothing.
 fn Mounted.inflow(self, strip: Strip) -> Response {
   per_pitch = strip.normal().z.to_radians()
   Response {
@@ -214,7 +227,7 @@ fn Mounted.inflow(self, strip: Strip) -> Response {
     per_body: per_pitch,
     per_tail: match @part {
       :wing => 0.0
-      :tail => per_pitch
+      :tail => if @flap is some(hinged) { hinged.zero_lift_drop.to_radians() } else { per_pitch }
     },
   }
 }

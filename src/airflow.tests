@@ -1,5 +1,5 @@
 import math { pi }
-import ./design { Panel }
+import ./design { Elevator, Panel }
 import ./samples { plain_section, rectangle, tapered, trainer }
 
 const degrees_per_radian = 180.0 / pi
@@ -129,4 +129,25 @@ test "a panel with dihedral drags by its own area, and not its shadow's" {
   panels: List<Panel> = [Panel { span: 500.0, tip_chord: 100.0, dihedral: 60.0 }]
   flow = alone(Surface { ..rectangle(1.0, 100.0), panels })
   expect flow.profile_drag.is_near(2.0 * plain_section.cd, 1e-12)
+}
+
+test "an elevator acts as a change of section would, on a tail that's set at the stabilizer's angle" {
+  var glider = each(trainer(), samples.v_tail(), samples.canard())
+  elevator = Elevator { chord_percent: 50.0, stabilizer_angle: 2.0 }
+  hinged = samples.airframe(samples.with_elevator(glider, elevator)).flow
+  deflected = Attitude { body: 3.0, tail: 8.0 }
+
+  // With the hinge at half the chord, t is a right angle.
+  glider.tail.surface.value.section.zero_lift_angle -= 8.0 * (0.5 + 1.0 / pi)
+  glider.tail.surface.value.section.cm -= 8.0.to_radians() / 2.0
+  cambered = samples.airframe(glider).flow
+  set = Attitude { body: 3.0, tail: 2.0 }
+
+  expect hinged.neutral_point() == cambered.neutral_point()
+  expect hinged.lift.at(deflected).is_near(cambered.lift.at(set), 1e-12)
+  expect hinged.moment.at(deflected).is_near(cambered.moment.at(set), 1e-9)
+  expect hinged.drag(deflected).is_near(cambered.drag(set), 1e-12)
+  for i, load in hinged.loads {
+    expect load.cl.at(deflected).is_near(cambered.loads[i].cl.at(set), 1e-12)
+  }
 }

@@ -17,6 +17,7 @@ pub type MaxLift = F64 where 0.0 < it <= 5.0, "must be above 0, and at most 5"
 pub type MinLift = F64 where -5.0 <= it <= 0.0, "must be -5 to 0"
 pub type SectionMoment = F64 where -1.0 <= it <= 1.0, "must be -1 to 1"
 pub type SectionDrag = F64 where 0.0 < it <= 1.0, "must be above 0, and at most 1"
+pub type ChordPercent = F64 where 5.0 <= it <= 100.0, "must be 5 to 100"
 
 // The lattice's memory grows as the square of its element count, and its time as the cube. The
 // strips leave room for the fine lattice of a surface with the most panels.
@@ -64,10 +65,22 @@ pub data Surface is Json {
 } where panels.size <= strips, "needs at least as many strips as panels"
 
 // The angles from the body's axis that the tail can be set to, with its leading edge up positive.
+// If it has an elevator, they're the elevator's, with its trailing edge down positive.
 pub data Travel is Json { min: Angle, max: Angle } where min <= max, "min is above max"
 
+// The hinged rear of a tail, along its whole span. The rest, the stabilizer, is then fixed.
+pub data Elevator is Json {
+  chord_percent: ChordPercent,
+  stabilizer_angle: Angle = 0.0,  // From the body's axis, with the leading edge up positive.
+  cruise_speed: Speed? = none,    // The speed that the builder wants with the elevator at 0.
+}
+
 pub data Wing is Json { surface: format.Flat<Surface>, incidence: Angle = 0.0 }
-pub data Tail is Json { surface: format.Flat<Surface>, travel: Travel }
+
+pub data Tail is Json { surface: format.Flat<Surface>, travel: Travel, elevator: Elevator? = none }
+  where elevator is none or travel.min <= 0.0 <= travel.max,
+    "with an elevator, tail.travel must include 0"
+
 pub data Mass is Json { name: Text, grams: Weight, x: Position }
 
 // The static margins that the builder accepts, in percent of the wing's mean chord.

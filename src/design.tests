@@ -34,3 +34,24 @@ test "numbers that contradict each other are refused" {
 test "a misspelled field is refused, and not left at its default" {
   expect refusal(`"twist"`, `"twsit"`).ends_with("twsit isn't allowed here. Did you mean twist?")
 }
+
+fn elevator_refusal(fields: Str, min: F64, max: F64) -> Text {
+  refusal(`"min": -6, "max": 4`, "\"min\": {min}, \"max\": {max} }, \"elevator\": \{ {fields}")
+}
+
+test elevator_refusal {
+  `"chord_percent": 5`, 0.0, 9.0       => "accepted"
+  `"chord_percent": 100`, -9.0, 0.0    => "accepted"
+  `"chord_percent": 4.99`, -9.0, 9.0   => `"tail.elevator.chord_percent": must be 5 to 100`
+  `"chord_percent": 100.01`, -9.0, 9.0 => `"tail.elevator.chord_percent": must be 5 to 100`
+  `"cruise_speed": 7`, -9.0, 9.0       => `"tail.elevator.chord_percent": is needed`
+  `"chord_percent": 25`, 0.01, 9.0     => `"tail": with an elevator, tail.travel must include 0`
+  `"chord_percent": 25`, -9.0, -0.01   => `"tail": with an elevator, tail.travel must include 0`
+}
+
+test "a stabilizer's angle and a cruise are limited like any angle and speed" {
+  expect elevator_refusal(`"chord_percent": 25, "stabilizer_angle": -45.1`, -9.0, 9.0)
+    == `"tail.elevator.stabilizer_angle": must be -45 to 45 degrees`
+  expect elevator_refusal(`"chord_percent": 25, "cruise_speed": 0`, -9.0, 9.0)
+    == `"tail.elevator.cruise_speed": must be 0.01 to 340 m/s`
+}

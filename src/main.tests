@@ -3,10 +3,11 @@ import format
 import json
 import server/scenarios { CommandResult, run_command, write_file }
 import ./airflow { Attitude }
-import ./design { Design, Mass, Panel, Position, Surface }
+import ./design { Design, Elevator, Mass, Panel, Position, Surface }
 import ./gliders { newtons_per_gram }
 import ./planform { Planform }
 import ./samples { airframe, number, number_after, trainer, trainer_text, trainer_with, trim_rows }
+import ./samples { with_elevator }
 
 fn with_tool(scene: fn()) {
   scenarios.run(main, autostart: false, files: [("trainer.json", trainer_text())], scene)
@@ -404,4 +405,17 @@ test "a canard with a pointed wing gets both warnings, with the canard's last" {
     That's in the last 1% of the half span, where the lattice is rough, so the real stall may be much slower.
     WARNING: the wing stalls before the canard, so the nose will rise into a deeper stall.
     """
+}
+
+const quarter_chord = Elevator { chord_percent: 25.0 }
+
+test "where an elevator does the trimming, it's the elevator that's said to run out of travel" {
+  text = as_built(with_elevator(trainer(), quarter_chord, 0.0, 0.0))
+  expect text.contains("Body °  Elevator °") and not text.contains("Tail °")
+  expect text.contains("  no trim: elevator out of travel\n")
+  expect text.contains("\nThe elevator's travel doesn't reach the angle that holds that speed.\n")
+
+  askew = Elevator { ..quarter_chord, stabilizer_angle: 20.0 }
+  expect as_built(with_elevator(trainer(), askew))
+    .contains("a landing approach can't be trimmed: elevator out of travel\n")
 }

@@ -12,7 +12,7 @@ import ./refinement
 import ./safe_range { Lack }
 import ./setting
 import ./span_chart
-import ./trim { Airframe, Obstacle }
+import ./trim { Airframe, Control, Obstacle }
 
 // A stall that begins further out than this on the wing gets a warning.
 const tip_stall_fraction = 0.6
@@ -94,15 +94,15 @@ fn range_text(found: Analysis) -> Text {
       smallest = margin(found, balance.millimeters(range.aft))
       "Safe balance range: x = {range.forward} to {range.aft} mm, static margin {largest} to {smallest}"
     }
-    :lacking(lack) => "Safe balance range: none, since {explain_lack(lack)}"
+    :lacking(lack) => "Safe balance range: none, since {explain_lack(lack, found.frame.control)}"
   }
 }
 
-fn explain_lack(lack: Lack) -> Text {
+fn explain_lack(lack: Lack, control: Control) -> Text {
   match lack {
     :always_stalled =>
       "at the smallest margin, part of the wing or the tail is stalled at every speed"
-    :no_approach(obstacle) => "a landing approach can't be trimmed: {explain(obstacle)}"
+    :no_approach(obstacle) => "a landing approach can't be trimmed: {explain(obstacle, control)}"
     :too_narrow => "its limits are less than 0.1 mm apart"
   }
 }
@@ -162,7 +162,8 @@ table label(verdict: Verdict) -> Str {
 }
 
 fn trim_table(frame: Airframe, trims: [SpeedTrim]) -> Text {
-  header: List<Text> = ["Speed m/s", "Body °", "Tail °", "CL", "Sink m/s", "Glide ratio"]
+  angle = if frame.control is :elevator(_) { "Elevator °" } else { "Tail °" }
+  header: List<Text> = ["Speed m/s", "Body °", angle, "CL", "Sink m/s", "Glide ratio"]
   rows = trims.map(row => trim_row(frame, row))
   unicode.format_table([header] + rows, [:right, :right, :right, :right, :right, :right, :left])
 }
@@ -188,15 +189,28 @@ fn trim_row(frame: Airframe, row: SpeedTrim) -> List<Text> {
         fixed(glide.ratio(), 1),
       ]
     }
-    :refused(obstacle) => [speed, "-", "-", "-", "-", "-", "no trim: {explain(obstacle)}"]
+    :refused(obstacle) => [
+      speed,
+      "-",
+      "-",
+      "-",
+      "-",
+      "-",
+      "no trim: {explain(obstacle, frame.control)}",
+    ]
   }
 }
 
-fn explain(obstacle: Obstacle) -> Text {
+table control_name(control: Control) -> Str {
+  :all_moving  => "tail"
+  :elevator(_) => "elevator"
+}
+
+fn explain(obstacle: Obstacle, control: Control) -> Text {
   match obstacle {
     :above_cl_max(part) => "{part.name} past its cl_max"
     :below_cl_min(part) => "{part.name} past its cl_min"
-    :out_of_travel => "tail out of travel"
+    :out_of_travel => "{control_name(control)} out of travel"
     :too_steep => "body steeper than {trim.steepest_body}°"
     :faster_than_dive => "faster than a vertical dive"
   }
@@ -216,12 +230,15 @@ fn stall_text(slowest: Stall?, found: Analysis) -> Text {
     text.add("That's a tip stall, which drops a wing. Washout or a wider tip moves it inboard.\n")
   }
 
+  control = found.frame.control
   if not found.frame.can_reach(stall.glide.attitude.tail) {
-    text.add("The tail's travel doesn't reach the angle that holds that speed.\n")
+    text.add(
+      "The {control_name(control)}'s travel doesn't reach the angle that holds that speed.\n"
+    )
   }
 
   if trim.is_too_steep(stall.glide.attitude) {
-    text.add("That speed needs a {explain(:too_steep)}, so don't trust it.\n")
+    text.add("That speed needs a {explain(:too_steep, control)}, so don't trust it.\n")
   }
 
   if fraction > refinement.settled_fraction {

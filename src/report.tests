@@ -491,15 +491,18 @@ test "a weight that would reach the range is only withheld by a rule that the re
 }
 
 test explain {
-  :above_cl_max(:tail) => "tail past its cl_max"
-  :below_cl_min(:wing) => "wing past its cl_min"
-  :out_of_travel       => "tail out of travel"
-  :too_steep           => "body steeper than 45°"
-  :faster_than_dive    => "faster than a vertical dive"
+  :above_cl_max(:tail), :all_moving     => "tail past its cl_max"
+  :below_cl_min(:wing), :all_moving     => "wing past its cl_min"
+  :out_of_travel, :all_moving           => "tail out of travel"
+  :too_steep, :all_moving               => "body steeper than 45°"
+  :faster_than_dive, :all_moving        => "faster than a vertical dive"
+  :out_of_travel, :elevator(30.0)       => "elevator out of travel"
+  :above_cl_max(:tail), :elevator(30.0) => "tail past its cl_max"
 }
 
 test explain_lack {
-  :always_stalled              => "at the smallest margin, part of the wing or the tail is stalled at every speed"
-  :no_approach(:out_of_travel) => "a landing approach can't be trimmed: tail out of travel"
-  :too_narrow                  => "its limits are less than 0.1 mm apart"
+  :always_stalled, :all_moving                  => "at the smallest margin, part of the wing or the tail is stalled at every speed"
+  :no_approach(:out_of_travel), :all_moving     => "a landing approach can't be trimmed: tail out of travel"
+  :too_narrow, :all_moving                      => "its limits are less than 0.1 mm apart"
+  :no_approach(:out_of_travel), :elevator(30.0) => "a landing approach can't be trimmed: elevator out of travel"
 }

@@ -2,7 +2,7 @@
 import format
 import ./airflow { Airflow, Attitude }
 import ./balance { Balance }
-import ./design { Design, Length, Offset, Panel, Section, Surface }
+import ./design { Angle, Design, Elevator, Length, Offset, Panel, Section, Surface, Tail, Travel }
 import ./trim { Airframe }
 
 pub const trainer_file: [u8] = embed "../examples/trainer.json"
@@ -21,6 +21,23 @@ const canard_file: [u8] = embed "../examples/canard.json"
 
 pub fn canard() -> Design {
   design.parse(canard_file.utf8() else panic("the example is UTF-8"))
+}
+
+const v_tail_file: [u8] = embed "../examples/v-tail.json"
+
+pub fn v_tail() -> Design {
+  design.parse(v_tail_file.utf8() else panic("the example is UTF-8"))
+}
+
+// `min` and `max` are the elevator's travel.
+pub fn with_elevator(
+  take glider: Design,
+  elevator: Elevator,
+  min: Angle = -15.0,
+  max: Angle = 15.0,
+) -> Design {
+  glider.tail = Tail { ..glider.tail, travel: Travel { min, max }, elevator }
+  glider
 }
 
 // A symmetric airfoil.

@@ -1,7 +1,7 @@
 // Finds the body and tail angles that hold a steady glide.
 import ./airflow { Airflow, Attitude, Part, StripLoad }
 import ./balance { Balance }
-import ./design { Design, Travel }
+import ./design { Design, Tail, Travel }
 
 const newtons_per_milligram = 9.80665e-6
 
@@ -9,12 +9,21 @@ const newtons_per_milligram = 9.80665e-6
 // doesn't.
 pub const steepest_body = 45.0
 
-// All that decides how a glider flies, apart from its masses.
-pub data Airframe { flow: Airflow, travel: Travel, air_density: F64 }
+// What moves to trim the glider: the whole tail, or an elevator with this root chord.
+pub type Control = all_moving | elevator(root_chord: F64)
 
-// The surfaces, the travel and the air are the design's own.
+fn Control.of(tail: Tail) -> Control {
+  elevator = tail.elevator else return :all_moving
+  :elevator(tail.surface.value.root_chord * elevator.chord_percent / 100.0)
+}
+
+// All that decides how a glider flies, apart from its masses.
+pub data Airframe { flow: Airflow, control: Control, travel: Travel, air_density: F64 }
+
+// The surfaces, the control, the travel and the air are the design's own.
 pub spec fn is_built_from(frame: Airframe, glider: Design) -> Bool {
   airflow.is_around(frame.flow, glider)
+    and identical(frame.control, Control.of(glider.tail))
     and identical(frame.travel, glider.tail.travel)
     and identical(frame.air_density, glider.air_density)
 }
@@ -24,7 +33,8 @@ pub fn Airframe.of(glider: Design) -> Airframe? {
   claim if result is some(frame) { is_built_from(frame, glider) }
 
   flow = try Airflow.of(glider)
-  frame = Airframe { flow, travel: glider.tail.travel, air_density: glider.air_density }
+  control = Control.of(glider.tail)
+  frame = Airframe { flow, control, travel: glider.tail.travel, air_density: glider.air_density }
   attitude = frame.attitude(0.0, 1.0)
   if not attitude.body.is_finite() or not attitude.tail.is_finite() { return none }
   frame

@@ -4,7 +4,7 @@
 This one shares only the small-angle theory. It has even strips, solves both halves with no use of
 symmetry, and has the textbook's formula for a vortex, with no core. It takes each printed trim
 setting, and checks that it carries the weight and leaves no moment about the balance point, at sea
-level and in thinner air.
+level and in thinner air. The V-tail and the canard are also tried with an elevator.
 """
 import json
 import math
@@ -41,12 +41,21 @@ def wash(source, target):
     return sum(dot(segment(p, q, target["control"]), target["normal"]) for p, q in zip(path, path[1:]))
 
 
+def flap(elevator):
+    """Returns how far a degree of elevator lowers the zero-lift angle, in degrees, and the cm."""
+    t = math.acos(elevator["chord_percent"] / 50 - 1)
+    return 1 - (t - math.sin(t)) / math.pi, math.radians(math.sin(t) * (1 - math.cos(t)) / 2)
+
+
 def elements(surface, is_tail, strips):
     x, y, z, chord, twist = surface["x"], 0, surface.get("z", 0), surface["root_chord"], 0
     half_span = sum(panel["span"] for panel in surface["panels"])
     section = surface["section"]
+    elevator = surface.get("elevator")
+    incidence = elevator.get("stabilizer_angle", 0) if elevator else surface.get("incidence", 0)
     for panel in surface["panels"]:
         slope = math.radians(panel.get("dihedral", 0))
+        per_tail, cm_drop = flap(elevator) if elevator else (is_tail * math.cos(slope), 0)
         dx, dy, dz = panel.get("sweep", 0), panel["span"] * math.cos(slope), panel["span"] * math.sin(slope)
         tip_chord, tip_twist = panel["tip_chord"], panel.get("twist", 0)
         count = round(strips * panel["span"] / half_span)
@@ -70,9 +79,9 @@ def elements(surface, is_tail, strips):
                         "control": point(t, (row + 0.75) / ROWS, side),
                         "normal": [0, -side * math.sin(slope), math.cos(slope)],
                         "angle": local_twist - section.get("zero_lift_angle", 0)
-                        + surface.get("incidence", 0) * math.cos(slope),
-                        "is_tail": is_tail,
-                        "couple": section.get("cm", 0) * chord_at(t) ** 2 * dy * step / ROWS,
+                        + incidence * math.cos(slope),
+                        "per_tail": per_tail,
+                        "couple": [cm * chord_at(t) ** 2 * dy * step / ROWS for cm in (section.get("cm", 0), 0, -cm_drop)],
                     }
         x, y, z, chord, twist = x + dx, y + dy, z + dz, tip_chord, tip_twist
 
@@ -86,18 +95,17 @@ def solve(rows):
     return [row[len(rows):] for row in rows]
 
 
-def check(path):
-    design = json.loads(path.read_text())
+def check(name, design):
     mesh = [*elements(design["wing"], False, 20), *elements(design["tail"], True, 10)]
     strengths = solve([
         [wash(source, target) for source in mesh]
-        + [-math.radians(angle) for angle in (target["angle"], target["normal"][2], target["normal"][2] * target["is_tail"])]
+        + [-math.radians(angle) for angle in (target["angle"], target["normal"][2], target["per_tail"])]
         for target in mesh
     ])
 
     def forces(angles):
         """Returns the lift and the moment about x = 0, over dynamic pressure, in millimeters."""
-        lift, moment = 0, angles[0] * sum(element["couple"] for element in mesh)
+        lift, moment = 0, sum(dot(element["couple"], angles) for element in mesh)
         for element, strength in zip(mesh, strengths):
             a, b = element["ends"]
             force = 2 * dot(strength, angles) * (b[1] - a[1])
@@ -105,7 +113,7 @@ def check(path):
         return lift, moment
 
     for air_density in (1.225, 0.95):
-        check_report(path.name, {**design, "air_density": air_density}, forces)
+        check_report(name, {**design, "air_density": air_density}, forces)
 
 
 def check_report(name, design, forces):
@@ -136,5 +144,9 @@ def check_report(name, design, forces):
 
 examples = sorted((pathlib.Path(__file__).resolve().parent.parent / "examples").glob("*.json"))
 assert len(examples) >= 3
-for example in examples:
-    check(example)
+designs = {example.name: json.loads(example.read_text()) for example in examples}
+for name in ("v-tail.json", "canard.json"):
+    hinged = {"elevator": {"chord_percent": 30, "stabilizer_angle": 4}, "travel": {"min": -20, "max": 20}}
+    designs[f"hinged-{name}"] = {**designs[name], "tail": {**designs[name]["tail"], **hinged}}
+for name, design in designs.items():
+    check(name, design)
