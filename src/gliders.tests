@@ -3,7 +3,7 @@
 import format
 import random { Rng }
 import ./design { Design, Grams, Margins, Mass, Millimeters, Panel, Section, Surface }
-import ./design { Tail, Travel, Wing }
+import ./design { Elevator, Tail, Travel, Wing }
 import ./planform { Planform }
 import ./samples { airframe }
 
@@ -12,6 +12,22 @@ pub const newtons_per_gram = 0.00980665
 // Calls `check` on a few hundred gliders, which are the same on each run.
 pub fn for_many_gliders(check: fn(Design)) {
   for seed in 0..300 { check(random_glider(seed)) }
+}
+
+// The same, with an elevator on each tail, and one of the glider's speeds as its cruise.
+pub fn for_many_elevators(check: fn(Design, Elevator)) {
+  for seed in 0..300 {
+    glider = random_glider(seed)
+    var rng = random.new(seed + 2000)
+    elevator = Elevator {
+      chord_percent: between(edit rng, 5.0, 100.0),
+      stabilizer_angle: between(edit rng, -3.0, 5.0),
+      cruise_speed: glider.speeds[rng.below(glider.speeds.size)],
+    }
+
+    up = between(edit rng, -20.0, 0.0)
+    check(samples.with_elevator(glider, elevator, up, between(edit rng, 0.0, 20.0)), elevator)
+  }
 }
 
 // Returns a glider with a plain tail, a V-tail or a canard. It may be stable or not, and its speeds

@@ -419,3 +419,15 @@ test "where an elevator does the trimming, it's the elevator that's said to run 
   expect as_built(with_elevator(trainer(), askew))
     .contains("a landing approach can't be trimmed: elevator out of travel\n")
 }
+
+test "a throw gets another place where one would take the elevator past its stop" {
+  glider = with_elevator(trainer_at(380), quarter_chord, -2.0, 2.99)
+  expect advice_for(Design { ..glider, speeds: [5.2, 5.5, 7.0, 14.0, 20.0] }).contains("""
+    Speed m/s  Body °  Elevator °  Throw mm     CL  Sink m/s  Glide ratio
+         5.20    7.55       -1.48      -0.8  1.049      0.29         18.0
+         5.50    6.32       -0.93      -0.5  0.938      0.30         18.4
+         7.00    2.34        0.84       0.5  0.579      0.40         17.6
+        14.00   -2.49        2.98      1.69  0.143      2.19          6.3
+        20.00       -           -         -      -         -            -  no trim: elevator out of travel
+    """)
+}

@@ -14,3 +14,14 @@ pub fn unrounded(number: F64, places: Int) -> Text {
 
 expect unrounded(5.5, 2) == "5.50"
 expect unrounded(4.854, 2) == "4.854"
+
+// Writes a number to this many places, then to each further place, and last with no rounding.
+pub fn ever_finer(number: F64, places: Int) -> List<Text> {
+  List.filled_by(16 - places, more => fixed(number, places + more)) + [unrounded(number, places)]
+}
+
+expect ever_finer(1.256, 1)[..4].join(" ") == "1.3 1.26 1.256 1.2560"
+expect ever_finer(0.1 + 0.2, 15).join(" ") == "0.300000000000000 0.30000000000000004"
+
+// Returns the number that a reader sees in what one of these functions wrote.
+pub fn read_back(text: Str) -> F64 { text.to_float() else panic("it was written from a number") }

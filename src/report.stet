@@ -162,10 +162,18 @@ table label(verdict: Verdict) -> Str {
 }
 
 fn trim_table(frame: Airframe, trims: [SpeedTrim]) -> Text {
-  angle = if frame.control is :elevator(_) { "Elevator °" } else { "Tail °" }
-  header: List<Text> = ["Speed m/s", "Body °", angle, "CL", "Sink m/s", "Glide ratio"]
+  header = trim_header(frame.control)
   rows = trims.map(row => trim_row(frame, row))
-  unicode.format_table([header] + rows, [:right, :right, :right, :right, :right, :right, :left])
+  unicode.format_table([header] + rows, List.filled(header.size, unicode.Align.right))
+}
+
+fn trim_header(control: Control) -> List<Text> {
+  match control {
+    :all_moving => ["Speed m/s", "Body °", "Tail °", "CL", "Sink m/s", "Glide ratio"]
+    :elevator(_) => [
+      "Speed m/s", "Body °", "Elevator °", "Throw mm", "CL", "Sink m/s", "Glide ratio",
+    ]
+  }
 }
 
 fn trim_row(frame: Airframe, row: SpeedTrim) -> List<Text> {
@@ -175,30 +183,30 @@ fn trim_row(frame: Airframe, row: SpeedTrim) -> List<Text> {
     :refused(_) => result[1] == "-" and result[2] == "-"
   }
 
+  // The same goes for an elevator's throw.
+  claim if frame.control is :elevator(_) {
+    result.size >= 4 and match row.trim {
+      :set(_) => setting.throw_is_flyable(frame, result[1], result[2], result[3])
+      :refused(_) => result[3] == "-"
+    }
+  }
+
   // Rounding could show a setting beside a speed that's stalled.
-  speed = unrounded(row.speed, 2)
+  var cells: List<Text> = [unrounded(row.speed, 2)]
   match row.trim {
     :set(glide) => {
       angles = setting.write(frame, glide.attitude)
-      [
-        speed,
-        angles.body,
-        angles.tail,
-        fixed(glide.lift, 3),
-        fixed(glide.sink_rate(), 2),
-        fixed(glide.ratio(), 1),
-      ]
+      cells += [angles.body, angles.tail]
+      if angles.throw(frame) is some(throw) { cells.push(throw) }
+      cells += [fixed(glide.lift, 3), fixed(glide.sink_rate(), 2), fixed(glide.ratio(), 1)]
     }
-    :refused(obstacle) => [
-      speed,
-      "-",
-      "-",
-      "-",
-      "-",
-      "-",
-      "no trim: {explain(obstacle, frame.control)}",
-    ]
+    :refused(obstacle) => {
+      cells.grow_to(trim_header(frame.control).size, "-")
+      cells.push("no trim: {explain(obstacle, frame.control)}")
+    }
   }
+
+  cells
 }
 
 table control_name(control: Control) -> Str {

@@ -2,7 +2,7 @@
 import format
 import ./airflow { Attitude, Part }
 import ./design { Length, Mass, Offset, Panel, Position, Section, Surface, Tail, Travel, Wing }
-import ./gliders { for_many_gliders, newtons_per_gram }
+import ./gliders { for_many_elevators, for_many_gliders, newtons_per_gram }
 import ./samples { coarse_trainer, keeps_limits, number, number_after, trainer, trim_rows }
 
 // Any surface that a file may hold, on a lattice that's quick to solve.
@@ -85,6 +85,7 @@ fn at_its_limits(take glider: Design) -> Design {
     if row.trim is :set(glide) { angles.push(glide.attitude.tail) }
   }
 
+  if glider.tail.elevator is not none { angles.push(0.0) }
   angles.sort_by(angle => angle)
   if angles is [least, .., most] { glider.tail.travel = Travel { min: least, max: most } }
   glider
@@ -120,6 +121,39 @@ test "each printed setting is its glide's, rounded to angles that keep the desig
   })
 
   expect longer > 50
+}
+
+test "an elevator's printed angle keeps the design's limits, and so does its throw, in the fewest places" {
+  var throws = 0, longer = 0
+  for_many_elevators((drawn, elevator) => {
+    chord = drawn.tail.surface.value.root_chord * elevator.chord_percent / 100.0
+    for glider in [drawn, at_its_limits(drawn)] {
+      found = analysis.analyze(glider)
+      for row in trim_rows(render(glider, found)) {
+        if row[1] == "-" {
+          expect row[1..9].join(" ") == "- - - - - - no trim:"
+          continue
+        }
+
+        printed = Attitude { body: number(row[1]), tail: number(row[2]) }
+        expect keeps_limits(glider, found.frame.flow, printed)
+
+        exact = chord * printed.tail.to_radians().sin()
+        places = row[3].size - row[3].cut('.').0.size - 1
+        expect row[3] == fixed(exact, places)
+        for tried in 1..=places {
+          tail = (number(fixed(exact, tried)) / chord).asin().to_degrees()
+          expect keeps_limits(glider, found.frame.flow, Attitude { ..printed, tail })
+            == (tried == places)
+        }
+
+        throws += 1
+        if places > 1 { longer += 1 }
+      }
+    }
+  })
+
+  expect throws > 1000 and longer > 50
 }
 
 test "the table of surfaces has each one's sizes, and the elements that were solved" {

@@ -131,8 +131,8 @@ def check_report(name, design, forces):
     for line in report.split("Lift along")[0].splitlines():
         if heading := re.search(r": (\S+) g, balancing at x = (\S+)", line):
             grams, center = map(float, heading.groups())
-        elif re.fullmatch(r"( +-?[\d.]+){6}", line):
-            speed, body, tail, _, sink, _ = map(float, line.split())
+        elif re.fullmatch(r"( +-?[\d.]+){6,7}", line):
+            speed, body, tail, *_, sink, _ = map(float, line.split())
             lift, moment = forces([1, body, tail])
             carried = grams * 0.00980665 * math.sqrt(1 - (sink / speed) ** 2)
             needed = carried / (0.5 * design["air_density"] * speed**2) * 1e6
