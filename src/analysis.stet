@@ -2,6 +2,7 @@
 import ./airflow { Part, StripLoad }
 import ./balance { Balance, Mark, Range, Tenths }
 import ./design { Design, Grams, Position, Refusal, Speed }
+import ./hands_off { HandsOff }
 import ./nose_weight
 import ./planform { Planform }
 import ./safe_range { SafeRange }
@@ -15,8 +16,15 @@ pub data SpeedTrim { speed: F64, trim: Trim }
 // The slowest glide that the sections allow, and the strip that sets it.
 pub data Stall { glide: Glide, load: StripLoad }
 
-// How the glider flies with one set of masses. An unstable one has no trims and no stall.
-pub data Flight { balance: Balance, verdict: Verdict, trims: List<SpeedTrim>, stall: Stall? }
+// How the glider flies with one set of masses. An unstable one has just its balance and its
+// verdict.
+pub data Flight {
+  balance: Balance,
+  verdict: Verdict,
+  trims: List<SpeedTrim>,
+  hands_off: HandsOff?,  // Only with an elevator.
+  stall: Stall?,
+}
 
 // A change of nose weight, which is negative if weight comes out. `least` reaches the safe range.
 // `advised` reaches its middle if that's practical, and `flight` is with that one in place.
@@ -59,6 +67,13 @@ spec fn answers_each(flight: Flight, frame: Airframe, speeds: [Speed]) -> Bool {
   flight.trims.size == speeds.size and every i, row in flight.trims {
     identical(row.speed, speeds[i]) and trim.is_answer(frame, flight.balance, row.speed, row.trim)
   }
+}
+
+// Just a stable glider with an elevator is told what it does with that elevator at 0.
+spec fn answers_hands_off(flight: Flight, frame: Airframe) -> Bool {
+  is_due = flight.verdict is not :unstable and frame.control is :elevator(_)
+  answer = flight.hands_off else return not is_due
+  is_due and hands_off.is_answer(frame, flight.balance, 0.0, answer)
 }
 
 spec fn cures(correction: Correction, built: Balance, nose: Position, range: Range) -> Bool {
@@ -138,6 +153,12 @@ pub fn analyze(glider: Design) -> Analysis {
   claim if succeeds { answers_each(result.as_built, result.frame, glider.speeds) }
   claim if succeeds and result.nose_weight is :change(correction) {
     answers_each(correction.flight, result.frame, glider.speeds)
+  }
+
+  // A hands-off glide is stable, and within the limits.
+  claim if succeeds { answers_hands_off(result.as_built, result.frame) }
+  claim if succeeds and result.nose_weight is :change(correction) {
+    answers_hands_off(correction.flight, result.frame)
   }
 
   // Either weight, put with the design's masses, balances the glider in its safe range.
@@ -228,6 +249,7 @@ fn correct(
     cures(correction, built, glider.nose_weight_x, range)
       and sets_only_flyable(correction.flight, frame)
       and answers_each(correction.flight, frame, glider.speeds)
+      and answers_hands_off(correction.flight, frame)
   }
 
   claim if result is :change(correction) {
@@ -283,9 +305,10 @@ fn judge(load: Balance, neutral_point: Mark, safe: SafeRange) -> Verdict {
 fn fly(frame: Airframe, load: Balance, verdict: Verdict, speeds: [Speed]) -> Flight {
   claim result.verdict == verdict and result.balance == load and sets_only_flyable(result, frame)
   claim answers_each(result, frame, speeds)
+  claim answers_hands_off(result, frame)
 
   if verdict is :unstable {
-    return Flight { balance: load, verdict, trims: [], stall: none }
+    return Flight { balance: load, verdict, trims: [], hands_off: none, stall: none }
   }
 
   trims = speeds.map(speed => SpeedTrim { speed, trim: frame.trim(load, speed) })
@@ -293,5 +316,11 @@ fn fly(frame: Airframe, load: Balance, verdict: Verdict, speeds: [Speed]) -> Fli
     Stall { glide: frame.glide_with_lift(load, onset.lift), load: onset.load }
   })
 
-  Flight { balance: load, verdict, trims, stall: slowest }
+  released = if frame.control is :elevator(_) {
+    some(hands_off.find(frame, load, 0.0))
+  } else {
+    none
+  }
+
+  Flight { balance: load, verdict, trims, hands_off: released, stall: slowest }
 }

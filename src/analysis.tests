@@ -1,5 +1,5 @@
 import ./balance { Range }
-import ./gliders { for_many_gliders, newtons_per_gram }
+import ./gliders { for_many_elevators, for_many_gliders, newtons_per_gram }
 import ./samples { balanced }
 
 test "each balance point gets its verdict, and the ends of the safe range are safe" {
@@ -60,4 +60,27 @@ test "each setting and each stall is a steady glide, in the design's own air" {
   })
 
   expect settings > 500
+}
+
+test "an elevator's settings are steady, and a hands-off glide is also stable and unstalled" {
+  var settings = 0, glides = 0
+  for_many_elevators((glider, _) => {
+    found = analyze(glider)
+    for loaded in loaded_flights(glider, found) {
+      for row in loaded.flight.trims {
+        :set(glide) = row.trim else continue
+        expect_steady(glider, found, loaded, glide)
+        settings += 1
+      }
+
+      some(:glides(glide)) = loaded.flight.hands_off else continue
+      expect glide.attitude.tail == 0.0 and glide.lift > 0.0
+      expect_steady(glider, found, loaded, glide)
+      expect found.frame.flow.moment_about(loaded.center).per_body < 0.0
+      expect samples.keeps_limits(glider, found.frame.flow, glide.attitude)
+      glides += 1
+    }
+  })
+
+  expect settings > 500 and glides > 50
 }

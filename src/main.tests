@@ -431,3 +431,32 @@ test "a throw gets another place where one would take the elevator past its stop
         20.00       -           -         -      -         -            -  no trim: elevator out of travel
     """)
 }
+
+// Returns the paragraphs that stand between the trim tables and their stalls.
+fn hands_off_of(glider: Design) -> Text {
+  parts = report_on(json.encode(glider)).split_text("\n\n").map(part => Text(part))
+  var between = List<Text>()
+  for i, part in parts {
+    if part.starts_with("Speed m/s") and not parts[i + 1].starts_with("Stall begins") {
+      expect parts[i + 2].starts_with("Stall begins")
+      between.push(parts[i + 1])
+    }
+  }
+
+  between.join("\n")
+}
+
+test "each trim table is followed by a hands-off glide, but only if there's an elevator" {
+  expect hands_off_of(samples.v_tail()) == ""
+  glider = with_elevator(samples.v_tail(), Elevator { chord_percent: 30.0 }, -12.0, 12.0)
+  expect hands_off_of(glider) == """
+    No hands-off glide: wing past its cl_max.
+    Hands-off glide: 14.56 m/s, sinking 1.13 m/s.
+    """
+}
+
+test "an unstable glider gets no hands-off glide until its nose weight is in" {
+  glider = with_elevator(trainer_at(380), quarter_chord, -2.0, 2.99)
+  expect as_built(glider).ends_with("Don't fly it like this.\n\n")
+  expect hands_off_of(glider) == "Hands-off glide: 6.16 m/s, sinking 0.33 m/s."
+}

@@ -5,6 +5,7 @@ import ./airflow { Mounted }
 import ./analysis { Analysis, Flight, SpeedTrim, Stall, Verdict }
 import ./balance { Mark }
 import ./design { Design, Grams }
+import ./hands_off { HandsOff }
 import ./nose_weight
 import ./numbers { fixed, unrounded }
 import ./planform { Planform }
@@ -150,7 +151,13 @@ fn flight_text(title: Str, flight: Flight, found: Analysis) -> Text {
   var text = "{title}: {grams(flight.balance.grams())}, balancing at x = {place} mm, "
   text.add("static margin {margin(found, flight.balance.center())}\n{label(flight.verdict)}\n")
   if flight.verdict is :unstable { return text }
-  "{text}\n{trim_table(found.frame, flight.trims)}\n{stall_text(flight.stall, found)}"
+
+  text.add("\n{trim_table(found.frame, flight.trims)}")
+  if flight.hands_off is some(answer) {
+    text.add("\n{hands_off_text(answer, found.frame.control)}\n")
+  }
+
+  "{text}\n{stall_text(flight.stall, found)}"
 }
 
 table label(verdict: Verdict) -> Str {
@@ -224,15 +231,25 @@ fn explain(obstacle: Obstacle, control: Control) -> Text {
   }
 }
 
+fn hands_off_text(answer: HandsOff, control: Control) -> Text {
+  match answer {
+    :glides(glide) =>
+      "Hands-off glide: {rounded_up(glide.speed)} m/s, sinking {fixed(glide.sink_rate(), 2)} m/s."
+    :dives => "No hands-off glide: it dives."
+    :blocked(obstacle) => "No hands-off glide: {explain(obstacle, control)}."
+  }
+}
+
+// A speed is rounded up, so that the one that's printed isn't stalled.
+fn rounded_up(speed: F64) -> Text { fixed((speed * 100.0).ceil() / 100.0, 2) }
+
 fn stall_text(slowest: Stall?, found: Analysis) -> Text {
   stall = slowest else return "Part of the wing or the tail is stalled at every speed.\n"
   part = stall.load.part
   along = stall.load.strip.middle.along
   fraction = along / found.outline(part).tip().along
 
-  // The speed is rounded up, so that the one that's printed isn't stalled.
-  speed = (stall.glide.speed * 100.0).ceil() / 100.0
-  var text = "Stall begins at {fixed(speed, 2)} m/s on the {part.name}, "
+  var text = "Stall begins at {rounded_up(stall.glide.speed)} m/s on the {part.name}, "
   text.add("{fixed(along, 0)} mm from the root ({fixed(100.0 * fraction, 0)}% of the half span).\n")
   if part is :wing and fraction > tip_stall_fraction {
     text.add("That's a tip stall, which drops a wing. Washout or a wider tip moves it inboard.\n")

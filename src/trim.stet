@@ -64,10 +64,14 @@ pub fn Glide.sink_rate(self) -> F64 { @speed * @drag / @lift.hypot(@drag) }
 
 pub fn Glide.ratio(self) -> F64 { @lift / @drag }
 
-// Returns the glide at this lift coefficient, whatever limits it breaks. Lift and drag carry the
-// weight together, which matters in a steep dive.
+// Returns the glide at this lift coefficient, whatever limits it breaks.
 pub fn Airframe.glide_with_lift(self, balance: Balance, lift: F64) -> Glide {
-  attitude = @attitude(balance.center(), lift)
+  @glide_at(balance, @attitude(balance.center(), lift), lift)
+}
+
+// Returns the glide at an attitude that has this lift coefficient. Lift and drag carry the weight
+// together, which matters in a steep dive.
+pub fn Airframe.glide_at(self, balance: Balance, attitude: Attitude, lift: F64) -> Glide {
   drag = @flow.drag(attitude)
   Glide { speed: (@loading(balance) / lift.hypot(drag)).sqrt(), attitude, lift, drag }
 }
