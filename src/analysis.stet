@@ -1,6 +1,7 @@
 // Works out all that the report says about a design.
 import ./airflow { Part, StripLoad }
 import ./balance { Balance, Mark, Range, Tenths }
+import ./cruise { Cruise }
 import ./design { Design, Grams, Position, Refusal, Speed }
 import ./hands_off { HandsOff }
 import ./nose_weight
@@ -13,6 +14,8 @@ pub type Verdict = unstable | tail_heavy | safe | nose_heavy | no_safe_range
 
 pub data SpeedTrim { speed: F64, trim: Trim }
 
+pub data CruiseAdvice { speed: F64, advice: cruise.Advice }
+
 // The slowest glide that the sections allow, and the strip that sets it.
 pub data Stall { glide: Glide, load: StripLoad }
 
@@ -22,7 +25,8 @@ pub data Flight {
   balance: Balance,
   verdict: Verdict,
   trims: List<SpeedTrim>,
-  hands_off: HandsOff?,  // Only with an elevator.
+  hands_off: HandsOff?,       // Only with an elevator.
+  stabilizer: CruiseAdvice?,  // Only with a cruise speed.
   stall: Stall?,
 }
 
@@ -74,6 +78,15 @@ spec fn answers_hands_off(flight: Flight, frame: Airframe) -> Bool {
   is_due = flight.verdict is not :unstable and frame.control is :elevator(_)
   answer = flight.hands_off else return not is_due
   is_due and hands_off.is_answer(frame, flight.balance, 0.0, answer)
+}
+
+// Just a stable glider with a cruise is advised on it, and any angle that it's given holds it.
+spec fn answers_cruise(flight: Flight, wish: Cruise?) -> Bool {
+  given = flight.stabilizer else return flight.verdict is :unstable or wish is none
+  wanted = wish else return false
+  if flight.verdict is :unstable or not identical(given.speed, wanted.speed) { return false }
+  :set(angle, _) = given.advice else return true
+  cruise.is_held_by(wanted, flight.balance, angle)
 }
 
 spec fn cures(correction: Correction, built: Balance, nose: Position, range: Range) -> Bool {
@@ -161,6 +174,14 @@ pub fn analyze(glider: Design) -> Analysis {
     answers_hands_off(correction.flight, result.frame)
   }
 
+  // The stabilizer's angle gives the design's cruise.
+  claim if succeeds and Cruise.of(glider) returns wanted { answers_cruise(result.as_built, wanted) }
+  claim if succeeds
+      and Cruise.of(glider) returns wanted
+      and result.nose_weight is :change(correction) {
+    answers_cruise(correction.flight, wanted)
+  }
+
   // Either weight, put with the design's masses, balances the glider in its safe range.
   claim if succeeds { Balance.of(glider.masses) == result.as_built.balance }
   claim if succeeds and result.nose_weight is :change(correction) {
@@ -217,10 +238,11 @@ pub fn analyze(glider: Design) -> Analysis {
   neutral_point = balance.mark_ahead_of(frame.flow.neutral_point())
     else fail Refusal { message: "the neutral point is more than 100000 mm from the datum" }
   safe = safe_range.find(frame, neutral_point, wing.mean_chord(), glider.static_margin)
-  as_built = fly(frame, built, judge(built, neutral_point, safe), glider.speeds)
+  wish = Cruise.of(glider)
+  as_built = fly(frame, wish, built, judge(built, neutral_point, safe), glider.speeds)
   advice: NoseWeight = match safe {
     :found(_) if as_built.verdict is :safe => :not_needed
-    :found(range) => correct(glider, frame, built, neutral_point, range)
+    :found(range) => correct(glider, frame, wish, built, neutral_point, range)
     :lacking(_) => :cannot_help
   }
 
@@ -230,6 +252,7 @@ pub fn analyze(glider: Design) -> Analysis {
 fn correct(
   glider: Design,
   frame: Airframe,
+  wish: Cruise?,
   built: Balance,
   neutral_point: Mark,
   range: Range,
@@ -250,6 +273,7 @@ fn correct(
       and sets_only_flyable(correction.flight, frame)
       and answers_each(correction.flight, frame, glider.speeds)
       and answers_hands_off(correction.flight, frame)
+      and answers_cruise(correction.flight, wish)
   }
 
   claim if result is :change(correction) {
@@ -290,7 +314,7 @@ fn correct(
   }
 
   verdict = judge(advised.after, neutral_point, :found(range))
-  flight = fly(frame, advised.after, verdict, glider.speeds)
+  flight = fly(frame, wish, advised.after, verdict, glider.speeds)
   :change(Correction { least: max(least.grams, -listed), advised: advised.grams, flight })
 }
 
@@ -302,13 +326,21 @@ fn judge(load: Balance, neutral_point: Mark, safe: SafeRange) -> Verdict {
   if load.is_ahead_of(range.forward) { :nose_heavy } else { :safe }
 }
 
-fn fly(frame: Airframe, load: Balance, verdict: Verdict, speeds: [Speed]) -> Flight {
+fn fly(frame: Airframe, wish: Cruise?, load: Balance, verdict: Verdict, speeds: [Speed]) -> Flight {
   claim result.verdict == verdict and result.balance == load and sets_only_flyable(result, frame)
   claim answers_each(result, frame, speeds)
   claim answers_hands_off(result, frame)
+  claim answers_cruise(result, wish)
 
   if verdict is :unstable {
-    return Flight { balance: load, verdict, trims: [], hands_off: none, stall: none }
+    return Flight {
+      balance: load,
+      verdict,
+      trims: [],
+      hands_off: none,
+      stabilizer: none,
+      stall: none,
+    }
   }
 
   trims = speeds.map(speed => SpeedTrim { speed, trim: frame.trim(load, speed) })
@@ -322,5 +354,6 @@ fn fly(frame: Airframe, load: Balance, verdict: Verdict, speeds: [Speed]) -> Fli
     none
   }
 
-  Flight { balance: load, verdict, trims, hands_off: released, stall: slowest }
+  stabilizer = wish.map(wanted => CruiseAdvice { speed: wanted.speed, advice: wanted.advise(load) })
+  Flight { balance: load, verdict, trims, hands_off: released, stabilizer, stall: slowest }
 }

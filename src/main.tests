@@ -460,3 +460,52 @@ test "an unstable glider gets no hands-off glide until its nose weight is in" {
   expect as_built(glider).ends_with("Don't fly it like this.\n\n")
   expect hands_off_of(glider) == "Hands-off glide: 6.16 m/s, sinking 0.33 m/s."
 }
+
+const elevator_file: [u8] = embed "../examples/elevator.json"
+
+test "the trainer with an elevator gets the report that README.md shows" {
+  glider = design.parse(elevator_file.utf8() else panic("the example is UTF-8"))
+  expect advice_for(glider).contains("""
+         6.00    4.54       -0.88      -0.5  0.772      0.32         18.6
+         7.00    2.25        0.33       0.2  0.567      0.40         17.5
+    """)
+  expect hands_off_of(glider) == """
+    No hands-off glide: wing past its cl_max.
+    To cruise at 7.00 m/s, set the stabilizer at 1.97°, by raising its leading edge about 4.5 mm.
+    Hands-off glide: 6.68 m/s, sinking 0.37 m/s.
+    To cruise at 7.00 m/s, set the stabilizer at 0.21°, by raising its leading edge about 0.5 mm.
+    """
+}
+
+test "a stabilizer that's set too high dives, narrows the safe range, and is shimmed at the back" {
+  elevator = Elevator { ..quarter_chord, stabilizer_angle: 2.5, cruise_speed: 6.0 }
+  glider = with_elevator(trainer(), elevator, -6.0, 6.0)
+  expect as_built(glider).contains("Safe balance range: x = 339.8 to 362.6 mm")
+  expect advice_for(glider).starts_with("add 35.7 g at x = 35 mm.")
+  expect hands_off_of(glider) == """
+    No hands-off glide: it dives.
+    To cruise at 6.00 m/s, set the stabilizer at 1.84°, by raising its trailing edge about 1.5 mm.
+    No hands-off glide: it dives.
+    To cruise at 6.00 m/s, set the stabilizer at -0.06°, by raising its trailing edge about 5.8 mm.
+    """
+}
+
+test "a canard that glides hands off still gets no angle for a cruise below its stall" {
+  elevator = Elevator { chord_percent: 30.0, stabilizer_angle: 1.0, cruise_speed: 2.5 }
+  expect hands_off_of(with_elevator(samples.canard(), elevator, -10.0, 10.0)) == """
+    No hands-off glide: wing past its cl_max.
+    No stabilizer angle cruises at 2.50 m/s: wing past its cl_max.
+    Hands-off glide: 4.15 m/s, sinking 0.56 m/s.
+    No stabilizer angle cruises at 2.50 m/s: wing past its cl_max.
+    """
+}
+
+test "a barely stable glider's angle has more places, and a shim of 0.0 mm is left out" {
+  elevator = Elevator { ..quarter_chord, stabilizer_angle: 1.3, cruise_speed: 10.0 }
+  expect hands_off_of(with_elevator(trainer_at(372.8), elevator)) == """
+    No hands-off glide: wing past its cl_max.
+    To cruise at 10.00 m/s, set the stabilizer at 2.3303°, by raising its leading edge about 2.3 mm.
+    Hands-off glide: 10.07 m/s, sinking 0.88 m/s.
+    To cruise at 10.00 m/s, set the stabilizer at 1.29°.
+    """
+}

@@ -2,7 +2,7 @@
 import printf
 import unicode
 import ./airflow { Mounted }
-import ./analysis { Analysis, Flight, SpeedTrim, Stall, Verdict }
+import ./analysis { Analysis, CruiseAdvice, Flight, SpeedTrim, Stall, Verdict }
 import ./balance { Mark }
 import ./design { Design, Grams }
 import ./hands_off { HandsOff }
@@ -157,6 +157,7 @@ fn flight_text(title: Str, flight: Flight, found: Analysis) -> Text {
     text.add("\n{hands_off_text(answer, found.frame.control)}\n")
   }
 
+  if flight.stabilizer is some(given) { text.add("{cruise_text(given)}\n") }
   "{text}\n{stall_text(flight.stall, found)}"
 }
 
@@ -238,6 +239,23 @@ fn hands_off_text(answer: HandsOff, control: Control) -> Text {
     :dives => "No hands-off glide: it dives."
     :blocked(obstacle) => "No hands-off glide: {explain(obstacle, control)}."
   }
+}
+
+fn cruise_text(given: CruiseAdvice) -> Text {
+  speed = "{unrounded(given.speed, 2)} m/s"
+  match given.advice {
+    :set(angle, shim) => "To cruise at {speed}, set the stabilizer at {angle}°{shim_text(shim)}."
+    :refused(obstacle) =>
+      "No stabilizer angle cruises at {speed}: {explain(obstacle, :all_moving)}."
+    :too_fine => "No stabilizer angle cruises at {speed}: it can't be set finely enough."
+  }
+}
+
+fn shim_text(shim: F64) -> Text {
+  thickness = fixed(shim.abs(), 1)
+  if thickness == "0.0" { return "" }
+  edge = if shim > 0.0 { "leading" } else { "trailing" }
+  ", by raising its {edge} edge about {thickness} mm"
 }
 
 // A speed is rounded up, so that the one that's printed isn't stalled.

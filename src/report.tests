@@ -35,8 +35,9 @@ test "any shape gets a report of finite numbers, or a refusal" (
   nose_weight_x: Position,
   speed: design.Speed,
   static_margin: design.Margins,
+  elevator: design.Elevator,
 ) {
-  glider = Design {
+  all_moving = Design {
     name: "odd",
     wing: Wing { surface: wing.surface() },
     tail: Tail { surface: tail.surface(), travel },
@@ -46,9 +47,12 @@ test "any shape gets a report of finite numbers, or a refusal" (
     static_margin,
   }
 
-  found = analysis.analyze(glider) catch _ { return }
-  text = render(glider, found)
-  expect not text.contains("NaN") and not text.contains("Infinity")
+  hinged = samples.with_elevator(all_moving, elevator, min(travel.min, 0.0), max(travel.max, 0.0))
+  for glider in [all_moving, hinged] {
+    found = analysis.analyze(glider) catch _ { continue }
+    text = render(glider, found)
+    expect not text.contains("NaN") and not text.contains("Infinity")
+  }
 }
 
 type Place = Int where 250 <= it <= 450
@@ -522,6 +526,63 @@ test "a weight that would reach the range is only withheld by a rule that the re
   })
 
   expect withheld > 50
+}
+
+test shim_text {
+  0.05   => ", by raising its leading edge about 0.1 mm"
+  0.049  => ""
+  -0.049 => ""
+  -0.05  => ", by raising its trailing edge about 0.1 mm"
+}
+
+test "a cruise is printed unrounded, and isn't blamed on the elevator's travel" {
+  expect cruise_text(CruiseAdvice { speed: 7.125, advice: :refused(:out_of_travel) })
+    == "No stabilizer angle cruises at 7.125 m/s: tail out of travel."
+}
+
+fn as_built_text(glider: Design) -> Text {
+  found = analysis.analyze(glider)
+  flight_text("As built", found.as_built, found)
+}
+
+test "a cruise gets an all-moving tail's answer, and a glider that's rebuilt to it glides within 1%" {
+  var given = 0, longer = 0, refused = 0
+  for_many_elevators((glider, elevator) => {
+    text = as_built_text(glider)
+    speed = elevator.cruise_speed else panic("each has one")
+    tail = Tail { surface: glider.tail.surface, travel: Travel { min: -45.0, max: 45.0 } }
+    [row] = trim_rows(as_built_text(Design { ..glider, tail, speeds: [speed] })) else {
+      expect text.contains("UNSTABLE")
+        and not text.contains("cruise")
+        and not text.contains("glide")
+      return
+    }
+
+    if row[1] == "-" {
+      expect text.contains("\nNo stabilizer angle cruises at {row[0]} m/s: {row[8..].join(" ")}.\n")
+      refused += 1
+      return
+    }
+
+    advice = text.cut_text("\nTo cruise at {row[0]} m/s, set the stabilizer at ").1
+      else panic("it should cruise")
+    angle = number(advice.cut_text("°").0)
+    expect angle.is_near(number(row[2]), 0.00501)
+    shim = tail.surface.value.root_chord * (angle - elevator.stabilizer_angle).to_radians().sin()
+    expect advice.lines()[0].ends_with("°{shim_text(shim)}.")
+
+    rebuilt = samples.with_elevator(glider, design.Elevator { ..elevator, stabilizer_angle: angle })
+    some(:glides(glide)) =
+      analysis.analyze(rebuilt).as_built.hands_off else panic("it should glide")
+    expect glide.speed.is_near(speed, 0.01 * speed)
+    expect glide.speed
+      <= number_after(as_built_text(rebuilt), "Hands-off glide: ")
+      < glide.speed + 0.01
+    given += 1
+    if angle != angle.round_to(2) { longer += 1 }
+  })
+
+  expect given > 50 and longer > 10 and refused > 50
 }
 
 test explain {

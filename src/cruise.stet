@@ -1,0 +1,57 @@
+// Finds the stabilizer's angle that gives the builder's cruise hands off, and the shim that sets
+// it.
+//
+// A stabilizer with its elevator at 0 flies just as an all-moving tail does at the same angle.
+import ./balance { Balance }
+import ./design { Design, Refusal, Tail, Travel }
+import ./hands_off
+import ./numbers { read_back }
+import ./trim { Airframe, Obstacle }
+
+// `frame` is the glider with an all-moving tail. The angle and the chord are its stabilizer's.
+pub data Cruise { speed: F64, frame: Airframe, built_angle: F64, root_chord: F64 }
+
+// `angle` is as it's printed. `shim` raises the leading edge by that many millimeters, or the
+// trailing edge if it's negative. It's too fine if no digits give the glide that was found.
+pub type Advice = set(angle: Text, shim: F64) | refused(Obstacle) | too_fine
+
+// Returns none if the design has no cruise speed.
+pub fn Cruise.of(glider: Design) -> Cruise? {
+  elevator = try glider.tail.elevator
+  speed = try elevator.cruise_speed
+  tail = Tail { surface: glider.tail.surface, travel: Travel { min: -45.0, max: 45.0 } }
+  frame = Airframe.of(Design { ..glider, tail })
+    else fail Refusal { message: "the lattice has no solution for this shape" }
+  root_chord = tail.surface.value.root_chord
+  Cruise { speed, frame, built_angle: elevator.stabilizer_angle, root_chord }
+}
+
+// Left at the angle that's printed, the glider settles within the limits, and 1% of the speed.
+pub spec fn is_held_by(cruise: Cruise, balance: Balance, angle_text: Str) -> Bool {
+  angle_text.to_float() is some(angle)
+    and hands_off.find(cruise.frame, balance, angle) is :glides(glide)
+    and trim.is_flyable(cruise.frame, glide.attitude)
+    and (glide.speed - cruise.speed).abs() <= 0.01 * cruise.speed
+}
+
+pub fn Cruise.advise(self, balance: Balance) -> Advice {
+  claim if result is :set(angle, _) { is_held_by(self, balance, angle) }
+  claim if result is :refused(obstacle) {
+    trim.is_answer(@frame, balance, @speed, :refused(obstacle))
+  }
+
+  exact = match @frame.trim(balance, @speed) {
+    :set(glide) => glide.attitude.tail
+    :refused(obstacle) => return :refused(obstacle)
+  }
+
+  for text in numbers.ever_finer(exact, 2) {
+    angle = read_back(text)
+    :glides(glide) = hands_off.find(@frame, balance, angle) else continue
+    if glide.speed.is_near(@speed, 0.01 * @speed) {
+      return :set(text, @root_chord * (angle - @built_angle).to_radians().sin())
+    }
+  }
+
+  :too_fine
+}

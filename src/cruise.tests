@@ -1,0 +1,30 @@
+import ./design { Elevator, Speed }
+import ./samples { balanced, coarse_trainer, with_elevator }
+import ./stall
+
+fn cruise_at(speed: Speed) -> Cruise {
+  elevator = Elevator { chord_percent: 25.0, cruise_speed: speed }
+  Cruise.of(with_elevator(coarse_trainer(), elevator, 0.0, 0.0)) else panic("it has a speed")
+}
+
+test "a cruise isn't rounded into a stall or a dive, however near it is to one" {
+  load = balanced(660, each(335, 340, 345, 350, 355, 360))
+  frame = cruise_at(7.0).frame
+  onset = stall.onset(frame, load.center()) else panic("it flies")
+  speed = frame.glide_with_lift(load, each(1e-4, onset.lift - 1e-7)).speed
+
+  :set(angle, _) = cruise_at(speed).advise(load) else panic("it should cruise")
+  :glides(glide) = hands_off.find(frame, load, read_back(angle)) else panic("it should glide")
+  expect glide.speed.is_near(speed, 0.01 * speed)
+}
+
+test "a cruise beyond the stall or a dive gets the reason" {
+  expect cruise_at(4.0).advise(balanced(660, 350)) == :refused(:above_cl_max(:wing))
+  expect cruise_at(340.0).advise(balanced(660, 350)) == :refused(:faster_than_dive)
+}
+
+test "no angle is given if the margin is so slight that no float would hold the speed" {
+  var cruise = cruise_at(7.0)
+  cruise.frame.flow.moment.per_body = -(370.0 + 1e-13) * cruise.frame.flow.lift.per_body
+  expect cruise.advise(balanced(660, 370)) == :too_fine
+}
