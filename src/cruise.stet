@@ -2,6 +2,7 @@
 // it.
 //
 // A stabilizer with its elevator at 0 flies just as an all-moving tail does at the same angle.
+import ./airflow
 import ./balance { Balance }
 import ./design { Design, Refusal, Tail, Travel }
 import ./hands_off
@@ -17,6 +18,16 @@ pub type Advice = set(angle: Text, shim: F64) | refused(Obstacle) | too_fine
 
 // Returns none if the design has no cruise speed.
 pub fn Cruise.of(glider: Design) -> Cruise? {
+  claim if succeeds { identical(result?.speed, glider.tail.elevator?.cruise_speed) }
+
+  // It's the design's own lattice and air, and any angle that a `stabilizer_angle` may have.
+  claim if succeeds and result is some(cruise) {
+    airflow.is_around(cruise.frame.flow, glider)
+      and identical(cruise.frame.air_density, glider.air_density)
+      and cruise.frame.control is :all_moving
+      and cruise.frame.travel == Travel { min: -45.0, max: 45.0 }
+  }
+
   elevator = try glider.tail.elevator
   speed = try elevator.cruise_speed
   tail = Tail { surface: glider.tail.surface, travel: Travel { min: -45.0, max: 45.0 } }
