@@ -1,7 +1,11 @@
 # Notes
 
 ## Open questions
-None.
+- Should a glider keep its lattice when only its `stabilizer_angle` changes? The cruise's angle is within
+  1% on the report's lattice, as the ticket asks. But the choice of lattice depends on the stabilizer,
+  so a design that's run again with that angle can get the other lattice, and a hands-off speed that's
+  further off. That happened to 4 of about 1,000 designs, all on coarse lattices and moved from -45°. The
+  worst was 9% off, at a margin of 0.7%. For now the choice of lattice keeps its rule.
 
 ## Rules that must always hold
 1. A glider that balances behind its neutral point is always labeled unstable.
