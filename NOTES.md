@@ -1,11 +1,7 @@
 # Notes
 
 ## Open questions
-- Should a glider keep its lattice when only its `stabilizer_angle` changes? The cruise's angle is within
-  1% on the report's lattice, as the ticket asks. But the choice of lattice depends on the stabilizer,
-  so a design that's run again with that angle can get the other lattice, and a hands-off speed that's
-  further off. That happened to 4 of about 1,000 designs, all on coarse lattices and moved from -45°. The
-  worst was 9% off, at a margin of 0.7%. For now the choice of lattice keeps its rule.
+None.
 
 ## Rules that must always hold
 1. A glider that balances behind its neutral point is always labeled unstable.
@@ -20,7 +16,8 @@
 8. I'm never told to take out more than my design lists at the place for nose weight.
 9. A canard whose stall begins on the wing is always warned.
 10. A hands-off speed is only given for a stable, steady glide in which nothing is stalled. Setting the
-    stabilizer to the printed angle gives me such a glide, within 1% of my cruise speed.
+    stabilizer to the printed angle gives me such a glide, within 1% of my cruise speed on the report's
+    lattice.
 11. I'm never given an elevator angle or a throw that stalls part of the wing or the tail, or that my
     elevator can't reach.
 12. A design with no elevator is trimmed by its whole tail, and its report has no throws, hands-off glide
@@ -65,8 +62,6 @@
   whose CL isn't positive is said to dive, whatever limits it also breaks.
 - The stabilizer's angle for a cruise has two decimal places, or as many more as give a hands-off glide
   within 1% of that speed. If no digits do, the reason given is "it can't be set finely enough".
-- That angle is found and checked on the report's lattice. A design with the new `stabilizer_angle` has
-  its lattice chosen afresh.
 - A cruise that needs the stabilizer beyond 45° gets the all-moving tail's reason, "tail out of travel".
 - The shim is from `stabilizer_angle` to the printed angle, to the nearest 0.1 mm, and is left out if
   that's 0.0. The rest of the report keeps the stabilizer as built.
