@@ -1,7 +1,11 @@
 # Notes
 
 ## Open questions
-None.
+- What should be advised when the nearest whole number of pieces would miss the safe range, or take out
+  more than is listed? The ticket says to round to the nearest, but rules 6 and 8 forbid that weight, and
+  they come first. For now it's the nearest count that keeps both. If no count does, the report is the
+  one without `nose_weight_piece`, in grams. So the trainer, which is safe with 11.5 to 82.2 g more, is
+  told "add 45.1 g" if its pieces weigh 100 g.
 
 ## Rules that must always hold
 1. A glider that balances behind its neutral point is always labeled unstable.
@@ -22,6 +26,10 @@ None.
     elevator can't reach.
 12. A design with no elevator is trimmed by its whole tail, and its report has no throws, hands-off glide
     or cruise.
+13. When I'm given a count of pieces, they weigh exactly what the line says.
+14. The second table is the one that I'd get by making that change to my masses and running the design
+    again.
+15. A design with no `nose_weight_piece` gets its nose weight in grams, with no count of pieces.
 
 ## Other rules
 - A glider that balances exactly on its neutral point is unstable. The neutral point is rounded
@@ -43,6 +51,10 @@ None.
 - If it doesn't reach the range, the report gives that sum, the least that would have to come out, and
   the distance from the exact balance point to the range's forward end, rounded up to 0.1 mm. There are
   then no second trims, and the chart is of the glider as built.
+- With a `nose_weight_piece`, the weight that those rules advise is then rounded to the nearest whole
+  number of pieces, at least one, that keeps rules 6 and 8. A tie goes to the larger number. The pieces
+  may weigh more than the glider does.
+- The least is never in pieces. It's rounded up as usual, so the pieces can weigh up to 0.1 g less.
 - No nose weight is given if `nose_weight_x` isn't ahead of both the balance point and the safe range's
   aft end, or if no whole number of milligrams lands in the range. The report says which.
 - A glider with no safe range gets no nose weight, and is told why it has no range.
@@ -65,7 +77,7 @@ None.
 - A cruise that needs the stabilizer beyond 45° gets the all-moving tail's reason, "tail out of travel".
 - The shim is from `stabilizer_angle` to the printed angle, to the nearest 0.1 mm, and is left out if
   that's 0.0. The rest of the report keeps the stabilizer as built.
-- An `elevator` or a `cruise_speed` that's `null` counts as left out.
+- An `elevator`, a `cruise_speed` or a `nose_weight_piece` that's `null` counts as left out.
 - A design is refused if its wing and tail overlap as seen from above, or it has an unknown field.
 - So is one with a number far outside any model's, such as a length over 100 m or a total mass over a
   tonne. The message gives the range. So is a shape for which the fine lattice has no solution.
