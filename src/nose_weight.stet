@@ -1,9 +1,12 @@
 // Works out how much weight to add to the nose, or to take out of it.
 import ./balance { Balance, Mark, Milligrams, Range }
-import ./design { Grams, Mass, Position }
+import ./design { Grams, Mass, Position, Weight }
+
+// Equal weights, of `piece` grams each.
+pub data Pieces { count: Int, piece: Weight }
 
 // `grams` is negative if weight comes out. `after` is the glider with the change made.
-pub data Change { grams: Grams, after: Balance }
+pub data Change { grams: Grams, after: Balance, pieces: Pieces? = none }
 
 // Whether this many more milligrams at the nose leave a glider that balances in the range.
 pub spec fn is_cure(before: Balance, nose: Position, range: Range, added: Int) -> Bool {
@@ -61,6 +64,31 @@ pub fn to_reach(before: Balance, nose: Position, range: Range) -> Change? {
   least = try least_milligrams(before, nose, range)
   rounded = least.sign() * least.abs().round_up(scale_step(before))
   try_change(before, nose, range, rounded) else try_change(before, nose, range, least)
+}
+
+// Rounds a cure to the nearest whole number of pieces that's a cure too, and takes out no more than
+// is listed. A tie goes to the larger number. Returns none if no number of them will do.
+pub fn in_pieces(
+  before: Balance,
+  nose: Position,
+  range: Range,
+  listed: Grams,
+  ideal: Grams,
+  piece: Weight,
+) -> Change? {
+  // The cures have no gaps, so if the counts on both sides of the ideal fail, all the others do.
+  fewer = ideal.units.abs() / piece.units
+  is_nearer_fewer = 2 * (ideal.units.abs() % piece.units) < piece.units
+  for count in if is_nearer_fewer { [fewer, fewer + 1] } else { [fewer + 1, fewer] } {
+    added = ideal.units.sign() * count * piece.units
+    if count >= 1
+        and -added <= listed.units
+        and try_change(before, nose, range, added) is some(change) {
+      return Change { ..change, pieces: Pieces { count, piece } }
+    }
+  }
+
+  none
 }
 
 // Returns all that can come out, which is the masses at exactly this place.

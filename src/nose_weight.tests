@@ -43,3 +43,42 @@ test "a nose is too far aft unless it's ahead of the range's end and of the bala
   expect not is_too_far_aft(balanced(600, 380), 359.999, range)
   expect not is_too_far_aft(balanced(600, 320), 319.999, range)
 }
+
+// This glider is cured by adding 40 to 111.111 g.
+fn pieces_to_add(ideal: Grams, piece: Weight) -> Int? {
+  in_pieces(balanced(600, 380), 60, range, 0, ideal, piece)?.pieces?.count
+}
+
+test pieces_to_add {
+  70, 7       => 10
+  73.499, 7   => 10
+  73.5, 7     => 11  // A tie goes up, whether that's to an odd number or an even one.
+  66.5, 7     => 10
+  70, 0.001   => 70_000
+  40, 111.111 => 1  // The nearest would be none at all.
+  40, 111.112 => none
+  40, 13      => 4  // Three would leave it tail-heavy.
+  100, 60     => 1  // Two would make it nose-heavy.
+}
+
+// This one is cured by taking out 20 to 72.727 g.
+fn pieces_to_take_out(listed: Grams, ideal: Grams, piece: Weight) -> Int? {
+  in_pieces(balanced(600, 320), 30, range, listed, -ideal, piece)?.pieces?.count
+}
+
+test pieces_to_take_out {
+  100, 45.499, 7  => 6
+  100, 45.5, 7    => 7
+  49, 45.5, 7     => 7
+  48.999, 45.5, 7 => 6     // Seven aren't there.
+  20.5, 20.5, 7   => none  // Two are too few, and three aren't there.
+  100, 20, 9      => 3
+  100, 60, 40     => 1
+  100, 45, 72.728 => none
+}
+
+test "pieces never take a glider past a tonne, or take out all of it" {
+  expect in_pieces(balanced(900_000, 380), 60, range, 0, 60_000, 100_001) is none
+  expect in_pieces(balanced(900_000, 380), 60, range, 0, 60_000, 100_000) is not none
+  expect in_pieces(balanced(600, 320), 30, range, 1000, -45, each(600, 1000)) is none
+}
