@@ -4,7 +4,7 @@ import ./balance { Balance, Mark, Range, Tenths }
 import ./cruise { Cruise }
 import ./design { Design, Grams, Position, Refusal, Speed }
 import ./hands_off { HandsOff }
-import ./nose_weight
+import ./nose_weight { Pieces }
 import ./planform { Planform }
 import ./safe_range { SafeRange }
 import ./stall
@@ -31,8 +31,9 @@ pub data Flight {
 }
 
 // A change of nose weight, which is negative if weight comes out. `least` reaches the safe range.
-// `advised` reaches its middle if that's practical, and `flight` is with that one in place.
-pub data Correction { least: Grams, advised: Grams, flight: Flight }
+// `ideal` reaches its middle if that's practical. `advised` is that one, rounded to `pieces` if
+// there are any, and `flight` is with it in place.
+pub data Correction { least: Grams, ideal: Grams, advised: Grams, pieces: Pieces?, flight: Flight }
 
 // `needed` would have to come out of the nose, where the design has only `listed`. The balance
 // point is `distance` millimeters ahead of the safe range.
@@ -109,15 +110,23 @@ spec fn falls_short(shortfall: Shortfall, glider: Design, built: Balance, range:
     and nose_weight.is_cure(built, glider.nose_weight_x, range, -shortfall.needed.units)
 }
 
+// Any pieces are the design's, and weigh just what's advised. Without them, nothing is rounded.
+spec fn adds_up(correction: Correction, glider: Design) -> Bool {
+  pieces = correction.pieces else return correction.advised == correction.ideal
+  glider.nose_weight_piece == pieces.piece
+    and pieces.count >= 1
+    and pieces.count * pieces.piece.units == correction.advised.units.abs()
+}
+
 spec fn is_light_enough(
   correction: Correction,
   built: Balance,
   nose: Position,
   range: Range,
 ) -> Bool {
-  correction.advised.units <= built.milligrams or every added: Int {
+  correction.ideal.units <= built.milligrams or every added: Int {
     if added >= 0 and nose_weight.is_cure(built, nose, range, added) {
-      correction.advised.units < added + 100
+      correction.ideal.units < added + 100
     }
   }
 }
@@ -195,10 +204,13 @@ pub fn analyze(glider: Design) -> Analysis {
     can_spare(glider, -correction.advised.units) and can_spare(glider, -correction.least.units)
   }
 
-  // The advice only outweighs the glider if no weight that's 0.1 g lighter would do.
+  // Before it's rounded to pieces, the advice only outweighs the glider if no weight that's 0.1 g
+  // lighter would do.
   claim if succeeds and result.safe is :found(range) and result.nose_weight is :change(correction) {
     is_light_enough(correction, result.as_built.balance, glider.nose_weight_x, range)
   }
+
+  claim if succeeds and result.nose_weight is :change(correction) { adds_up(correction, glider) }
 
   // If some weight would do it, the glider is given one, unless that much isn't there to come out.
   claim if succeeds and result.safe is :found(range) {
@@ -280,6 +292,7 @@ fn correct(
     is_light_enough(correction, built, glider.nose_weight_x, range)
   }
 
+  claim if result is :change(correction) { adds_up(correction, glider) }
   claim if result is :too_little(shortfall) { falls_short(shortfall, glider, built, range) }
   claim if result is :change(correction) and range.aft < neutral_point {
     correction.flight.verdict is :safe
@@ -313,9 +326,21 @@ fn correct(
     }
   }
 
+  ideal = advised.grams
+  if glider.nose_weight_piece is some(piece) {
+    advised =
+      nose_weight.in_pieces(built, glider.nose_weight_x, range, listed, ideal, piece) else advised
+  }
+
   verdict = judge(advised.after, neutral_point, :found(range))
   flight = fly(frame, wish, advised.after, verdict, glider.speeds)
-  :change(Correction { least: max(least.grams, -listed), advised: advised.grams, flight })
+  :change(Correction {
+    least: max(least.grams, -listed),
+    ideal,
+    advised: advised.grams,
+    pieces: advised.pieces,
+    flight,
+  })
 }
 
 fn judge(load: Balance, neutral_point: Mark, safe: SafeRange) -> Verdict {

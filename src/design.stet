@@ -93,6 +93,7 @@ pub data Design is Json {
   tail: Tail,
   masses: Masses,
   nose_weight_x: Position,
+  nose_weight_piece: Weight? = none,  // If nose weight comes in equal pieces, the grams in one.
   speeds: Speeds,
   static_margin: Margins = Margins {},
   extra_drag_area: DragArea = 0.0,  // Drag over dynamic pressure, of the fuselage and the fin.

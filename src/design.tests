@@ -35,6 +35,20 @@ test "a misspelled field is refused, and not left at its default" {
   expect refusal(`"twist"`, `"twsit"`).ends_with("twsit isn't allowed here. Did you mean twist?")
 }
 
+fn piece_refusal(grams: Str) -> Text {
+  refusal(`"speeds"`, "\"nose_weight_piece\": {grams}, \"speeds\"")
+}
+
+test "a piece of nose weight is limited like any mass, and null leaves it out" {
+  expect piece_refusal(each("0.001", "7", "1000000")) == "accepted"
+  expect parse(trainer_with(`"speeds"`, `"nose_weight_piece": null, "speeds"`)) == trainer()
+
+  faulty = each("0", "-7", "1000000.001", "7.0001", "1e400", `"seven"`, "true", "[7]", `{}`)
+  expect piece_refusal(faulty).starts_with(`"nose_weight_piece": `)
+  expect piece_refusal(faulty).cut(':').1
+    == refusal(`"grams": 310`, "\"grams\": {faulty}").cut(':').1
+}
+
 fn elevator_refusal(fields: Str, min: F64, max: F64) -> Text {
   refusal(`"min": -6, "max": 4`, "\"min\": {min}, \"max\": {max} }, \"elevator\": \{ {fields}")
 }

@@ -348,6 +348,73 @@ test advice_with_nose {
   400, 346     => "add 1487 g at x = 346 mm. The least that reaches the safe range is 1487 g."
 }
 
+// Returns the line on nose weight, and the one that begins the second flight.
+fn advice_in_pieces(glider: Design, piece: design.Weight) -> Text {
+  lines = advice_for(Design { ..glider, nose_weight_piece: piece }).lines()
+  "{lines[0]}\n{lines[2]}"
+}
+
+test "the advised weight is rounded to the nearest whole number of pieces, and a tie goes up" {
+  expect advice_in_pieces(trainer(), 7) == """
+    add 42 g (6 pieces of 7 g) at x = 35 mm. The least that reaches the safe range is 11.5 g.
+    With that change: 702 g, balancing at x = 348.4 mm, static margin 11.9%
+    """
+  expect advice_in_pieces(trainer(), 8.2) == """
+    add 49.2 g (6 pieces of 8.2 g) at x = 35 mm. The least that reaches the safe range is 11.5 g.
+    With that change: 709.2 g, balancing at x = 345.2 mm, static margin 13.4%
+    """
+  expect advice_in_pieces(with_elevator(trainer(), quarter_chord), 10) == """
+    add 50 g (5 pieces of 10 g) at x = 35 mm. The least that reaches the safe range is 11.5 g.
+    With that change: 710 g, balancing at x = 344.8 mm, static margin 13.6%
+    """
+  expect advice_in_pieces(trainer_carrying(62, [lead_at(35, 120)]), 7) == """
+    take out 77 g (11 pieces of 7 g) at x = 35 mm. The least that reaches the safe range is 37.9 g.
+    With that change: 703 g, balancing at x = 347.9 mm, static margin 12.1%
+    """
+}
+
+test "one is a piece, and the weights and the count are printed in full" {
+  expect advice_in_pieces(trainer_at(362.7), 68) == """
+    add 68 g (1 piece of 68 g) at x = 35 mm. The least that reaches the safe range is 0.3 g.
+    With that change: 728 g, balancing at x = 332.1 mm, static margin 19.7%
+    """
+  expect advice_in_pieces(trainer(), 0.001).starts_with("add 45.1 g (45100 pieces of 0.001 g) at")
+
+  var repaired = samples.canard()
+  repaired.masses.push(Mass { name: "repair", grams: 3, x: 305 })
+  expect advice_in_pieces(repaired, 0.375) == """
+    add 1.875 g (5 pieces of 0.375 g) at x = 5 mm. The least that reaches the safe range is 1.4 g.
+    With that change: 15.275 g, balancing at x = 205.0 mm, static margin 15.2%
+    """
+}
+
+test "the nearest count gives way if it misses the safe range, or takes out more than is there" {
+  expect advice_in_pieces(Design { ..trainer(), nose_weight_x: 346 }, 7).starts_with(
+    "add 231 g (33 pieces of 7 g) at x = 346 mm. The least that reaches the safe range is 226.8 g."
+  )
+  expect advice_in_pieces(trainer_carrying(62, [lead_at(35, 76), lead_at(36, 44)]), 7)
+    .starts_with("take out 70 g (10 pieces of 7 g) at x = 35 mm.")
+}
+
+fn is_unchanged_by(piece: design.Weight, glider: Design) -> Bool {
+  report_on(json.encode(Design { ..glider, nose_weight_piece: piece }))
+    == report_on(json.encode(glider))
+}
+
+test "if no number of pieces will do, the advice stays in grams" {
+  expect not is_unchanged_by(82.172, trainer())
+  expect is_unchanged_by(each(82.173, 1_000_000), trainer())
+  expect is_unchanged_by(7, trainer_carrying(120, [lead_at(35, 45.25), lead_at(36, 30)]))
+}
+
+test "pieces don't alter a report that advises no change of weight" {
+  too_little = Design { ..trainer(), masses: [lead_at(320, 650), lead_at(35, 14)] }
+  expect advice_for(too_little).starts_with("only 14 g is listed at x = 35 mm, and 39 g would")
+  expect is_unchanged_by(7, too_little)
+  expect is_unchanged_by(7, trainer_at(347))
+  expect is_unchanged_by(7, Design { ..trainer(), nose_weight_x: 365 })
+}
+
 fn stalls_of(glider: Design) -> Text { samples.stalls(report_on(json.encode(glider))).join("\n") }
 
 test "a canard whose wing stalls first is warned, even once it's SAFE" {

@@ -6,7 +6,7 @@ import ./analysis { Analysis, CruiseAdvice, Flight, SpeedTrim, Stall, Verdict }
 import ./balance { Mark }
 import ./design { Design, Grams }
 import ./hands_off { HandsOff }
-import ./nose_weight
+import ./nose_weight { Pieces }
 import ./numbers { fixed, unrounded }
 import ./planform { Planform }
 import ./refinement
@@ -130,13 +130,20 @@ fn nose_weight_text(glider: Design, found: Analysis) -> Text {
       + "Or move the balance point {shortfall.distance} mm aft.\n"
     :change(correction) => {
       action = if correction.advised > 0 { "add" } else { "take out" }
+      weight = grams(correction.advised.abs()) + pieces_text(correction.pieces)
       """
-        Nose weight: {action} {grams(correction.advised.abs())} at {place}. The least that reaches the safe range is {grams(correction.least.abs())}.
+        Nose weight: {action} {weight} at {place}. The least that reaches the safe range is {grams(correction.least.abs())}.
 
         {flight_text("With that change", correction.flight, found)}
         """
     }
   }
+}
+
+fn pieces_text(counted: Pieces?) -> Text {
+  pieces = counted else return ""
+  noun = if pieces.count == 1 { "piece" } else { "pieces" }
+  " ({pieces.count} {noun} of {grams(pieces.piece)})"
 }
 
 fn flight_text(title: Str, flight: Flight, found: Analysis) -> Text {
