@@ -118,6 +118,24 @@ spec fn adds_up(correction: Correction, glider: Design) -> Bool {
     and pieces.count * pieces.piece.units == correction.advised.units.abs()
 }
 
+// If any count of the design's pieces would do, one is advised, and none that would is nearer.
+spec fn has_nearest_count(
+  correction: Correction,
+  glider: Design,
+  built: Balance,
+  range: Range,
+) -> Bool {
+  piece = glider.nose_weight_piece else return true
+  listed = nose_weight.listed_at(glider.masses, glider.nose_weight_x)
+  every count: Int {
+    rival = Pieces { count, piece }
+    if nose_weight.is_usable(built, glider.nose_weight_x, range, listed, correction.ideal, rival) {
+      correction.pieces is not none
+        and nose_weight.is_nearer(correction.advised, count * piece.units, correction.ideal)
+    }
+  }
+}
+
 spec fn is_light_enough(
   correction: Correction,
   built: Balance,
@@ -210,7 +228,11 @@ pub fn analyze(glider: Design) -> Analysis {
     is_light_enough(correction, result.as_built.balance, glider.nose_weight_x, range)
   }
 
+  // A count of pieces weighs what's advised, and is the nearest that would do.
   claim if succeeds and result.nose_weight is :change(correction) { adds_up(correction, glider) }
+  claim if succeeds and result.safe is :found(range) and result.nose_weight is :change(correction) {
+    has_nearest_count(correction, glider, result.as_built.balance, range)
+  }
 
   // If some weight would do it, the glider is given one, unless that much isn't there to come out.
   claim if succeeds and result.safe is :found(range) {
@@ -293,6 +315,7 @@ fn correct(
   }
 
   claim if result is :change(correction) { adds_up(correction, glider) }
+  claim if result is :change(correction) { has_nearest_count(correction, glider, built, range) }
   claim if result is :too_little(shortfall) { falls_short(shortfall, glider, built, range) }
   claim if result is :change(correction) and range.aft < neutral_point {
     correction.flight.verdict is :safe

@@ -66,6 +66,28 @@ pub fn to_reach(before: Balance, nose: Position, range: Range) -> Change? {
   try_change(before, nose, range, rounded) else try_change(before, nose, range, least)
 }
 
+// Whether this many pieces, put in or taken out as `ideal` is, are a cure that can be carried out.
+pub spec fn is_usable(
+  before: Balance,
+  nose: Position,
+  range: Range,
+  listed: Grams,
+  ideal: Grams,
+  pieces: Pieces,
+) -> Bool {
+  weight = pieces.count * pieces.piece.units
+  added = if ideal > 0 { weight } else { -weight }
+  pieces.count >= 1 and -added <= listed.units and is_cure(before, nose, range, added)
+}
+
+// Whether `chosen` is nearer the ideal's size than this many milligrams are, or as near and no
+// less.
+pub spec fn is_nearer(chosen: Grams, rival: Int, ideal: Grams) -> Bool {
+  miss = (chosen.units.abs() - ideal.units.abs()).abs()
+  rival_miss = (rival - ideal.units.abs()).abs()
+  miss < rival_miss or (miss == rival_miss and chosen.units.abs() >= rival)
+}
+
 // Rounds a cure to the nearest whole number of pieces that's a cure too, and takes out no more than
 // is listed. A tie goes to the larger number. Returns none if no number of them will do.
 pub fn in_pieces(
@@ -76,11 +98,38 @@ pub fn in_pieces(
   ideal: Grams,
   piece: Weight,
 ) -> Change? {
+  claim if result is some(change) {
+    is_cure(before, nose, range, change.grams.units)
+      and is_with(change.after, before, nose, change.grams.units)
+      and -change.grams <= listed
+      and change.pieces is some(pieces)
+      and pieces.piece == piece
+      and pieces.count >= 1
+      and pieces.count * piece.units == change.grams.units.abs()
+  }
+
+  claim every count: Int {
+    if -ideal <= listed
+        and is_cure(before, nose, range, ideal.units)
+        and is_usable(before, nose, range, listed, ideal, Pieces { count, piece }) {
+      result is some(change) and is_nearer(change.grams, count * piece.units, ideal)
+    }
+  }
+
   // The cures have no gaps, so if the counts on both sides of the ideal fail, all the others do.
   fewer = ideal.units.abs() / piece.units
+  prove every count: Int {
+    neighbor = Pieces { count: count.clamp(fewer, fewer + 1), piece }
+    if -ideal <= listed
+        and is_cure(before, nose, range, ideal.units)
+        and is_usable(before, nose, range, listed, ideal, Pieces { count, piece }) {
+      is_usable(before, nose, range, listed, ideal, neighbor)
+    }
+  }
+
   is_nearer_fewer = 2 * (ideal.units.abs() % piece.units) < piece.units
   for count in if is_nearer_fewer { [fewer, fewer + 1] } else { [fewer + 1, fewer] } {
-    added = ideal.units.sign() * count * piece.units
+    added = if ideal > 0 { count * piece.units } else { -count * piece.units }
     if count >= 1
         and -added <= listed.units
         and try_change(before, nose, range, added) is some(change) {

@@ -467,6 +467,97 @@ fn expect_cure(glider: Design, advice: Str, forward: F64, aft: F64) {
   expect sign * (center_with(glider, advised - step) - middle) > -0.051
 }
 
+// Returns the design with this many more grams at the nose, or fewer if it's negative.
+fn rebuilt_with(take glider: Design, added: Grams) -> Design {
+  nose = glider.nose_weight_x
+  left = glider.masses.filter(mass => mass.x == nose).sum(mass => mass.grams.units) + added.units
+  expect left >= 0
+  glider.masses.retain(mass => mass.x != nose)
+  if left > 0 {
+    glider.masses.push(Mass { name: "lead", grams: Grams.units(left), x: nose })
+  }
+
+  glider
+}
+
+fn grams_after(text: Str, words: Str) -> Grams {
+  Grams.from_float(number_after(text, words), :half_even) else panic("it's finite")
+}
+
+// Tries every count up to well past the weight, and returns the nearest that balances the glider.
+fn best_count(glider: Design, range: balance.Range, ideal: Grams, piece: Grams) -> Int? {
+  var best: Int? = none
+  for count in 1..=(2 * ideal.abs().units / piece.units + 5) {
+    added = F64(if ideal > 0 { piece * count } else { -piece * count })
+    if -added > grams_at_nose(glider) { break }
+    if not (F64(range.forward) <= center_with(glider, added) <= F64(range.aft)) { continue }
+    if best is some(rival)
+        and (piece * rival - ideal.abs()).abs() < (piece * count - ideal.abs()).abs() {
+      continue
+    }
+
+    best = count
+  }
+
+  best
+}
+
+// The count is the best that a search finds, and the rest of the report is the rebuilt glider's.
+// Returns how many pieces it is from the nearest, or none if it isn't given a count.
+fn expect_pieces(drawn: Design, fraction: F64) -> Int? {
+  found = analysis.analyze(drawn)
+  plain = render(drawn, found)
+  :change(correction) = found.nose_weight else return none
+  :found(range) = found.safe else panic("a change has one")
+  ideal = correction.advised
+  piece = Grams.units((F64(ideal.abs().units) * fraction).ceil().to_int() else panic("it's finite"))
+  glider = Design { ..drawn, nose_weight_piece: piece }
+  text = render(glider, analysis.analyze(glider))
+  count = best_count(glider, range, ideal, piece) else {
+    expect text == plain
+    return none
+  }
+
+  (action, sign) = if ideal > 0 { ("weight: add ", 1) } else { ("weight: take out ", -1) }
+  (before, some(advice)) = text.cut_text(action) else panic("it has the same action")
+  expect before == plain.cut_text(action).0
+  expect advice.contains(" g ({count} piece") and grams_after(advice, " of ") == piece
+  expect grams_after(text, action) == piece * count
+  expect grams_after(text, "safe range is ") == grams_after(plain, "safe range is ")
+
+  rebuilt = rebuilt_with(glider, piece * count * sign)
+  again = render(rebuilt, analysis.analyze(rebuilt))
+  expect first_label(again) == "SAFE"
+  expect text.cut_text("With that change").1
+    == again.replace("Nose weight: none is needed.\n\n", "").cut_text("As built").1
+  count - max(1, (2 * ideal.abs().units + piece.units) / (2 * piece.units))
+}
+
+test "pieces are the nearest count that's safe, and the second flight is the rebuilt glider's" {
+  set_time_limit(120s)
+  var offsets = Map<Int, Int>(), in_grams = 0
+  for_many_gliders(drawn => {
+    :found(range) = analysis.analyze(drawn).safe else return
+
+    // This nose can't reach the middle, so the least is advised, and rounding down falls short.
+    short_nose = Design {
+      ..drawn,
+      nose_weight_x: design.Millimeters.units(range.middle().units * 100),
+    }
+
+    for (glider, fraction) in [(drawn, 0.07), (drawn, 0.62), (drawn, 1.3), (short_nose, 0.3)] {
+      if expect_pieces(glider, fraction) is some(offset) {
+        offsets.increment(offset)
+      } else if analysis.analyze(glider).nose_weight is :change(_) {
+        in_grams += 1
+      }
+    }
+  })
+
+  for_many_elevators((glider, _) => { _ = expect_pieces(glider, 0.4) })
+  expect [-1, 0, 1].all(offset => (offsets.get(offset) else 0) > 0) and in_grams > 10
+}
+
 // Whether some speed leaves every strip within its limits, at this static margin.
 fn flies_at(found: Analysis, margin: F64) -> Bool {
   center = F64(found.neutral_point) - found.wing.mean_chord() * margin / 100.0
