@@ -51,9 +51,8 @@
 - If it doesn't reach the range, the report gives that sum, the least that would have to come out, and
   the distance from the exact balance point to the range's forward end, rounded up to 0.1 mm. There are
   then no second trims, and the chart is of the glider as built.
-- With a `nose_weight_piece`, the weight that those rules advise is then rounded to the nearest whole
-  number of pieces, at least one, that keeps rules 6 and 8. A tie goes to the larger number. The pieces
-  may weigh more than the glider does.
+- With a `nose_weight_piece`, it's the weight that those rules advise that's rounded, as README.md says.
+  So the pieces may weigh more than the glider does.
 - The least is never in pieces. It's rounded up as usual, so the pieces can weigh up to 0.1 g less.
 - No nose weight is given if `nose_weight_x` isn't ahead of both the balance point and the safe range's
   aft end, or if no whole number of milligrams lands in the range. The report says which.
