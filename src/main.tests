@@ -576,3 +576,38 @@ test "a barely stable glider's angle has more places, and a shim of 0.0 mm is le
     To cruise at 10.00 m/s, set the stabilizer at 1.29°.
     """
 }
+
+// Returns the canard with a small elevator, and all of its weight at x = 211, where it's SAFE.
+fn hinged_canard(stabilizer_angle: design.Angle, cruise_speed: design.Speed? = none) -> Design {
+  elevator = Elevator { chord_percent: 20.0, stabilizer_angle, cruise_speed }
+  masses: List<Mass> = [Mass { name: "all", grams: 10.5, x: 211 }]
+  Design { ..with_elevator(samples.canard(), elevator), masses }
+}
+
+fn throws_in(text: Str) -> Text { trim_rows(text).map(row => row[3]).join(" ") }
+
+test "a throw isn't rounded to one that stalls the glider" {
+  expect as_built(Design { ..hinged_canard(3.0), speeds: [2.95, 3.2] }).contains("""
+         2.95    8.92       -4.11    -0.602  0.776      0.30          9.9
+         3.20    7.58       -4.37     -0.64  0.660      0.33          9.5
+    """)
+}
+
+test "a throw isn't rounded to one that dives, or glides at another speed" {
+  glider = with_elevator(trainer(), quarter_chord)
+  expect throws_in(as_built(glider)) == "- 1.6 1.6 1.76 1.84 1.93 2.0 2.05"
+  expect throws_in(advice_for(glider)).ends_with(" 1.87")
+  expect throws_in(as_built(Design { ..hinged_canard(0.0), speeds: [4.0, 8.0, 9.0] }))
+    == "0.13 0.03 0.02"
+}
+
+test "a tail angle isn't rounded to one that glides at another speed" {
+  masses: List<Mass> = [Mass { name: "all", grams: 700, x: 372 }]
+  expect as_built(Design { ..trainer(), masses, speeds: [6.0, 10.0, 14.0, 20.0] })
+    .contains("\n    20.00  -3.389   2.333  0.065      6.41          3.0\n")
+}
+
+test "a shim isn't rounded to one that glides at another speed" {
+  expect hands_off_of(hinged_canard(0.0, 4.0))
+    .ends_with("set the stabilizer at 0.47°, by raising its leading edge about 0.34 mm.")
+}
