@@ -1,6 +1,7 @@
 // These tests put generated designs through the whole analysis, and read the report.
 import format
-import ./airflow { Attitude, Part }
+import ./airflow { Airflow, Attitude, Part }
+import ./balance { Balance }
 import ./design { Length, Mass, Offset, Panel, Position, Section, Surface, Tail, Travel, Wing }
 import ./gliders { for_many_elevators, for_many_gliders, newtons_per_gram }
 import ./samples { coarse_trainer, keeps_limits, number, number_after, trainer, trim_rows }
@@ -158,6 +159,90 @@ test "an elevator's printed angle keeps the design's limits, and so does its thr
   })
 
   expect throws > 1000 and longer > 50
+}
+
+// Sets only the tail, and lets the body pitch until it's in balance. Returns whether that's an
+// upright glide within the design's limits, and within 5% of the speed.
+fn flies_speed(glider: Design, flow: Airflow, load: Balance, tail: F64, speed: F64) -> Bool {
+  moment = flow.moment_about(load.center())
+  attitude = Attitude { body: -(moment.base + moment.per_tail * tail) / moment.per_body, tail }
+  lift = flow.lift.at(attitude)
+  force = 0.5 * glider.air_density * lift.hypot(flow.drag(attitude)) * flow.area / 1e6
+  lift > 0.0
+    and attitude.body.abs() <= 45.0
+    and keeps_limits(glider, flow, attitude)
+    and (F64(load.grams()) * newtons_per_gram / force).sqrt().is_near(speed, 0.05 * speed)
+}
+
+// The same, of the glider that's rebuilt with this shim, and flown with its elevator at 0.
+fn shim_flies(glider: Design, load: Balance, shim: F64) -> Bool {
+  elevator = glider.tail.elevator else panic("only a stabilizer is shimmed")
+  speed = elevator.cruise_speed else panic("a shim is for a cruise")
+  raised = (shim / glider.tail.surface.value.root_chord).asin().to_degrees()
+  shimmed = design.Elevator { ..elevator, stabilizer_angle: elevator.stabilizer_angle + raised }
+  rebuilt = samples.with_elevator(glider, shimmed)
+  flies_speed(rebuilt, samples.airframe(rebuilt).flow, load, 0.0, speed)
+}
+
+// Returns the shim in a flight's text, which is 0 if it's left out, or none if there's no cruise.
+fn shim_in(text: Str) -> F64? {
+  line = try text.lines().first_where(line => line.starts_with("To cruise at "))
+  if not line.contains(" about ") { return 0.0 }
+  number_after(line, " about ") * if line.contains("leading") { 1.0 } else { -1.0 }
+}
+
+// Flies each number that the report gives to set, and counts them by kind.
+fn expect_each_flies(glider: Design, edit flown: Map<Text, Int>) {
+  found = analysis.analyze(glider)
+  var flights: List<Flight> = [found.as_built]
+  if found.nose_weight is :change(correction) { flights.push(correction.flight) }
+
+  for flight in flights {
+    text = flight_text("It", flight, found)
+    for row in trim_rows(text).filter(row => row[1] != "-") {
+      expect flies_speed(glider, found.frame.flow, flight.balance, number(row[2]), number(row[0]))
+      flown.increment("angle")
+
+      elevator = glider.tail.elevator else continue
+      chord = glider.tail.surface.value.root_chord * elevator.chord_percent / 100.0
+      thrown = (number(row[3]) / chord).asin().to_degrees()
+      expect flies_speed(glider, found.frame.flow, flight.balance, thrown, number(row[0]))
+      flown.increment("throw")
+    }
+
+    shim = shim_in(text) else continue
+    expect shim_flies(glider, flight.balance, shim)
+    flown.increment(if shim == 0.0 { "no shim" } else { "shim" })
+  }
+}
+
+// Returns the glider with its stabilizer built a little way from the angle for its cruise.
+fn nearly_shimmed(take glider: Design, elevator: design.Elevator) -> Design {
+  angle = as_built_text(glider).cut_text("set the stabilizer at ").1 else return glider
+  stabilizer_angle = number(angle.cut_text("°").0) + 0.02
+  glider.tail.elevator = design.Elevator { ..elevator, stabilizer_angle }
+  glider
+}
+
+test "each printed tail angle flies its speed, when it's set alone" {
+  var flown = Map<Text, Int>()
+  for_many_gliders(drawn => {
+    for glider in [drawn, at_its_limits(drawn)] { expect_each_flies(glider, edit flown) }
+  })
+
+  expect flown.get("angle") is some(count) and count > 1000
+}
+
+test "each printed elevator angle, throw and shim flies its speed, when it's set alone" {
+  set_time_limit(120s)
+  var flown = Map<Text, Int>()
+  for_many_elevators((drawn, elevator) => {
+    for glider in [drawn, at_its_limits(drawn), nearly_shimmed(drawn, elevator)] {
+      expect_each_flies(glider, edit flown)
+    }
+  })
+
+  expect flown.size == 4 and flown.all((_, count) => count > 20)
 }
 
 test "the table of surfaces has each one's sizes, and the elements that were solved" {
