@@ -30,6 +30,7 @@
 14. The second table is the one that I'd get by making that change to my masses and running the design
     again.
 15. A design with no `nose_weight_piece` gets its nose weight in grams, with no count of pieces.
+16. Any tail angle, elevator angle, throw or shim that I'm given flies its speed, with nothing stalled.
 
 ## Other rules
 - A glider that balances exactly on its neutral point is unstable. The neutral point is rounded
@@ -57,8 +58,10 @@
 - No nose weight is given if `nose_weight_x` isn't ahead of both the balance point and the safe range's
   aft end, or if no whole number of milligrams lands in the range. The report says which.
 - A glider with no safe range gets no nose weight, and is told why it has no range.
-- A setting's angles have two decimal places, or as many more as keep them within the tail's travel,
-  45° for the body and the lift limits, as they're printed. A listed speed is never rounded.
+- A setting's angles have two decimal places, or as many more as make the tail's angle fly its speed, and
+  keep the two together within the tail's travel, 45° for the body and the lift limits. The body angle has
+  as many as the angle beside it. A listed speed is never rounded.
+- A speed that can't be set finely enough has no setting, so it isn't charted.
 - A speed that a vertical dive wouldn't reach gets no trim setting.
 - The stall speed ignores the limits on the angles, and the report says if it breaks one. A stall
   that begins beyond 60% of the wing's half span is called a tip stall.
@@ -67,15 +70,17 @@
 - A canard's warning is the last line under each stall on its wing. It changes no label, range or setting.
 - The chart of lift is for the glider with its nose weight in place, at the listed speed with the best
   glide ratio. There's none for a glider that stays unstable, or that's stalled at every speed.
-- A throw has one decimal place, or as many more as keep the angle that it sets, with the printed body
-  angle, within every limit. A V-tail's elevator angle and throw are measured square to its own panel.
+- A throw comes from the printed angle. It has one decimal place, or as many more as make it fly its speed,
+  and keep the angle that it sets within every limit at the printed body angle. A V-tail's elevator angle
+  and throw are measured square to its own panel.
 - The hands-off speed is rounded up to 0.01 m/s, and its sink rate is that of the unrounded glide. A glide
   whose CL isn't positive is said to dive, whatever limits it also breaks.
 - The stabilizer's angle for a cruise has two decimal places, or as many more as give a hands-off glide
-  within 1% of that speed. If no digits do, the reason given is "it can't be set finely enough".
+  within 1% of that speed.
 - A cruise that needs the stabilizer beyond 45° gets the all-moving tail's reason, "tail out of travel".
-- The shim is from `stabilizer_angle` to the printed angle, to the nearest 0.1 mm, and is left out if
-  that's 0.0. The rest of the report keeps the stabilizer as built.
+- The shim is from `stabilizer_angle` to the printed angle. It has one decimal place, or as many more as
+  make it fly the cruise speed. It's left out only if it rounds to 0.0 and the stabilizer as built flies
+  that speed. The rest of the report keeps the stabilizer as built.
 - An `elevator`, a `cruise_speed` or a `nose_weight_piece` that's `null` counts as left out.
 - A design is refused if its wing and tail overlap as seen from above, or it has an unknown field.
 - So is one with a number far outside any model's, such as a length over 100 m or a total mass over a

@@ -7,12 +7,13 @@ import ./hands_off { HandsOff }
 import ./nose_weight { Pieces }
 import ./planform { Planform }
 import ./safe_range { SafeRange }
+import ./setting
 import ./stall
-import ./trim { Airframe, Glide, Trim }
+import ./trim { Airframe, Glide }
 
 pub type Verdict = unstable | tail_heavy | safe | nose_heavy | no_safe_range
 
-pub data SpeedTrim { speed: F64, trim: Trim }
+pub data SpeedTrim { speed: F64, trim: setting.Advice }
 
 pub data CruiseAdvice { speed: F64, advice: cruise.Advice }
 
@@ -59,18 +60,23 @@ pub fn Analysis.outline(self, part: Part) -> read Planform {
 }
 
 spec fn sets_only_flyable(flight: Flight, frame: Airframe) -> Bool {
+  opaque
   every row in flight.trims {
-    if row.trim is :set(glide) {
-      flight.verdict is not :unstable and trim.is_flyable(frame, glide.attitude)
+    if row.trim is :set(glide, printed) {
+      flight.verdict is not :unstable
+        and trim.is_flyable(frame, glide.attitude)
+        and setting.reads_as_sound(frame, flight.balance, row.speed, printed)
     }
   }
 }
 
 // Unless the flight is unstable, each speed has its row, in order, and none is wrongly refused.
 spec fn answers_each(flight: Flight, frame: Airframe, speeds: [Speed]) -> Bool {
+  opaque
   if flight.verdict is :unstable { return flight.trims.is_empty() }
   flight.trims.size == speeds.size and every i, row in flight.trims {
-    identical(row.speed, speeds[i]) and trim.is_answer(frame, flight.balance, row.speed, row.trim)
+    identical(row.speed, speeds[i])
+      and setting.is_answer(frame, flight.balance, row.speed, row.trim)
   }
 }
 
@@ -81,13 +87,16 @@ spec fn answers_hands_off(flight: Flight, frame: Airframe) -> Bool {
   is_due and hands_off.is_answer(frame, flight.balance, 0.0, answer)
 }
 
-// Just a stable glider with a cruise is advised on it, and any angle that it's given holds it.
+// Just a stable glider with a cruise is advised on it, and any angle and shim that it's given fly
+// it.
 spec fn answers_cruise(flight: Flight, wish: Cruise?) -> Bool {
+  opaque
   given = flight.stabilizer else return flight.verdict is :unstable or wish is none
   wanted = wish else return false
   if flight.verdict is :unstable or not identical(given.speed, wanted.speed) { return false }
-  :set(angle, _) = given.advice else return true
+  :set(angle, shim) = given.advice else return true
   cruise.is_held_by(wanted, flight.balance, angle)
+    and cruise.is_shimmed_by(wanted, flight.balance, shim)
 }
 
 spec fn cures(correction: Correction, built: Balance, nose: Position, range: Range) -> Bool {
@@ -183,13 +192,13 @@ pub fn analyze(glider: Design) -> Analysis {
     Airframe.of(glider) is some(frame) and identical(result.frame, frame)
   }
 
-  // Every trim setting is within the limits.
+  // Every trim setting is within the limits, and flies its speed as it's printed.
   claim if succeeds { sets_only_flyable(result.as_built, result.frame) }
   claim if succeeds and result.nose_weight is :change(correction) {
     sets_only_flyable(correction.flight, result.frame)
   }
 
-  // Every speed that can be flown gets a setting.
+  // Every speed that can be flown gets a setting, unless no digits will do.
   claim if succeeds { answers_each(result.as_built, result.frame, glider.speeds) }
   claim if succeeds and result.nose_weight is :change(correction) {
     answers_each(correction.flight, result.frame, glider.speeds)
@@ -201,7 +210,7 @@ pub fn analyze(glider: Design) -> Analysis {
     answers_hands_off(correction.flight, result.frame)
   }
 
-  // The stabilizer's angle gives the design's cruise.
+  // The stabilizer's angle and its shim each give the design's cruise.
   claim if succeeds and Cruise.of(glider) returns wanted { answers_cruise(result.as_built, wanted) }
   claim if succeeds
       and Cruise.of(glider) returns wanted
@@ -367,6 +376,10 @@ fn correct(
 }
 
 fn judge(load: Balance, neutral_point: Mark, safe: SafeRange) -> Verdict {
+  claim if safe is :found(range) and range.aft < neutral_point {
+    (result is :safe) == (not load.is_behind(range.aft) and not load.is_ahead_of(range.forward))
+  }
+
   // At the neutral point itself nothing brings the nose back, so that isn't stable either.
   if not load.is_ahead_of(neutral_point) { return :unstable }
   :found(range) = safe else return :no_safe_range
@@ -391,7 +404,7 @@ fn fly(frame: Airframe, wish: Cruise?, load: Balance, verdict: Verdict, speeds: 
     }
   }
 
-  trims = speeds.map(speed => SpeedTrim { speed, trim: frame.trim(load, speed) })
+  trims = speeds.map(speed => SpeedTrim { speed, trim: setting.advise(frame, load, speed) })
   slowest = stall.onset(frame, load.center()).map(onset => {
     Stall { glide: frame.glide_with_lift(load, onset.lift), load: onset.load }
   })

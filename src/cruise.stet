@@ -12,13 +12,20 @@ import ./trim { Airframe, Obstacle }
 // `frame` is the glider with an all-moving tail. The angle and the chord are its stabilizer's.
 pub data Cruise { speed: F64, frame: Airframe, built_angle: F64, root_chord: F64 }
 
-// `angle` is as it's printed. `shim` raises the leading edge by that many millimeters, or the
-// trailing edge if it's negative. It's too fine if no digits give the glide that was found.
-pub type Advice = set(angle: Text, shim: F64) | refused(Obstacle) | too_fine
+// `angle` and `shim` are as they're printed. The shim raises the leading edge by that many
+// millimeters, or the trailing edge if it's negative. It's too fine if no digits give the glide
+// that was found.
+pub type Advice = set(angle: Text, shim: Text) | refused(Obstacle) | too_fine
 
 // Returns none if the design has no cruise speed.
 pub fn Cruise.of(glider: Design) -> Cruise? {
   claim if succeeds { identical(result?.speed, glider.tail.elevator?.cruise_speed) }
+
+  // A shim is measured from the design's own stabilizer.
+  claim if succeeds and result is some(cruise) {
+    identical(glider.tail.elevator?.stabilizer_angle, some(cruise.built_angle))
+      and identical(cruise.root_chord, glider.tail.surface.value.root_chord)
+  }
 
   // It's the design's own lattice and air, and any angle that a `stabilizer_angle` may have.
   claim if succeeds and result is some(cruise) {
@@ -45,8 +52,18 @@ pub spec fn is_held_by(cruise: Cruise, balance: Balance, angle_text: Str) -> Boo
     and (glide.speed - cruise.speed).abs() <= 0.01 * cruise.speed
 }
 
+// With the shim that's printed, the stabilizer flies the cruise. One of 0 leaves it as it's built.
+pub spec fn is_shimmed_by(cruise: Cruise, balance: Balance, shim_text: Str) -> Bool {
+  shim = shim_text.to_float() else return false
+  angle = cruise.built_angle + (shim / cruise.root_chord).asin().to_degrees()
+  hands_off.is_flown_at(cruise.frame, balance, angle, cruise.speed)
+}
+
 pub fn Cruise.advise(self, balance: Balance) -> Advice {
-  claim if result is :set(angle, _) { is_held_by(self, balance, angle) }
+  claim if result is :set(angle, shim) {
+    is_held_by(self, balance, angle) and is_shimmed_by(self, balance, shim)
+  }
+
   claim if result is :refused(obstacle) {
     trim.is_answer(@frame, balance, @speed, :refused(obstacle))
   }
@@ -60,9 +77,22 @@ pub fn Cruise.advise(self, balance: Balance) -> Advice {
     angle = read_back(text)
     :glides(glide) = hands_off.find(@frame, balance, angle) else continue
     if glide.speed.is_near(@speed, 0.01 * @speed) {
-      return :set(text, @root_chord * (angle - @built_angle).to_radians().sin())
+      return :set(text, @write_shim(balance, angle) else return :too_fine)
     }
   }
 
   :too_fine
+}
+
+// Returns the shim for this angle, to one place or as many more as it takes to fly the cruise.
+fn Cruise.write_shim(self, balance: Balance, angle: F64) -> Text? {
+  claim if result is some(text) { is_shimmed_by(self, balance, text) }
+
+  exact = @root_chord * (angle - @built_angle).to_radians().sin()
+  for text in numbers.ever_finer(exact, 1) {
+    shimmed = @built_angle + (read_back(text) / @root_chord).asin().to_degrees()
+    if hands_off.flies(@frame, balance, shimmed, @speed) { return text }
+  }
+
+  none
 }

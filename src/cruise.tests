@@ -28,3 +28,22 @@ test "no angle is given if the margin is so slight that no float would hold the 
   cruise.frame.flow.moment.per_body = -(370.0 + 1e-13) * cruise.frame.flow.lift.per_body
   expect cruise.advise(balanced(660, 370)) == :too_fine
 }
+
+// Returns the shim that would be `exact` millimeters, on the trainer that balances at x.
+fn shim_of(exact: F64, x: Int) -> Text? {
+  var cruise = cruise_at(10.0)
+  :set(text, _) = cruise.advise(balanced(660, x)) else panic("it should cruise")
+  cruise.built_angle = read_back(text) - (exact / cruise.root_chord).asin().to_degrees()
+  cruise.write_shim(balanced(660, x), read_back(text))
+}
+
+// At 372 mm the glider is barely stable, so the stabilizer as built doesn't fly the cruise.
+test shim_of {
+  0.0501, 340  => "0.1"
+  0.049, 340   => "0.0"
+  -0.049, 340  => "0.0"
+  -0.0501, 340 => "-0.1"
+  0.04, 372    => "0.04"
+  -0.04, 372   => "-0.04"
+  0.0, 372     => "0.0"
+}

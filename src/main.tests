@@ -139,7 +139,7 @@ test "a speed just above the stall isn't printed as one below it" with scenarios
     write_file("slow.json", trainer_with("[4,", "[4.85, 4.854,"))
     lines = run_command("slow.json").stdout.cut_text("Nose weight").0.lines()
     expect lines.any(line => line.starts_with("     4.85       -") and line.ends_with("cl_max"))
-    expect lines.any(line => line.starts_with("    4.854    7.85    1.57"))
+    expect lines.any(line => line.starts_with("    4.854   7.853   1.573"))
   })
 }
 
@@ -571,7 +571,7 @@ test "a barely stable glider's angle has more places, and a shim of 0.0 mm is le
   elevator = Elevator { ..quarter_chord, stabilizer_angle: 1.3, cruise_speed: 10.0 }
   expect hands_off_of(with_elevator(trainer_at(372.8), elevator)) == """
     No hands-off glide: wing past its cl_max.
-    To cruise at 10.00 m/s, set the stabilizer at 2.3303°, by raising its leading edge about 2.3 mm.
+    To cruise at 10.00 m/s, set the stabilizer at 2.3303°, by raising its leading edge about 2.34 mm.
     Hands-off glide: 10.07 m/s, sinking 0.88 m/s.
     To cruise at 10.00 m/s, set the stabilizer at 1.29°.
     """

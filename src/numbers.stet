@@ -23,5 +23,15 @@ pub fn ever_finer(number: F64, places: Int) -> List<Text> {
 expect ever_finer(1.256, 1)[..4].join(" ") == "1.3 1.26 1.256 1.2560"
 expect ever_finer(0.1 + 0.2, 15).join(" ") == "0.300000000000000 0.30000000000000004"
 
+// Writes a number to as many places as another has. Any beyond the 15th are zeros.
+pub fn fixed_like(number: F64, other: Str) -> Text {
+  decimals = other.cut('.').1 else panic("it was written with a point")
+  places = min(decimals.size, 15)
+  fixed(number, places) + "0".repeat(decimals.size - places)
+}
+
+expect fixed_like(-3.3886, "12.333") == "-3.389"
+expect fixed_like(2.0, "0.30000000000000004") == "2.00000000000000000"
+
 // Returns the number that a reader sees in what one of these functions wrote.
 pub fn read_back(text: Str) -> F64 { text.to_float() else panic("it was written from a number") }

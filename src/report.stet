@@ -11,12 +11,13 @@ import ./numbers { fixed, unrounded }
 import ./planform { Planform }
 import ./refinement
 import ./safe_range { Lack }
-import ./setting
 import ./span_chart
-import ./trim { Airframe, Control, Obstacle }
+import ./trim { Control, Obstacle }
 
 // A stall that begins further out than this on the wing gets a warning.
 const tip_stall_fraction = 0.6
+
+const too_fine_reason = "it can't be set finely enough"
 
 // The tail is in front, and the flight has a stall that begins on the wing.
 spec fn rears_up(flight: Flight, found: Analysis) -> Bool {
@@ -159,7 +160,7 @@ fn flight_text(title: Str, flight: Flight, found: Analysis) -> Text {
   text.add("static margin {margin(found, flight.balance.center())}\n{label(flight.verdict)}\n")
   if flight.verdict is :unstable { return text }
 
-  text.add("\n{trim_table(found.frame, flight.trims)}")
+  text.add("\n{trim_table(found.frame.control, flight.trims)}")
   if flight.hands_off is some(answer) {
     text.add("\n{hands_off_text(answer, found.frame.control)}\n")
   }
@@ -176,9 +177,9 @@ table label(verdict: Verdict) -> Str {
   :no_safe_range => "NOT SAFE: it's stable, but has no safe range to balance in."
 }
 
-fn trim_table(frame: Airframe, trims: [SpeedTrim]) -> Text {
-  header = trim_header(frame.control)
-  rows = trims.map(row => trim_row(frame, row))
+fn trim_table(control: Control, trims: [SpeedTrim]) -> Text {
+  header = trim_header(control)
+  rows = trims.map(row => trim_row(control, row))
   unicode.format_table([header] + rows, List.filled(header.size, unicode.Align.right))
 }
 
@@ -191,37 +192,39 @@ fn trim_header(control: Control) -> List<Text> {
   }
 }
 
-fn trim_row(frame: Airframe, row: SpeedTrim) -> List<Text> {
-  // The angles keep within the limits as they're printed, and a refused speed has none.
+fn trim_row(control: Control, row: SpeedTrim) -> List<Text> {
+  // The angles are the digits that were checked, and a speed with no setting has none.
   claim result.size >= 3 and match row.trim {
-    :set(_) => setting.reads_as_flyable(frame, result[1], result[2])
-    :refused(_) => result[1] == "-" and result[2] == "-"
+    :set(_, setting) => result[1] == setting.body and result[2] == setting.tail
+    :refused(_) | :too_fine => result[1] == "-" and result[2] == "-"
   }
 
   // The same goes for an elevator's throw.
-  claim if frame.control is :elevator(_) {
+  claim if control is :elevator(_) {
     result.size >= 4 and match row.trim {
-      :set(_) => setting.throw_is_flyable(frame, result[1], result[2], result[3])
-      :refused(_) => result[3] == "-"
+      :set(_, setting) => if setting.throw is some(throw) { result[3] == throw }
+      :refused(_) | :too_fine => result[3] == "-"
     }
   }
 
   // Rounding could show a setting beside a speed that's stalled.
   var cells: List<Text> = [unrounded(row.speed, 2)]
   match row.trim {
-    :set(glide) => {
-      angles = setting.write(frame, glide.attitude)
-      cells += [angles.body, angles.tail]
-      if angles.throw(frame) is some(throw) { cells.push(throw) }
+    :set(glide, setting) => {
+      cells += [setting.body, setting.tail]
+      if setting.throw is some(throw) { cells.push(throw) }
       cells += [fixed(glide.lift, 3), fixed(glide.sink_rate(), 2), fixed(glide.ratio(), 1)]
     }
-    :refused(obstacle) => {
-      cells.grow_to(trim_header(frame.control).size, "-")
-      cells.push("no trim: {explain(obstacle, frame.control)}")
-    }
+    :refused(obstacle) => cells += no_trim_cells(control, explain(obstacle, control))
+    :too_fine => cells += no_trim_cells(control, too_fine_reason)
   }
 
   cells
+}
+
+// Returns a dash for each column after the speed, and then the reason.
+fn no_trim_cells(control: Control, reason: Str) -> List<Text> {
+  List.filled(trim_header(control).size - 1, Text("-")) + ["no trim: {reason}"]
 }
 
 table control_name(control: Control) -> Str {
@@ -254,15 +257,14 @@ fn cruise_text(given: CruiseAdvice) -> Text {
     :set(angle, shim) => "To cruise at {speed}, set the stabilizer at {angle}°{shim_text(shim)}."
     :refused(obstacle) =>
       "No stabilizer angle cruises at {speed}: {explain(obstacle, :all_moving)}."
-    :too_fine => "No stabilizer angle cruises at {speed}: it can't be set finely enough."
+    :too_fine => "No stabilizer angle cruises at {speed}: {too_fine_reason}."
   }
 }
 
-fn shim_text(shim: F64) -> Text {
-  thickness = fixed(shim.abs(), 1)
-  if thickness == "0.0" { return "" }
-  edge = if shim > 0.0 { "leading" } else { "trailing" }
-  ", by raising its {edge} edge about {thickness} mm"
+fn shim_text(shim: Str) -> Text {
+  if shim == "0.0" { return "" }
+  edge = if shim.starts_with("-") { "trailing" } else { "leading" }
+  ", by raising its {edge} edge about {shim.trim_prefix("-")} mm"
 }
 
 // A speed is rounded up, so that the one that's printed isn't stalled.

@@ -4,6 +4,7 @@ import ./airflow { Airflow, Attitude, Part }
 import ./balance { Balance }
 import ./design { Length, Mass, Offset, Panel, Position, Section, Surface, Tail, Travel, Wing }
 import ./gliders { for_many_elevators, for_many_gliders, newtons_per_gram }
+import ./trim { Airframe }
 import ./samples { coarse_trainer, keeps_limits, number, number_after, trainer, trim_rows }
 
 // Any surface that a file may hold, on a lattice that's quick to solve.
@@ -87,13 +88,27 @@ fn at_its_limits(take glider: Design) -> Design {
 
   var angles = List<F64>()
   for row in analysis.analyze(glider).as_built.trims {
-    if row.trim is :set(glide) { angles.push(glide.attitude.tail) }
+    if row.trim is :set(glide, _) { angles.push(glide.attitude.tail) }
   }
 
   if glider.tail.elevator is not none { angles.push(0.0) }
   angles.sort_by(angle => angle)
   if angles is [least, .., most] { glider.tail.travel = Travel { min: least, max: most } }
   glider
+}
+
+fn flights_of(found: Analysis) -> List<Flight> {
+  :change(correction) = found.nose_weight else return [found.as_built]
+  [found.as_built, correction.flight]
+}
+
+// Returns the fewest places, from `least` up, to which a number can be rounded and pass the check.
+fn fewest_places(exact: F64, least: Int, passes: fn(F64) -> Bool) -> Int {
+  for places in least..=15 {
+    if passes(number(fixed(exact, places))) { return places }
+  }
+
+  panic("no rounding of {exact} passes")
 }
 
 test "each printed setting is its glide's, rounded to angles that keep the design's limits" {
@@ -108,7 +123,7 @@ test "each printed setting is its glide's, rounded to angles that keep the desig
       expect rows.size == trims.size
       for i, row in rows {
         expect number(row[0]) == glider.speeds[i % glider.speeds.size]
-        :set(glide) = trims[i].trim else {
+        :set(glide, _) = trims[i].trim else {
           expect row[1..8].join(" ") == "- - - - - no trim:"
           continue
         }
@@ -128,37 +143,65 @@ test "each printed setting is its glide's, rounded to angles that keep the desig
   expect longer > 50
 }
 
-test "an elevator's printed angle keeps the design's limits, and so does its throw, in the fewest places" {
-  var throws = 0, longer = 0
-  for_many_elevators((drawn, elevator) => {
-    chord = drawn.tail.surface.value.root_chord * elevator.chord_percent / 100.0
-    for glider in [drawn, at_its_limits(drawn)] {
-      found = analysis.analyze(glider)
-      for row in trim_rows(render(glider, found)) {
-        if row[1] == "-" {
-          expect row[1..9].join(" ") == "- - - - - - no trim:"
-          continue
-        }
-
-        printed = Attitude { body: number(row[1]), tail: number(row[2]) }
-        expect keeps_limits(glider, found.frame.flow, printed)
-
-        exact = chord * printed.tail.to_radians().sin()
-        places = row[3].size - row[3].cut('.').0.size - 1
-        expect row[3] == fixed(exact, places)
-        for tried in 1..=places {
-          tail = (number(fixed(exact, tried)) / chord).asin().to_degrees()
-          expect keeps_limits(glider, found.frame.flow, Attitude { ..printed, tail })
-            == (tried == places)
-        }
-
-        throws += 1
-        if places > 1 { longer += 1 }
-      }
+// Each angle and throw has the fewest places that keep the limits with the printed body angle, and
+// fly the speed. Returns the places of each row's last number.
+fn expect_fewest_places(glider: Design, flight: Flight, found: Analysis) -> List<Int> {
+  flow = found.frame.flow
+  var counts = List<Int>()
+  for i, row in trim_rows(flight_text("It", flight, found)) {
+    :set(glide, _) = flight.trims[i].trim else {
+      dashes = if glider.tail.elevator is none { 5 } else { 6 }
+      expect row[1..dashes + 3].join(" ") == "- ".repeat(dashes) + "no trim:"
+      continue
     }
-  })
 
-  expect throws > 1000 and longer > 50
+    var places = row[2].size - row[2].cut('.').0.size - 1
+    for tried in 2..=places {
+      body = number(fixed(glide.attitude.body, tried))
+      tail = number(fixed(glide.attitude.tail, tried))
+      expect (tried == places)
+        == (keeps_limits(glider, flow, Attitude { body, tail })
+          and flies_speed(glider, flow, flight.balance, tail, glide.speed))
+    }
+
+    expect row[1] == fixed(glide.attitude.body, places)
+    expect row[2] == fixed(glide.attitude.tail, places) and places >= 2
+
+    if glider.tail.elevator is some(elevator) {
+      chord = glider.tail.surface.value.root_chord * elevator.chord_percent / 100.0
+      exact = chord * number(row[2]).to_radians().sin()
+      places = fewest_places(exact, 1, throw => {
+        tail = (throw / chord).asin().to_degrees()
+        keeps_limits(glider, flow, Attitude { body: number(row[1]), tail })
+          and flies_speed(glider, flow, flight.balance, tail, glide.speed)
+      })
+
+      expect row[3] == fixed(exact, places)
+    }
+
+    counts.push(places)
+  }
+
+  counts
+}
+
+fn places_in_tables(drawn: Design) -> List<Int> {
+  [drawn, at_its_limits(drawn)].flat_map(glider => {
+    found = analysis.analyze(glider)
+    flights_of(found).flat_map(flight => expect_fewest_places(glider, flight, found))
+  })
+}
+
+test "a tail's printed angle keeps the design's limits and flies, in the fewest places" {
+  var angles = List<Int>()
+  for_many_gliders(drawn => angles.append(places_in_tables(drawn)))
+  expect angles.size > 1000 and angles.count(places => places > 2) > 50
+}
+
+test "an elevator's printed angle keeps the design's limits, and so does its throw, in the fewest places" {
+  var throws = List<Int>()
+  for_many_elevators((drawn, _) => throws.append(places_in_tables(drawn)))
+  expect throws.size > 1000 and throws.count(places => places > 1) > 50
 }
 
 // Sets only the tail, and lets the body pitch until it's in balance. Returns whether that's an
@@ -194,10 +237,7 @@ fn shim_in(text: Str) -> F64? {
 // Flies each number that the report gives to set, and counts them by kind.
 fn expect_each_flies(glider: Design, edit flown: Map<Text, Int>) {
   found = analysis.analyze(glider)
-  var flights: List<Flight> = [found.as_built]
-  if found.nose_weight is :change(correction) { flights.push(correction.flight) }
-
-  for flight in flights {
+  for flight in flights_of(found) {
     text = flight_text("It", flight, found)
     for row in trim_rows(text).filter(row => row[1] != "-") {
       expect flies_speed(glider, found.frame.flow, flight.balance, number(row[2]), number(row[0]))
@@ -272,7 +312,7 @@ test "the chart carries the weight with the nose weight in, at the best glide's 
     stall = last.stall else return
     var shown = stall.glide, best_ratio = 0.0
     for row in last.trims {
-      if row.trim is :set(glide) and glide.ratio() > best_ratio {
+      if row.trim is :set(glide, _) and glide.ratio() > best_ratio {
         shown = glide
         best_ratio = glide.ratio()
       }
@@ -348,11 +388,8 @@ test "each stall in the last 1% of its surface says so, below all but a canard's
       surface.panels[surface.panels.size - 1].tip_chord = 0.5
       surface.strips = 4 + surface.panels.size
       found = analysis.analyze(glider)
-      var flights: List<Flight> = [found.as_built]
-      if found.nose_weight is :change(correction) { flights.push(correction.flight) }
-
       printed = samples.stalls(render(glider, found))
-      for i, stall in flights.filter_map(flight => flight.stall) {
+      for i, stall in flights_of(found).filter_map(flight => flight.stall) {
         part = stall.load.part
         stalled = if part is :wing { glider.wing.surface.value } else { glider.tail.surface.value }
         percent = 100.0 * stall.load.strip.middle.along / stalled.panels.sum(panel => panel.span)
@@ -705,10 +742,19 @@ test "a weight that would reach the range is only withheld by a rule that the re
 }
 
 test shim_text {
-  0.05   => ", by raising its leading edge about 0.1 mm"
-  0.049  => ""
-  -0.049 => ""
-  -0.05  => ", by raising its trailing edge about 0.1 mm"
+  "0.1"   => ", by raising its leading edge about 0.1 mm"
+  "0.0"   => ""
+  "-0.1"  => ", by raising its trailing edge about 0.1 mm"
+  "-0.04" => ", by raising its trailing edge about 0.04 mm"
+}
+
+test "a speed or a cruise that no digits will fly is told so" {
+  expect trim_row(:all_moving, SpeedTrim { speed: 7.0, trim: :too_fine }).join(" ")
+    == "7.00 - - - - - no trim: it can't be set finely enough"
+  expect trim_row(:elevator(30.0), SpeedTrim { speed: 7.0, trim: :too_fine }).join(" ")
+    == "7.00 - - - - - - no trim: it can't be set finely enough"
+  expect cruise_text(CruiseAdvice { speed: 7.0, advice: :too_fine })
+    == "No stabilizer angle cruises at 7.00 m/s: it can't be set finely enough."
 }
 
 test "a cruise is printed unrounded, and isn't blamed on the elevator's travel" {
@@ -745,7 +791,9 @@ test "a cruise gets an all-moving tail's answer, and a glider that's rebuilt to 
     angle = number(advice.cut_text("°").0)
     expect angle.is_near(number(row[2]), 0.00501)
     shim = tail.surface.value.root_chord * (angle - elevator.stabilizer_angle).to_radians().sin()
-    expect advice.lines()[0].ends_with("°{shim_text(shim)}.")
+    load = Balance.of(glider.masses) else panic("it's light enough")
+    fewest = fewest_places(shim, 1, tried => shim_flies(glider, load, tried))
+    expect advice.lines()[0].ends_with("°{shim_text(fixed(shim, fewest))}.")
 
     rebuilt = samples.with_elevator(glider, design.Elevator { ..elevator, stabilizer_angle: angle })
     some(:glides(glide)) =

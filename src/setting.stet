@@ -1,74 +1,119 @@
-// Writes out a trim setting. The builder sets the angles that are printed, and not those that were
-// solved for, so it's the digits that have to keep within the limits.
+// Writes out a trim setting. The builder sets one number as it's printed, and the body settles by
+// itself, so it's the digits that have to fly the speed and keep within the limits.
 import ./airflow { Attitude }
-import ./numbers { fixed, read_back }
-import ./trim { Airframe }
+import ./balance { Balance }
+import ./hands_off
+import ./numbers { read_back }
+import ./trim { Airframe, Glide, Obstacle }
 
-// In degrees.
-pub data Setting { body: Text, tail: Text }
+// The angles are in degrees. A throw is how far the elevator's trailing edge drops at the root, in
+// millimeters. A tail with no elevator has none.
+pub data Setting { body: Text, tail: Text, throw: Text? }
 
-pub spec fn reads_as_flyable(frame: Airframe, body_text: Str, tail_text: Str) -> Bool {
-  body_text.to_float() is some(body)
-    and tail_text.to_float() is some(tail)
-    and trim.is_flyable(frame, Attitude { body, tail })
+// It's too fine if no digits fly the glide that was found.
+pub type Advice = set(Glide, Setting) | refused(Obstacle) | too_fine
+
+// The angles keep within the limits together, and the tail's flies the speed by itself.
+spec fn is_sound(frame: Airframe, balance: Balance, speed: F64, attitude: Attitude) -> Bool {
+  trim.is_flyable(frame, attitude) and hands_off.is_flown_at(frame, balance, attitude.tail, speed)
 }
 
-// Rounds a flyable attitude to two places, or to as many more as it takes to stay flyable.
-pub fn write(frame: Airframe, attitude: Attitude) -> Setting {
-  claim reads_as_flyable(frame, result.body, result.tail)
-
-  for places in 2..=15 {
-    rounded = Setting { body: fixed(attitude.body, places), tail: fixed(attitude.tail, places) }
-    if rounded.can_be_flown(frame) { return rounded }
-  }
-
-  exact = Setting { body: attitude.body.without_exponent(), tail: attitude.tail.without_exponent() }
-  if not exact.can_be_flown(frame) { panic("only a flyable attitude gets a setting") }
-  exact
-}
-
-fn Setting.can_be_flown(self, frame: Airframe) -> Bool {
-  claim result == reads_as_flyable(frame, @body, @tail)
-
-  body = @body.to_float() else return false
-  tail = @tail.to_float() else return false
-  frame.obstacle(Attitude { body, tail }) is none
-}
-
-// A throw is how far the elevator's trailing edge drops at the root, in millimeters. This one sets
-// a flyable angle, or else it's the throw of the printed angle, to the last digits of a float.
-pub spec fn throw_is_flyable(
+// The throw sets a sound angle, or else it's that of the printed one, to the last digits of a
+// float.
+spec fn is_sound_throw(
   frame: Airframe,
-  body_text: Str,
-  tail_text: Str,
+  balance: Balance,
+  speed: F64,
+  printed: Attitude,
   throw_text: Str,
 ) -> Bool {
   frame.control is :elevator(chord)
-    and body_text.to_float() is some(body)
-    and tail_text.to_float() is some(tail)
     and throw_text.to_float() is some(throw)
-    and (trim.is_flyable(frame, Attitude { body, tail: (throw / chord).asin().to_degrees() })
-      or throw.is_near(chord * tail.to_radians().sin(), 1e-15 * chord))
+    and (is_sound(frame, balance, speed, Attitude {
+      ..printed,
+      tail: (throw / chord).asin().to_degrees(),
+    }) or throw.is_near(chord * printed.tail.to_radians().sin(), 1e-15 * chord))
 }
 
-// Returns the throw of a flyable setting, to one place or as many more as it takes to stay flyable.
-// A tail with no elevator has none.
-pub fn Setting.throw(self, frame: Airframe) -> Text? {
+// The angles are sound as they're printed. So is the throw, which just an elevator has.
+pub spec fn reads_as_sound(
+  frame: Airframe,
+  balance: Balance,
+  speed: F64,
+  setting: Setting,
+) -> Bool {
+  body = setting.body.to_float() else return false
+  tail = setting.tail.to_float() else return false
+  printed = Attitude { body, tail }
+  if not is_sound(frame, balance, speed, printed) { return false }
+  throw = setting.throw else return frame.control is :all_moving
+  is_sound_throw(frame, balance, speed, printed, throw)
+}
+
+// A speed gets the glide that was solved for it, unless there's a true reason to refuse it.
+pub spec fn is_answer(frame: Airframe, balance: Balance, speed: F64, advice: Advice) -> Bool {
+  match advice {
+    :set(glide, _) => trim.is_answer(frame, balance, speed, :set(glide))
+    :refused(obstacle) => trim.is_answer(frame, balance, speed, :refused(obstacle))
+    :too_fine => frame.trim(balance, speed) is :set(glide) and write(frame, balance, glide) is none
+  }
+}
+
+pub fn advise(frame: Airframe, balance: Balance, speed: F64) -> Advice {
+  claim is_answer(frame, balance, speed, result)
+  claim if result is :set(glide, setting) {
+    trim.is_flyable(frame, glide.attitude) and reads_as_sound(frame, balance, speed, setting)
+  }
+
+  match frame.trim(balance, speed) {
+    :set(glide) => :set(glide, write(frame, balance, glide) else return :too_fine)
+    :refused(obstacle) => :refused(obstacle)
+  }
+}
+
+// Rounds a glide's angles to two places, or to as many more as it takes. Returns none if no number
+// of places will do.
+fn write(frame: Airframe, balance: Balance, glide: Glide) -> Setting? {
+  claim if result is some(setting) { reads_as_sound(frame, balance, glide.speed, setting) }
+  claim if result is none {
+    every text in numbers.ever_finer(glide.attitude.tail, 2) {
+      body = read_back(numbers.fixed_like(glide.attitude.body, text))
+      not is_sound(frame, balance, glide.speed, Attitude { body, tail: read_back(text) })
+    }
+  }
+
+  for tail in numbers.ever_finer(glide.attitude.tail, 2) {
+    body = numbers.fixed_like(glide.attitude.body, tail)
+    printed = Attitude { body: read_back(body), tail: read_back(tail) }
+    if will_do(frame, balance, glide.speed, printed) {
+      return Setting { body, tail, throw: write_throw(frame, balance, glide.speed, printed) }
+    }
+  }
+
+  none
+}
+
+// Returns the throw of a sound angle, to one place or as many more as it takes.
+fn write_throw(frame: Airframe, balance: Balance, speed: F64, printed: Attitude) -> Text? {
   claim (result is none) == (frame.control is :all_moving)
-  claim if result is some(text) { throw_is_flyable(frame, @body, @tail, text) }
+  claim if result is some(text) { is_sound_throw(frame, balance, speed, printed, text) }
 
   :elevator(chord) = frame.control else return none
-  body = read_back(@body)
-  exact = chord * read_back(@tail).to_radians().sin()
+  exact = chord * printed.tail.to_radians().sin()
   for text in numbers.ever_finer(exact, 1) {
     throw = read_back(text)
 
     // Half the chord sets just 30°, though its arcsine comes out a hair past a stop that's there.
     if throw.is_near(exact, 1e-15 * chord) { return text }
-    if frame.obstacle(Attitude { body, tail: (throw / chord).asin().to_degrees() }) is none {
-      return text
-    }
+    thrown = Attitude { ..printed, tail: (throw / chord).asin().to_degrees() }
+    if will_do(frame, balance, speed, thrown) { return text }
   }
 
   panic("the last text is exact")
+}
+
+fn will_do(frame: Airframe, balance: Balance, speed: F64, attitude: Attitude) -> Bool {
+  claim result == is_sound(frame, balance, speed, attitude)
+
+  frame.obstacle(attitude) is none and hands_off.flies(frame, balance, attitude.tail, speed)
 }

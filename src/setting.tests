@@ -1,9 +1,21 @@
 import ./design { Angle, Travel }
-import ./samples { airframe, coarse_trainer }
+import ./samples { airframe, balanced, coarse_trainer }
 
-fn tail_text(angle: F64, min: Angle, max: Angle) -> Text {
-  frame = Airframe { ..airframe(coarse_trainer()), travel: Travel { min, max } }
-  write(frame, Attitude { body: 2.0, tail: angle }).tail
+const load = balanced(660, 335)
+
+// Shifts the frame's moment so that it's in trim with the body at 2° and the tail at this angle.
+fn trimmed_at(edit frame: Airframe, tail: F64) -> Glide {
+  attitude = Attitude { body: 2.0, tail }
+  frame.flow.moment.base -= frame.flow.moment_about(load.center()).at(attitude)
+  frame.glide_at(load, attitude, frame.flow.lift.at(attitude))
+}
+
+fn tail_text(angle: F64, min: Angle, max: Angle) -> Text? {
+  var frame = Airframe { ..airframe(coarse_trainer()), travel: Travel { min, max } }
+  glide = trimmed_at(edit frame, angle)
+  setting = try write(frame, load, glide)
+  expect setting.body.cut('.').1?.size == setting.tail.cut('.').1?.size
+  setting.tail
 }
 
 test tail_text {
@@ -17,10 +29,15 @@ test tail_text {
   0.1 + 0.2, 0.1 + 0.2, 0.1 + 0.2 => "0.30000000000000004"
 }
 
+fn throw_for(take frame: Airframe, angle: F64) -> Text? {
+  glide = trimmed_at(edit frame, angle)
+  write_throw(frame, load, glide.speed, glide.attitude)
+}
+
 fn throw_text(chord: F64, angle: Str, min: Angle, max: Angle) -> Text? {
   travel = Travel { min, max }
   frame = Airframe { ..airframe(coarse_trainer()), control: :elevator(chord), travel }
-  Setting { body: "2.00", tail: angle }.throw(frame)
+  throw_for(frame, read_back(angle))
 }
 
 test throw_text {
@@ -35,11 +52,17 @@ test throw_text {
 
 test "a throw isn't rounded to one that stalls the tail" {
   var glider = samples.with_elevator(coarse_trainer(), design.Elevator { chord_percent: 25.0 })
-  angles = Setting { body: "2.00", tail: "2.98" }
-  expect angles.throw(airframe(glider)) == "1.7"
+  expect throw_for(airframe(glider), 2.98) == "1.7"
 
-  tail_loads = airframe(glider).flow.loads.filter(load => load.part is :tail)
-  lifts = tail_loads.map(load => load.cl.at(Attitude { body: 2.0, tail: 2.99 }))
+  tail_loads = airframe(glider).flow.loads.filter(strip => strip.part is :tail)
+  lifts = tail_loads.map(strip => strip.cl.at(Attitude { body: 2.0, tail: 2.99 }))
   glider.tail.surface.value.section.cl_max = lifts.max_by(cl => cl) else panic("it has strips")
-  expect angles.throw(airframe(glider)) == "1.69"
+  expect throw_for(airframe(glider), 2.98) == "1.69"
+}
+
+test "no setting is given if the margin is so slight that no float would fly the speed" {
+  var frame = airframe(coarse_trainer())
+  frame.flow.moment.per_body = -(370.0 + 1e-13) * frame.flow.lift.per_body
+  expect frame.trim(balanced(660, 370), 7.0) is :set(_)
+  expect advise(frame, balanced(660, 370), 7.0) == :too_fine
 }
