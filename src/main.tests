@@ -611,3 +611,30 @@ test "a shim isn't rounded to one that glides at another speed" {
   expect hands_off_of(hinged_canard(0.0, 4.0))
     .ends_with("set the stabilizer at 0.47°, by raising its leading edge about 0.34 mm.")
 }
+
+test "a wing with 5 strips gets no setting past its cl_min" {
+  masses: List<Mass> = [Mass { name: "all", grams: 700, x: 347 }]
+  var glider = Design { ..trainer(), masses, speeds: [20.0, 21.0, 22.0, 23.0, 24.0, 25.0] }
+  edit wing = glider.wing.surface.value
+  wing.strips = 5
+  wing.section.cl_min = -0.05
+  wing.panels[1].twist = -4.0
+
+  text = as_built(glider)
+  expect text.contains("\n    20.00   -3.05    1.98  0.065      6.47          2.9\n")
+  expect text.count("no trim: wing past its cl_min\n") == 5
+  expect text.contains("too few for this shape, so a finer lattice was solved")
+}
+
+test "a tail with 2 strips gets no setting below its stall" {
+  masses: List<Mass> = [Mass { name: "all", grams: 700, x: 270 }]
+  var glider = Design { ..trainer(), masses, speeds: [5.9, 6.0, 6.2, 6.3] }
+  glider.tail.travel = design.Travel { min: -20.0, max: 20.0 }
+  glider.tail.surface.value.strips = 2
+  glider.tail.surface.value.panels = [Panel { span: 270.0, tip_chord: 30.0, sweep: 70.0 }]
+
+  text = as_built(glider)
+  expect text.count("no trim: tail past its cl_min\n") == 3
+  expect text.contains("\n     6.30    4.57   -9.25  0.695      0.36         17.7\n")
+  expect text.contains("\nStall begins at 6.27 m/s on the tail, 204 mm from the root")
+}
