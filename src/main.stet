@@ -31,6 +31,13 @@ fn report_on(source: Str) -> Text {
     }
   }
 
+  // No report is for fewer than 8 strips on a half span.
+  claim if succeeds
+      and design.parse(source) returns glider
+      and analysis.analyze(refinement.fine_enough(glider)) returns found {
+    every surface in found.frame.flow.surfaces { surface.lattice.strips.size >= 8 }
+  }
+
   glider = design.parse(source)
   report.render(glider, analysis.analyze(refinement.fine_enough(glider)))
 }

@@ -49,6 +49,12 @@ pub fn fine_enough(glider: Design) -> Design {
     identical(result, Design { ..glider, wing, tail })
   }
 
+  // Neither surface is left with fewer than 8 strips. If one had, both get the fine lattice.
+  claim result.wing.surface.value.strips >= 8 and result.tail.surface.value.strips >= 8
+  claim if glider.wing.surface.value.strips < 8 or glider.tail.surface.value.strips < 8 {
+    identical(result, refined(glider))
+  }
+
   claim every mark: Mark {
     if is_behind_fine_neutral_point(glider, mark) and Airframe.of(result) is some(used) {
       used.flow.neutral_point() <= balance.millimeters(mark)
