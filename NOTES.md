@@ -31,17 +31,18 @@
     again.
 15. A design with no `nose_weight_piece` gets its nose weight in grams, with no count of pieces.
 16. Any tail angle, elevator angle, throw or shim that I'm given flies its speed, with nothing stalled.
+17. No report is for fewer than 8 strips on a half span.
 
 ## Other rules
 - A glider that balances exactly on its neutral point is unstable. The neutral point is rounded
   forward to 0.1 mm, the safe range inward to 0.1 mm, and the stall speed up to 0.01 m/s.
 - A balance point is printed to 0.1 mm, or to 0.001 mm where that would put it on the neutral point
   or on an end of the safe range.
-- A design's own lattice is kept only if it agrees with the fine one. Its neutral point has to be
-  within 0.5% of the mean chord, and less than the smallest margin behind. At the smallest and the
-  largest margin, its trims have to be within 0.02 in CL and 0.01 in Cm, and its stall within 2% in
-  CL, though the fine one may stall sooner in the last 1% of a half span. The masses and the speeds
-  play no part.
+- A design's own lattice is kept only if each surface has 8 strips or more, and it agrees with the fine
+  one. Its neutral point has to be within 0.5% of the mean chord, and less than the smallest margin
+  behind. At the smallest and the largest margin, its trims have to be within 0.02 in CL and 0.01 in Cm,
+  and its stall within 2% in CL, though the fine one may stall sooner in the last 1% of a half span. The
+  masses and the speeds play no part.
 - The landing approach is flown at 1/1.44 of the CL at which the glider stalls with its smallest margin.
   So a glider that can't fly there gets no safe range, even if it flies further forward.
 - The advised nose weight reaches the middle of the safe range, or just its edge if no weight reaches

@@ -190,10 +190,14 @@ test "a glider behind its neutral point is unstable, though its tip takes up the
   expect text.contains("too few for this shape, so a finer lattice was solved") == (strips == 16)
 }
 
+fn with_more_elements(surface: Surface) -> Surface {
+  Surface { ..surface, strips: surface.strips + 7, rows: surface.rows + 2 }
+}
+
 // The truth here is a lattice that the design has no say in, and that the program never solves.
 test "whatever lattice a design asks for, its report is true of a fine one" {
   set_time_limit(400s)
-  var settings = 0
+  var settings = 0, kept = 0
   for seed in 0..20 {
     var glider = gliders.with_any_lattice(seed)
     wing = glider.wing.surface.value
@@ -209,19 +213,26 @@ test "whatever lattice a design asks for, its report is true of a fine one" {
     weight = glider.masses.sum(mass => F64(mass.grams)) * newtons_per_gram
     glider.speeds = List.filled_by(60, i => glider.speeds[0] * 1.015.powi(i))
 
-    text = as_built(glider)
-    expect number_after(text, "Neutral point: x = ").is_near(flow.neutral_point(), 0.01 * chord)
-    for row in trim_rows(text).filter(row => row[1] != "-") {
-      attitude = Attitude { body: number(row[1]), tail: number(row[2]) }
-      force = 0.5 * glider.air_density * number(row[0]).powi(2) * flow.area / 1e6
-      expect flow.lift.at(attitude).hypot(flow.drag(attitude)).is_near(weight / force, 0.03)
-      expect (flow.moment_about(center).at(attitude) / chord).is_near(0.0, 0.015)
-      expect flow.loads.all(load => load.cl.at(attitude) <= 1.05 * load.section.cl_max)
-      settings += 1
+    // Most of the drawn lattices are too coarse to be kept, so each is tried a little finer too.
+    var keepable = copy glider
+    keepable.wing.surface = format.Flat(with_more_elements(wing))
+    keepable.tail.surface = format.Flat(with_more_elements(glider.tail.surface.value))
+    for asked in [glider, keepable] {
+      text = as_built(asked)
+      if not text.contains("a finer lattice was solved") { kept += 1 }
+      expect number_after(text, "Neutral point: x = ").is_near(flow.neutral_point(), 0.01 * chord)
+      for row in trim_rows(text).filter(row => row[1] != "-") {
+        attitude = Attitude { body: number(row[1]), tail: number(row[2]) }
+        force = 0.5 * glider.air_density * number(row[0]).powi(2) * flow.area / 1e6
+        expect flow.lift.at(attitude).hypot(flow.drag(attitude)).is_near(weight / force, 0.03)
+        expect (flow.moment_about(center).at(attitude) / chord).is_near(0.0, 0.015)
+        expect flow.loads.all(load => load.cl.at(attitude) <= 1.05 * load.section.cl_max)
+        settings += 1
+      }
     }
   }
 
-  expect settings > 500
+  expect settings > 1000 and kept >= 5
 }
 
 test "a wing that only lifts enough when it's flown backward gets no setting, and isn't safe" {

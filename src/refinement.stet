@@ -15,6 +15,9 @@ import ./trim { Airframe }
 const fine_strips = 64
 const fine_rows = 6
 
+// With fewer strips than this, a lattice can agree where it's compared and still miss a lift limit.
+const fewest_strips = 8
+
 // How far the lattices may differ in a glide's CL, in its moment over the wing's mean chord, and in
 // the CL of the stall as a fraction of itself.
 const lift_tolerance = 0.02
@@ -62,6 +65,10 @@ pub fn fine_enough(glider: Design) -> Design {
   }
 
   finer = refined(glider)
+  if min(glider.wing.surface.value.strips, glider.tail.surface.value.strips) < fewest_strips {
+    return finer
+  }
+
   if is_fine(glider.wing.surface.value) and is_fine(glider.tail.surface.value) { return finer }
   asked = Airframe.of(glider) else return finer
   fine = Airframe.of(finer) else return finer

@@ -2,6 +2,14 @@ import ./samples { airframe, coarse_trainer, trainer }
 
 test "the trainer keeps the usual lattice" { expect fine_enough(trainer()) == trainer() }
 
+test "the trainer keeps 8 strips on either surface, and gets the fine lattice for 7" {
+  (wing, tail, is_kept) = each((8, 8, true), (7, 16, false), (16, 7, false))
+  var glider = trainer()
+  glider.wing.surface.value.strips = wing
+  glider.tail.surface.value.strips = tail
+  expect fine_enough(glider) == if is_kept { glider } else { refined(glider) }
+}
+
 test "refining adds a strip for each panel, and keeps whatever is already finer" {
   var glider = coarse_trainer()
   glider.tail.surface = format.Flat(Surface { ..glider.tail.surface.value, strips: 99, rows: 7 })
