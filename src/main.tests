@@ -649,3 +649,34 @@ test "a tail with 2 strips gets no setting below its stall" {
   expect text.contains("\n     6.30    4.57   -9.25  0.695      0.36         17.7\n")
   expect text.contains("\nStall begins at 6.27 m/s on the tail, 204 mm from the root")
 }
+
+// Returns a flying wing that runs from x = 0 to 200, with a tail whose chord is 50 mm.
+fn plank(tail_x: design.Offset) -> Design {
+  section = design.Section { cl_max: 1.0, cl_min: -0.8 }
+  tail = Surface { ..samples.rectangle(200.0, 50.0), x: tail_x, section }
+  Design {
+    name: "Plank",
+    wing: design.Wing {
+      surface: format.Flat(Surface { ..samples.rectangle(750.0, 200.0), section }),
+    },
+    tail: design.Tail {
+      surface: format.Flat(tail),
+      travel: design.Travel { min: -20.0, max: 20.0 },
+    },
+    masses: [Mass { name: "all", grams: 400, x: 40 }],
+    nose_weight_x: -80,
+    speeds: [6.0, 8.0],
+  }
+}
+
+test "a tail that begins where the wing ends gets a report" {
+  text = as_built(plank(200.0))
+  expect text.contains("\nNeutral point: x = 51.8 mm\n") and text.contains("\nSAFE: ")
+  expect text.contains("\n     6.00    8.43   -8.10  0.592      0.33         18.1\n")
+}
+
+test "a tail or a canard that overlaps the wing by 0.001 mm is refused" {
+  expect as_built(plank(each(199.999, -49.999))) fails design.Refusal {
+    message: "the wing and the tail overlap, as seen from above",
+  }
+}
