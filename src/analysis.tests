@@ -1,3 +1,4 @@
+import format
 import ./balance { Range }
 import ./gliders { for_many_elevators, for_many_gliders, newtons_per_gram }
 import ./samples { balanced }
@@ -83,4 +84,21 @@ test "an elevator's settings are steady, and a hands-off glide is also stable an
   })
 
   expect settings > 500 and glides > 50
+}
+
+fn is_said_to_overlap(wing: design.Surface, tail: design.Surface) -> Bool {
+  var glider = samples.trainer()
+  glider.wing.surface = format.Flat(wing)
+  glider.tail.surface = format.Flat(tail)
+  _ = analyze(glider) catch e { return e.message.contains("overlap") }
+  false
+}
+
+test "surfaces that touch never overlap, and do when they're 0.001 mm closer, whichever is ahead" {
+  overlap = each(0, 1)
+  for seed in 0..2000 {
+    (front, back) = gliders.touching(seed, overlap)
+    expect is_said_to_overlap(front, back) == (overlap > 0)
+    expect is_said_to_overlap(back, front) == (overlap > 0)
+  }
 }
