@@ -32,6 +32,7 @@
 15. A design with no `nose_weight_piece` gets its nose weight in grams, with no count of pieces.
 16. Any tail angle, elevator angle, throw or shim that I'm given flies its speed, with nothing stalled.
 17. No report is for fewer than 8 strips on a half span.
+18. Surfaces that only touch are never refused as overlapping.
 
 ## Other rules
 - A glider that balances exactly on its neutral point is unstable. The neutral point is rounded
@@ -83,6 +84,7 @@
   make it fly the cruise speed. It's left out only if it rounds to 0.0 and the stabilizer as built flies
   that speed. The rest of the report keeps the stabilizer as built.
 - An `elevator`, a `cruise_speed` or a `nose_weight_piece` that's `null` counts as left out.
-- A design is refused if its wing and tail overlap as seen from above, or it has an unknown field.
+- A design is refused if its wing and tail overlap as seen from above, or it has an unknown field. An
+  overlap is measured along x, and one of up to 0.0005 mm counts as touching.
 - So is one with a number far outside any model's, such as a length over 100 m or a total mass over a
   tonne. The message gives the range. So is a shape for which the fine lattice has no solution.

@@ -675,6 +675,13 @@ test "a tail that begins where the wing ends gets a report" {
   expect text.contains("\n     6.00    8.43   -8.10  0.592      0.33         18.1\n")
 }
 
+test "a canard that ends where the wing begins is still warned of a stall on its wing" {
+  var glider = Design { ..plank(-49.9), masses: [Mass { name: "all", grams: 400, x: 25 }] }
+  glider.wing.surface.value.x = 0.1
+  glider.tail.surface.value.section.cl_max = 5.0
+  expect as_built(glider).contains("\nWARNING: the wing stalls before the canard")
+}
+
 test "a tail or a canard that overlaps the wing by 0.001 mm is refused" {
   expect as_built(plank(each(199.999, -49.999))) fails design.Refusal {
     message: "the wing and the tail overlap, as seen from above",

@@ -1,6 +1,10 @@
 // The outline of a surface's right half, and the sizes that follow from it.
 import ./design { Surface }
 
+// In millimeters. Floats can put an edge a little past one that it only touches. This is half of
+// the 0.001 mm that has to count as an overlap.
+const touch_tolerance = 0.0005
+
 // A cut across the surface, in line with the body. x, y and z place its leading edge.
 pub data Station {
   along: F64,  // The distance from the root, measured along the panels.
@@ -94,11 +98,12 @@ fn Planform.station_at(self, y: F64) -> Station? {
 }
 
 // Whether this surface is ahead of the other at every distance from the center line that both
-// reach. Edges are straight between stations, so it's enough to compare at those.
+// reach, though they may touch. Edges are straight between stations, so it's enough to compare at
+// those.
 pub fn Planform.is_ahead_of(self, other: Planform) -> Bool {
   (@stations + other.stations).all(station => {
     front = @station_at(station.y) else return true
     back = other.station_at(station.y) else return true
-    front.x + front.chord <= back.x
+    front.x + front.chord <= back.x + touch_tolerance
   })
 }
