@@ -412,10 +412,26 @@ fn is_unchanged_by(piece: design.Weight, glider: Design) -> Bool {
     == report_on(json.encode(glider))
 }
 
-test "if no number of pieces will do, the advice stays in grams" {
-  expect not is_unchanged_by(82.172, trainer())
-  expect is_unchanged_by(each(82.173, 1_000_000), trainer())
-  expect is_unchanged_by(7, trainer_carrying(120, [lead_at(35, 45.25), lead_at(36, 30)]))
+// Whether the report is the one without pieces, but for this line under the nose weight.
+fn only_adds(line: Str, piece: design.Weight, glider: Design) -> Bool {
+  report_on(json.encode(Design { ..glider, nose_weight_piece: piece }))
+    == report_on(json.encode(glider))
+      .replace("\n\nWith that change", "\n{line}\n\nWith that change")
+}
+
+test "if no number of pieces will do, the advice stays in grams, and says so" {
+  expect advice_for(Design { ..trainer(), nose_weight_piece: 100 }).starts_with("""
+    add 45.1 g at x = 35 mm. The least that reaches the safe range is 11.5 g.
+    No whole number of 100 g pieces will do.
+
+    With that change: 705.1 g,
+    """)
+  expect advice_in_pieces(trainer(), 82.172).starts_with("add 82.172 g (1 piece of 82.172 g) at")
+  expect only_adds("No whole number of 82.173 g pieces will do.", 82.173, trainer())
+  expect only_adds("No whole number of 1000000 g pieces will do.", 1_000_000, trainer())
+
+  nose_heavy = trainer_carrying(120, [lead_at(35, 45.25), lead_at(36, 30)])
+  expect only_adds("No whole number of 7 g pieces will do.", 7, nose_heavy)
 }
 
 test "pieces don't alter a report that advises no change of weight" {
