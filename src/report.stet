@@ -27,6 +27,13 @@ spec fn rears_up(flight: Flight, found: Analysis) -> Bool {
     and stall.load.part is :wing
 }
 
+// The design has pieces, and a change of weight is advised with no count of them.
+spec fn drops_pieces(glider: Design, found: Analysis) -> Bool {
+  glider.nose_weight_piece is not none
+    and found.nose_weight is :change(correction)
+    and correction.pieces is none
+}
+
 pub fn render(glider: Design, found: Analysis) -> Text {
   claim if found.as_built.verdict is :unstable { result.contains("UNSTABLE") }
 
@@ -34,6 +41,8 @@ pub fn render(glider: Design, found: Analysis) -> Text {
       or (found.nose_weight is :change(correction) and rears_up(correction.flight, found)) {
     result.contains("WARNING: the wing stalls before the canard")
   }
+
+  claim if drops_pieces(glider, found) { result.contains("No whole number of ") }
 
   // Once nose weight is advised, the chart is of the glider with that weight in place.
   claim if found.nose_weight is :change(correction)
@@ -115,6 +124,8 @@ fn margin(found: Analysis, x: F64) -> Text {
 }
 
 fn nose_weight_text(glider: Design, found: Analysis) -> Text {
+  claim if drops_pieces(glider, found) { result.contains("No whole number of ") }
+
   place = "x = {glider.nose_weight_x.text().without_trailing_zeros()} mm"
   match found.nose_weight {
     :not_needed => "Nose weight: none is needed.\n"

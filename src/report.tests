@@ -636,7 +636,8 @@ fn expect_pieces(drawn: Design, fraction: F64) -> Int? {
   glider = Design { ..drawn, nose_weight_piece: piece }
   text = render(glider, analysis.analyze(glider))
   count = best_count(glider, range, ideal, piece) else {
-    expect text == plain
+    line = "No whole number of {F64(piece)} g pieces will do."
+    expect text == plain.replace("\n\nWith that change", "\n{line}\n\nWith that change")
     return none
   }
 
@@ -644,7 +645,7 @@ fn expect_pieces(drawn: Design, fraction: F64) -> Int? {
   (before, some(advice)) = text.cut_text(action) else panic("it has the same action")
   expect before == plain.cut_text(action).0
   expect advice.contains(" g ({count} piece") and grams_after(advice, " of ") == piece
-  expect grams_after(text, action) == piece * count
+  expect grams_after(text, action) == piece * count and not text.contains("No whole number")
   expect grams_after(text, "safe range is ") == grams_after(plain, "safe range is ")
 
   rebuilt = rebuilt_with(glider, piece * count * sign)
