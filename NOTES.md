@@ -1,11 +1,7 @@
 # Notes
 
 ## Open questions
-- What should be advised when the nearest whole number of pieces would miss the safe range, or take out
-  more than is listed? The ticket says to round to the nearest, but rules 6 and 8 forbid that weight, and
-  they come first. For now it's the nearest count that keeps both. If no count does, the report is the
-  one without `nose_weight_piece`, in grams. So the trainer, which is safe with 11.5 to 82.2 g more, is
-  told "add 45.1 g" if its pieces weigh 100 g.
+None.
 
 ## Rules that must always hold
 1. A glider that balances behind its neutral point is always labeled unstable.
@@ -55,7 +51,8 @@
   the distance from the exact balance point to the range's forward end, rounded up to 0.1 mm. There are
   then no second trims, and the chart is of the glider as built.
 - With a `nose_weight_piece`, it's the weight that those rules advise that's rounded, as README.md says.
-  So the pieces may weigh more than the glider does.
+  So the pieces may weigh more than the glider does. The line that says no whole number of them will do
+  only stands under a change of weight, and not where too little can come out.
 - The least is never in pieces. It's rounded up as usual, so the pieces can weigh up to 0.1 g less.
 - No nose weight is given if `nose_weight_x` isn't ahead of both the balance point and the safe range's
   aft end, or if no whole number of milligrams lands in the range. The report says which.

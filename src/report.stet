@@ -143,9 +143,15 @@ fn nose_weight_text(glider: Design, found: Analysis) -> Text {
     :change(correction) => {
       action = if correction.advised > 0 { "add" } else { "take out" }
       weight = grams(correction.advised.abs()) + pieces_text(correction.pieces)
+      no_count = if correction.pieces is none and glider.nose_weight_piece is some(piece) {
+        "No whole number of {grams(piece)} pieces will do.\n"
+      } else {
+        ""
+      }
+
       """
         Nose weight: {action} {weight} at {place}. The least that reaches the safe range is {grams(correction.least.abs())}.
-
+        {no_count}
         {flight_text("With that change", correction.flight, found)}
         """
     }
