@@ -173,6 +173,7 @@ fn flight_text(title: Str, flight: Flight, found: Analysis) -> Text {
   var limits: List<Mark> = [found.neutral_point]
   if found.safe is :found(range) { limits += [range.forward, range.aft] }
   place = unrounded(F64(flight.balance.center_among(limits)), 1)
+  prove if flight.verdict is :unstable { label(flight.verdict).contains("UNSTABLE") }
   var text = "{title}: {grams(flight.balance.grams())}, balancing at x = {place} mm, "
   text.add("static margin {margin(found, flight.balance.center())}\n{label(flight.verdict)}\n")
   if flight.verdict is :unstable { return text }
