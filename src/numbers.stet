@@ -5,6 +5,7 @@ pub fn fixed(number: F64, places: Int) -> Text { number.round_to(places).to_fixe
 
 expect fixed(-0.001, 2) == "0.00"
 expect fixed(-1.256, 2) == "-1.26"
+expect fixed(0.05, 1) == "0.1" and fixed(-0.05, 1) == "-0.1"
 
 // Writes at least this many places, and any more that the number has.
 pub fn unrounded(number: F64, places: Int) -> Text {

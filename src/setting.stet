@@ -27,12 +27,11 @@ spec fn is_sound_throw(
   printed: Attitude,
   throw_text: Str,
 ) -> Bool {
-  frame.control is :elevator(chord)
-    and throw_text.to_float() is some(throw)
-    and (is_sound(frame, balance, speed, Attitude {
-      ..printed,
-      tail: (throw / chord).asin().to_degrees(),
-    }) or throw.is_near(chord * printed.tail.to_radians().sin(), 1e-15 * chord))
+  :elevator(chord) = frame.control else return false
+  throw = throw_text.to_float() else return false
+  thrown = Attitude { ..printed, tail: (throw / chord).asin().to_degrees() }
+  is_sound(frame, balance, speed, thrown)
+    or throw.is_near(chord * printed.tail.to_radians().sin(), 1e-15 * chord)
 }
 
 // The angles are sound as they're printed. So is the throw, which just an elevator has.
