@@ -1,7 +1,7 @@
 // These tests run the real main on a simulated machine.
 import format
 import json
-import server/scenarios { CommandResult, run_command, write_file }
+import server/scenarios { CommandResult, read_file, run_command, write_file }
 import ./airflow { Attitude }
 import ./design { Design, Elevator, Mass, Panel, Position, Surface }
 import ./gliders { newtons_per_gram }
@@ -26,6 +26,22 @@ test "the trainer gets the report that README.md shows" with scenarios {
     )
     expect lines.has("     5.50    6.18   -1.11  0.919      0.30         18.5")
     expect outcome.stdout.contains("Stall begins at 5.09 m/s on the wing, 145 mm from the root")
+  })
+}
+
+// Each NAME.json there is a design, and NAME.txt is its whole report.
+const golden = embed "../test/golden/"
+
+test "each design in test/golden gets the report that's beside it" with scenarios {
+  scenarios.run(main, autostart: false, () => {
+    for (name, contents) in golden { write_file(name, contents) }
+
+    designs = golden.filter_map(((name, _)) => name.strip_suffix(".json"))
+    expect designs.size == 7
+    for name in designs {
+      stdout = read_file("{name}.txt") else panic("each design has its report")
+      expect run_command("{name}.json") == CommandResult { exit_code: 0, stdout }
+    }
   })
 }
 
