@@ -1,21 +1,21 @@
 // Works out all that the report says about a design.
 import ./airflow { Part, StripLoad }
 import ./balance { Balance, Mark, Range, Tenths }
-import ./cruise { Cruise }
+import ./cruise { Cruise, Stabilizer }
 import ./design { Design, Grams, Position, Refusal, Speed }
 import ./hands_off { HandsOff }
 import ./nose_weight { Pieces }
 import ./planform { Planform }
 import ./safe_range { SafeRange }
-import ./setting
+import ./setting { Setting }
 import ./stall
-import ./trim { Airframe, Glide }
+import ./trim { Airframe, Glide, Trim }
 
 pub type Verdict = unstable | tail_heavy | safe | nose_heavy | no_safe_range
 
-pub data SpeedTrim { speed: F64, trim: setting.Advice }
+pub data SpeedTrim { speed: F64, trim: Trim<Setting> }
 
-pub data CruiseAdvice { speed: F64, advice: cruise.Advice }
+pub data CruiseAdvice { speed: F64, advice: Trim<Stabilizer> }
 
 // The slowest glide that the sections allow, and the strip that sets it.
 pub data Stall { glide: Glide, load: StripLoad }
@@ -62,9 +62,9 @@ pub fn Analysis.outline(self, part: Part) -> read Planform {
 spec fn sets_only_flyable(flight: Flight, frame: Airframe) -> Bool {
   opaque
   every row in flight.trims {
-    if row.trim is :set(glide, printed) {
+    if row.trim is :set(printed) {
       flight.verdict is not :unstable
-        and trim.is_flyable(frame, glide.attitude)
+        and trim.is_flyable(frame, printed.glide.attitude)
         and setting.reads_as_sound(frame, flight.balance, row.speed, printed)
     }
   }
@@ -94,9 +94,9 @@ spec fn answers_cruise(flight: Flight, wish: Cruise?) -> Bool {
   given = flight.stabilizer else return flight.verdict is :unstable or wish is none
   wanted = wish else return false
   if flight.verdict is :unstable or not identical(given.speed, wanted.speed) { return false }
-  :set(angle, shim) = given.advice else return true
-  cruise.is_held_by(wanted, flight.balance, angle)
-    and cruise.is_shimmed_by(wanted, flight.balance, shim)
+  :set(stabilizer) = given.advice else return true
+  cruise.is_held_by(wanted, flight.balance, stabilizer.angle)
+    and cruise.is_shimmed_by(wanted, flight.balance, stabilizer.shim)
 }
 
 spec fn cures(correction: Correction, built: Balance, nose: Position, range: Range) -> Bool {

@@ -52,7 +52,7 @@ test "each setting and each stall is a steady glide, in the design's own air" {
       }
 
       for row in loaded.flight.trims {
-        :set(glide, _) = row.trim else continue
+        :set(Setting { glide, .. }) = row.trim else continue
         expect glide.speed == row.speed
         expect_steady(glider, found, loaded, glide)
         settings += 1
@@ -69,7 +69,7 @@ test "an elevator's settings are steady, and a hands-off glide is also stable an
     found = analyze(glider)
     for loaded in loaded_flights(glider, found) {
       for row in loaded.flight.trims {
-        :set(glide, _) = row.trim else continue
+        :set(Setting { glide, .. }) = row.trim else continue
         expect_steady(glider, found, loaded, glide)
         settings += 1
       }

@@ -7,15 +7,14 @@ import ./balance { Balance }
 import ./design { Design, Refusal, Tail, Travel }
 import ./hands_off
 import ./numbers { read_back }
-import ./trim { Airframe, Obstacle }
+import ./trim { Airframe, Trim }
 
 // `frame` is the glider with an all-moving tail. The angle and the chord are its stabilizer's.
 pub data Cruise { speed: F64, frame: Airframe, built_angle: F64, root_chord: F64 }
 
 // `angle` and `shim` are as they're printed. The shim raises the leading edge by that many
-// millimeters, or the trailing edge if it's negative. It's too fine if no digits give the glide
-// that was found.
-pub type Advice = set(angle: Text, shim: Text) | refused(Obstacle) | too_fine
+// millimeters, or the trailing edge if it's negative.
+pub data Stabilizer { angle: Text, shim: Text }
 
 // Returns none if the design has no cruise speed.
 pub fn Cruise.of(glider: Design) -> Cruise? {
@@ -59,13 +58,13 @@ pub spec fn is_shimmed_by(cruise: Cruise, balance: Balance, shim_text: Str) -> B
   hands_off.is_flown_at(cruise.frame, balance, angle, cruise.speed)
 }
 
-pub fn Cruise.advise(self, balance: Balance) -> Advice {
-  claim if result is :set(angle, shim) {
-    is_held_by(self, balance, angle) and is_shimmed_by(self, balance, shim)
+pub fn Cruise.advise(self, balance: Balance) -> Trim<Stabilizer> {
+  claim if result is :set(stabilizer) {
+    is_held_by(self, balance, stabilizer.angle) and is_shimmed_by(self, balance, stabilizer.shim)
   }
 
   claim if result is :refused(obstacle) {
-    trim.is_answer(@frame, balance, @speed, :refused(obstacle))
+    obstacle is :too_fine or trim.is_ruled_out(@frame, balance, @speed, obstacle)
   }
 
   exact = match @frame.trim(balance, @speed) {
@@ -77,11 +76,12 @@ pub fn Cruise.advise(self, balance: Balance) -> Advice {
     angle = read_back(text)
     :glides(glide) = hands_off.find(@frame, balance, angle) else continue
     if glide.speed.is_near(@speed, 0.01 * @speed) {
-      return :set(text, @write_shim(balance, angle) else return :too_fine)
+      shim = @write_shim(balance, angle) else return :refused(:too_fine)
+      return :set(Stabilizer { angle: text, shim })
     }
   }
 
-  :too_fine
+  :refused(:too_fine)
 }
 
 // Returns the shim for this angle, to one place or as many more as it takes to fly the cruise.

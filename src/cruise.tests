@@ -13,7 +13,7 @@ test "a cruise isn't rounded into a stall or a dive, however near it is to one" 
   onset = stall.onset(frame, load.center()) else panic("it flies")
   speed = frame.glide_with_lift(load, each(1e-4, onset.lift - 1e-7)).speed
 
-  :set(angle, _) = cruise_at(speed).advise(load) else panic("it should cruise")
+  :set(Stabilizer { angle, .. }) = cruise_at(speed).advise(load) else panic("it should cruise")
   :glides(glide) = hands_off.find(frame, load, read_back(angle)) else panic("it should glide")
   expect glide.speed.is_near(speed, 0.01 * speed)
 }
@@ -26,13 +26,14 @@ test "a cruise beyond the stall or a dive gets the reason" {
 test "no angle is given if the margin is so slight that no float would hold the speed" {
   var cruise = cruise_at(7.0)
   cruise.frame.flow.moment.per_body = -(370.0 + 1e-13) * cruise.frame.flow.lift.per_body
-  expect cruise.advise(balanced(660, 370)) == :too_fine
+  expect cruise.advise(balanced(660, 370)) == :refused(:too_fine)
 }
 
 // Returns the shim that would be `exact` millimeters, on the trainer that balances at x.
 fn shim_of(exact: F64, x: Int) -> Text? {
   var cruise = cruise_at(10.0)
-  :set(text, _) = cruise.advise(balanced(660, x)) else panic("it should cruise")
+  :set(Stabilizer { angle: text, .. }) =
+    cruise.advise(balanced(660, x)) else panic("it should cruise")
   cruise.built_angle = read_back(text) - (exact / cruise.root_chord).asin().to_degrees()
   cruise.write_shim(balanced(660, x), read_back(text))
 }

@@ -17,8 +17,6 @@ import ./trim { Control, Obstacle }
 // A stall that begins further out than this on the wing gets a warning.
 const tip_stall_fraction = 0.6
 
-const too_fine_reason = "it can't be set finely enough"
-
 // The tail is in front, and the flight has a stall that begins on the wing.
 spec fn rears_up(flight: Flight, found: Analysis) -> Bool {
   found.tail.is_ahead_of(found.wing)
@@ -213,28 +211,28 @@ fn trim_header(control: Control) -> List<Text> {
 fn trim_row(control: Control, row: SpeedTrim) -> List<Text> {
   // The angles are the digits that were checked, and a speed with no setting has none.
   claim result.size >= 3 and match row.trim {
-    :set(_, setting) => result[1] == setting.body and result[2] == setting.tail
-    :refused(_) | :too_fine => result[1] == "-" and result[2] == "-"
+    :set(setting) => result[1] == setting.body and result[2] == setting.tail
+    :refused(_) => result[1] == "-" and result[2] == "-"
   }
 
   // The same goes for an elevator's throw.
   claim if control is :elevator(_) {
     result.size >= 4 and match row.trim {
-      :set(_, setting) => if setting.throw is some(throw) { result[3] == throw }
-      :refused(_) | :too_fine => result[3] == "-"
+      :set(setting) => if setting.throw is some(throw) { result[3] == throw }
+      :refused(_) => result[3] == "-"
     }
   }
 
   // Rounding could show a setting beside a speed that's stalled.
   var cells: List<Text> = [unrounded(row.speed, 2)]
   match row.trim {
-    :set(glide, setting) => {
+    :set(setting) => {
+      glide = setting.glide
       cells += [setting.body, setting.tail]
       if setting.throw is some(throw) { cells.push(throw) }
       cells += [fixed(glide.lift, 3), fixed(glide.sink_rate(), 2), fixed(glide.ratio(), 1)]
     }
     :refused(obstacle) => cells += no_trim_cells(control, explain(obstacle, control))
-    :too_fine => cells += no_trim_cells(control, too_fine_reason)
   }
 
   cells
@@ -257,6 +255,7 @@ fn explain(obstacle: Obstacle, control: Control) -> Text {
     :out_of_travel => "{control_name(control)} out of travel"
     :too_steep => "body steeper than {trim.steepest_body}°"
     :faster_than_dive => "faster than a vertical dive"
+    :too_fine => "it can't be set finely enough"
   }
 }
 
@@ -272,10 +271,10 @@ fn hands_off_text(answer: HandsOff, control: Control) -> Text {
 fn cruise_text(given: CruiseAdvice) -> Text {
   speed = "{unrounded(given.speed, 2)} m/s"
   match given.advice {
-    :set(angle, shim) => "To cruise at {speed}, set the stabilizer at {angle}°{shim_text(shim)}."
+    :set(stabilizer) =>
+      "To cruise at {speed}, set the stabilizer at {stabilizer.angle}°{shim_text(stabilizer.shim)}."
     :refused(obstacle) =>
       "No stabilizer angle cruises at {speed}: {explain(obstacle, :all_moving)}."
-    :too_fine => "No stabilizer angle cruises at {speed}: {too_fine_reason}."
   }
 }
 

@@ -4,6 +4,7 @@ import ./airflow { Airflow, Attitude, Part }
 import ./balance { Balance }
 import ./design { Length, Mass, Offset, Panel, Position, Section, Surface, Tail, Travel, Wing }
 import ./gliders { for_many_elevators, for_many_gliders, newtons_per_gram }
+import ./setting { Setting }
 import ./trim { Airframe }
 import ./samples { coarse_trainer, keeps_limits, number, number_after, trainer, trim_rows }
 
@@ -88,7 +89,7 @@ fn at_its_limits(take glider: Design) -> Design {
 
   var angles = List<F64>()
   for row in analysis.analyze(glider).as_built.trims {
-    if row.trim is :set(glide, _) { angles.push(glide.attitude.tail) }
+    if row.trim is :set(Setting { glide, .. }) { angles.push(glide.attitude.tail) }
   }
 
   if glider.tail.elevator is not none { angles.push(0.0) }
@@ -123,7 +124,7 @@ test "each printed setting is its glide's, rounded to angles that keep the desig
       expect rows.size == trims.size
       for i, row in rows {
         expect number(row[0]) == glider.speeds[i % glider.speeds.size]
-        :set(glide, _) = trims[i].trim else {
+        :set(Setting { glide, .. }) = trims[i].trim else {
           expect row[1..8].join(" ") == "- - - - - no trim:"
           continue
         }
@@ -149,7 +150,7 @@ fn expect_fewest_places(glider: Design, flight: Flight, found: Analysis) -> List
   flow = found.frame.flow
   var counts = List<Int>()
   for i, row in trim_rows(flight_text("It", flight, found)) {
-    :set(glide, _) = flight.trims[i].trim else {
+    :set(Setting { glide, .. }) = flight.trims[i].trim else {
       dashes = if glider.tail.elevator is none { 5 } else { 6 }
       expect row[1..dashes + 3].join(" ") == "- ".repeat(dashes) + "no trim:"
       continue
@@ -312,7 +313,7 @@ test "the chart carries the weight with the nose weight in, at the best glide's 
     stall = last.stall else return
     var shown = stall.glide, best_ratio = 0.0
     for row in last.trims {
-      if row.trim is :set(glide, _) and glide.ratio() > best_ratio {
+      if row.trim is :set(Setting { glide, .. }) and glide.ratio() > best_ratio {
         shown = glide
         best_ratio = glide.ratio()
       }
@@ -750,11 +751,11 @@ test shim_text {
 }
 
 test "a speed or a cruise that no digits will fly is told so" {
-  expect trim_row(:all_moving, SpeedTrim { speed: 7.0, trim: :too_fine }).join(" ")
+  expect trim_row(:all_moving, SpeedTrim { speed: 7.0, trim: :refused(:too_fine) }).join(" ")
     == "7.00 - - - - - no trim: it can't be set finely enough"
-  expect trim_row(:elevator(30.0), SpeedTrim { speed: 7.0, trim: :too_fine }).join(" ")
+  expect trim_row(:elevator(30.0), SpeedTrim { speed: 7.0, trim: :refused(:too_fine) }).join(" ")
     == "7.00 - - - - - - no trim: it can't be set finely enough"
-  expect cruise_text(CruiseAdvice { speed: 7.0, advice: :too_fine })
+  expect cruise_text(CruiseAdvice { speed: 7.0, advice: :refused(:too_fine) })
     == "No stabilizer angle cruises at 7.00 m/s: it can't be set finely enough."
 }
 

@@ -4,14 +4,11 @@ import ./airflow { Attitude }
 import ./balance { Balance }
 import ./hands_off
 import ./numbers { read_back }
-import ./trim { Airframe, Glide, Obstacle }
+import ./trim { Airframe, Glide, Trim }
 
-// The angles are in degrees. A throw is how far the elevator's trailing edge drops at the root, in
-// millimeters. A tail with no elevator has none.
-pub data Setting { body: Text, tail: Text, throw: Text? }
-
-// It's too fine if no digits fly the glide that was found.
-pub type Advice = set(Glide, Setting) | refused(Obstacle) | too_fine
+// A glide, and the digits that are printed for it. The angles are in degrees. A throw is how far
+// the elevator's trailing edge drops at the root, in millimeters. A tail with no elevator has none.
+pub data Setting { glide: Glide, body: Text, tail: Text, throw: Text? }
 
 // The angles keep within the limits together, and the tail's flies the speed by itself.
 spec fn is_sound(frame: Airframe, balance: Balance, speed: F64, attitude: Attitude) -> Bool {
@@ -50,22 +47,29 @@ pub spec fn reads_as_sound(
 }
 
 // A speed gets the glide that was solved for it, unless there's a true reason to refuse it.
-pub spec fn is_answer(frame: Airframe, balance: Balance, speed: F64, advice: Advice) -> Bool {
-  match advice {
-    :set(glide, _) => trim.is_answer(frame, balance, speed, :set(glide))
-    :refused(obstacle) => trim.is_answer(frame, balance, speed, :refused(obstacle))
-    :too_fine => frame.trim(balance, speed) is :set(glide) and write(frame, balance, glide) is none
+pub spec fn is_answer(
+  frame: Airframe,
+  balance: Balance,
+  speed: F64,
+  answer: Trim<Setting>,
+) -> Bool {
+  match answer {
+    :set(setting) => trim.is_solved_for(frame, balance, speed, setting.glide)
+    :refused(:too_fine) =>
+      frame.trim(balance, speed) is :set(glide) and write(frame, balance, glide) is none
+    :refused(obstacle) => trim.is_ruled_out(frame, balance, speed, obstacle)
   }
 }
 
-pub fn advise(frame: Airframe, balance: Balance, speed: F64) -> Advice {
+pub fn advise(frame: Airframe, balance: Balance, speed: F64) -> Trim<Setting> {
   claim is_answer(frame, balance, speed, result)
-  claim if result is :set(glide, setting) {
-    trim.is_flyable(frame, glide.attitude) and reads_as_sound(frame, balance, speed, setting)
+  claim if result is :set(setting) {
+    trim.is_flyable(frame, setting.glide.attitude)
+      and reads_as_sound(frame, balance, speed, setting)
   }
 
   match frame.trim(balance, speed) {
-    :set(glide) => :set(glide, write(frame, balance, glide) else return :too_fine)
+    :set(glide) => :set(write(frame, balance, glide) else return :refused(:too_fine))
     :refused(obstacle) => :refused(obstacle)
   }
 }
@@ -73,7 +77,10 @@ pub fn advise(frame: Airframe, balance: Balance, speed: F64) -> Advice {
 // Rounds a glide's angles to two places, or to as many more as it takes. Returns none if no number
 // of places will do.
 fn write(frame: Airframe, balance: Balance, glide: Glide) -> Setting? {
-  claim if result is some(setting) { reads_as_sound(frame, balance, glide.speed, setting) }
+  claim if result is some(setting) {
+    identical(setting.glide, glide) and reads_as_sound(frame, balance, glide.speed, setting)
+  }
+
   claim if result is none {
     every text in numbers.ever_finer(glide.attitude.tail, 2) {
       body = read_back(numbers.fixed_like(glide.attitude.body, text))
@@ -85,7 +92,8 @@ fn write(frame: Airframe, balance: Balance, glide: Glide) -> Setting? {
     body = numbers.fixed_like(glide.attitude.body, tail)
     printed = Attitude { body: read_back(body), tail: read_back(tail) }
     if will_do(frame, balance, glide.speed, printed) {
-      return Setting { body, tail, throw: write_throw(frame, balance, glide.speed, printed) }
+      throw = write_throw(frame, balance, glide.speed, printed)
+      return Setting { glide, body, tail, throw }
     }
   }
 

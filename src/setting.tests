@@ -64,5 +64,5 @@ test "no setting is given if the margin is so slight that no float would fly the
   var frame = airframe(coarse_trainer())
   frame.flow.moment.per_body = -(370.0 + 1e-13) * frame.flow.lift.per_body
   expect frame.trim(balanced(660, 370), 7.0) is :set(_)
-  expect advise(frame, balanced(660, 370), 7.0) == :too_fine
+  expect advise(frame, balanced(660, 370), 7.0) == :refused(:too_fine)
 }

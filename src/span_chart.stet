@@ -28,8 +28,12 @@ pub fn render(frame: Airframe, flight: Flight) -> Text? {
 }
 
 fn best_glide(flight: Flight) -> Glide? {
-  glides =
-    flight.trims.filter_map(row => if row.trim is :set(glide, _) { some(glide) } else { none })
+  glides = flight.trims.filter_map(row => if row.trim is :set(setting) {
+    some(setting.glide)
+  } else {
+    none
+  })
+
   glides.max_by(glide => glide.ratio())
 }
 

@@ -43,6 +43,6 @@ test "a strip that pushes down is measured against cl_min" {
 test "a speed that can't be set finely enough isn't charted" {
   var found = analysis.analyze(Design { ..coarse_trainer(), speeds: [6.0, 10.0] })
   expect best_glide(found.as_built)?.speed == 6.0
-  found.as_built.trims[0].trim = :too_fine
+  found.as_built.trims[0].trim = :refused(:too_fine)
   expect best_glide(found.as_built)?.speed == 10.0
 }

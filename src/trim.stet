@@ -96,15 +96,18 @@ fn Airframe.glide_at_speed(self, balance: Balance, speed: F64) -> Glide? {
   Glide { ..@glide_with_lift(balance, enough), speed }
 }
 
-// Why a speed gets no trim setting.
+// Why a speed gets no trim setting. It's too fine if it has a glide within the limits, but no
+// printed digits fly that glide.
 pub type Obstacle =
   | above_cl_max(Part)
   | below_cl_min(Part)
   | out_of_travel
   | too_steep
   | faster_than_dive
+  | too_fine
 
-pub type Trim = set(Glide) | refused(Obstacle)
+// The answer for one speed. T is its glide, or what the builder sets to get that glide.
+pub type Trim<T> = set(T) | refused(Obstacle)
 
 // No strip is past its section's lift limits, the tail is within its travel, and the body points
 // more along the flight path than across it.
@@ -127,22 +130,31 @@ pub spec fn runs_into(frame: Airframe, attitude: Attitude, obstacle: Obstacle) -
     }
     :out_of_travel => not (frame.travel.min <= attitude.tail <= frame.travel.max)
     :too_steep => not (-45.0 <= attitude.body <= 45.0)
-    :faster_than_dive => false
+    :faster_than_dive | :too_fine => false
   }
 }
 
-// A speed gets the glide that was solved for it, unless there's a true reason to refuse it.
-pub spec fn is_answer(frame: Airframe, balance: Balance, speed: F64, answer: Trim) -> Bool {
-  glide = frame.glide_at_speed(balance, speed) else return answer is :refused(:faster_than_dive)
-  match answer {
-    :set(given) => identical(given, glide)
-    :refused(obstacle) => runs_into(frame, glide.attitude, obstacle)
-  }
+pub spec fn is_solved_for(frame: Airframe, balance: Balance, speed: F64, glide: Glide) -> Bool {
+  frame.glide_at_speed(balance, speed) is some(solved) and identical(glide, solved)
 }
 
-pub fn Airframe.trim(self, balance: Balance, speed: F64) -> Trim {
-  claim if result is :set(glide) { is_flyable(self, glide.attitude) }
-  claim is_answer(self, balance, speed, result)
+// The speed has no glide, or the one that was solved for it runs into this obstacle.
+pub spec fn is_ruled_out(
+  frame: Airframe,
+  balance: Balance,
+  speed: F64,
+  obstacle: Obstacle,
+) -> Bool {
+  glide = frame.glide_at_speed(balance, speed) else return obstacle is :faster_than_dive
+  runs_into(frame, glide.attitude, obstacle)
+}
+
+pub fn Airframe.trim(self, balance: Balance, speed: F64) -> Trim<Glide> {
+  // A speed gets the glide that was solved for it, unless there's a true reason to refuse it.
+  claim match result {
+    :set(glide) => is_solved_for(self, balance, speed, glide) and is_flyable(self, glide.attitude)
+    :refused(obstacle) => is_ruled_out(self, balance, speed, obstacle)
+  }
 
   glide = @glide_at_speed(balance, speed) else return :refused(:faster_than_dive)
   if @obstacle(glide.attitude) is some(obstacle) { :refused(obstacle) } else { :set(glide) }
