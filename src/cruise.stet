@@ -6,6 +6,7 @@ import ./airflow
 import ./balance { Balance }
 import ./design { Design, Refusal, Tail, Travel }
 import ./hands_off
+import ./lever
 import ./numbers { read_back }
 import ./trim { Airframe, Trim }
 
@@ -72,27 +73,21 @@ pub fn Cruise.advise(self, balance: Balance) -> Trim<Stabilizer> {
     :refused(obstacle) => return :refused(obstacle)
   }
 
-  for text in numbers.ever_finer(exact, 2) {
-    angle = read_back(text)
-    :glides(glide) = hands_off.find(@frame, balance, angle) else continue
-    if glide.speed.is_near(@speed, 0.01 * @speed) {
-      shim = @write_shim(balance, angle) else return :refused(:too_fine)
-      return :set(Stabilizer { angle: text, shim })
-    }
-  }
+  angle = numbers.shortest(exact, 2, text => {
+    hands_off.find(@frame, balance, read_back(text)) is :glides(glide)
+      and glide.speed.is_near(@speed, 0.01 * @speed)
+  }) else return :refused(:too_fine)
 
-  :refused(:too_fine)
+  shim = @write_shim(balance, read_back(angle)) else return :refused(:too_fine)
+  :set(Stabilizer { angle, shim })
 }
 
 // Returns the shim for this angle, to one place or as many more as it takes to fly the cruise.
 fn Cruise.write_shim(self, balance: Balance, angle: F64) -> Text? {
   claim if result is some(text) { is_shimmed_by(self, balance, text) }
 
-  exact = @root_chord * (angle - @built_angle).to_radians().sin()
-  for text in numbers.ever_finer(exact, 1) {
-    shimmed = @built_angle + (read_back(text) / @root_chord).asin().to_degrees()
-    if hands_off.flies(@frame, balance, shimmed, @speed) { return text }
-  }
-
-  none
+  numbers.shortest(lever.distance(@root_chord, angle - @built_angle), 1, text => {
+    shimmed = @built_angle + lever.angle(@root_chord, read_back(text))
+    hands_off.flies(@frame, balance, shimmed, @speed)
+  })
 }

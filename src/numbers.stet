@@ -24,6 +24,15 @@ pub fn ever_finer(number: F64, places: Int) -> List<Text> {
 expect ever_finer(1.256, 1)[..4].join(" ") == "1.3 1.26 1.256 1.2560"
 expect ever_finer(0.1 + 0.2, 15).join(" ") == "0.300000000000000 0.30000000000000004"
 
+// Writes a number to the fewest places, from `least` up, at which its text passes the check.
+// Returns none if it doesn't pass even with no rounding.
+pub fn shortest(number: F64, least: Int, passes: fn(Str) -> Bool) -> Text? {
+  ever_finer(number, least).first_where(text => passes(text))
+}
+
+expect shortest(1.256, 1, text => read_back(text) < 1.3) == "1.26"
+expect shortest(1.256, 1, text => read_back(text) < 1.25) is none
+
 // Writes a number to as many places as another has. Any beyond the 15th are zeros.
 pub fn fixed_like(number: F64, other: Str) -> Text {
   decimals = other.cut('.').1 else panic("it was written with a point")

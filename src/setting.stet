@@ -3,6 +3,7 @@
 import ./airflow { Attitude }
 import ./balance { Balance }
 import ./hands_off
+import ./lever
 import ./numbers { read_back }
 import ./trim { Airframe, Glide, Trim }
 
@@ -88,16 +89,14 @@ fn write(frame: Airframe, balance: Balance, glide: Glide) -> Setting? {
     }
   }
 
-  for tail in numbers.ever_finer(glide.attitude.tail, 2) {
-    body = numbers.fixed_like(glide.attitude.body, tail)
-    printed = Attitude { body: read_back(body), tail: read_back(tail) }
-    if will_do(frame, balance, glide.speed, printed) {
-      throw = write_throw(frame, balance, glide.speed, printed)
-      return Setting { glide, body, tail, throw }
-    }
-  }
+  tail = try numbers.shortest(glide.attitude.tail, 2, text => {
+    body = read_back(numbers.fixed_like(glide.attitude.body, text))
+    will_do(frame, balance, glide.speed, Attitude { body, tail: read_back(text) })
+  })
 
-  none
+  body = numbers.fixed_like(glide.attitude.body, tail)
+  printed = Attitude { body: read_back(body), tail: read_back(tail) }
+  Setting { glide, body, tail, throw: write_throw(frame, balance, glide.speed, printed) }
 }
 
 // Returns the throw of a sound angle, to one place or as many more as it takes.
@@ -106,17 +105,14 @@ fn write_throw(frame: Airframe, balance: Balance, speed: F64, printed: Attitude)
   claim if result is some(text) { is_sound_throw(frame, balance, speed, printed, text) }
 
   :elevator(chord) = frame.control else return none
-  exact = chord * printed.tail.to_radians().sin()
-  for text in numbers.ever_finer(exact, 1) {
+  exact = lever.distance(chord, printed.tail)
+  numbers.shortest(exact, 1, text => {
     throw = read_back(text)
 
     // Half the chord sets just 30°, though its arcsine comes out a hair past a stop that's there.
-    if throw.is_near(exact, 1e-15 * chord) { return text }
-    thrown = Attitude { ..printed, tail: (throw / chord).asin().to_degrees() }
-    if will_do(frame, balance, speed, thrown) { return text }
-  }
-
-  panic("the last text is exact")
+    throw.is_near(exact, 1e-15 * chord)
+      or will_do(frame, balance, speed, Attitude { ..printed, tail: lever.angle(chord, throw) })
+  }) else panic("the last text is exact")
 }
 
 fn will_do(frame: Airframe, balance: Balance, speed: F64, attitude: Attitude) -> Bool {
