@@ -64,8 +64,8 @@ spec fn sets_only_flyable(flight: Flight, frame: Airframe) -> Bool {
   every row in flight.trims {
     if row.trim is :set(printed) {
       flight.verdict is not :unstable
-        and trim.is_flyable(frame, printed.glide.attitude)
-        and setting.reads_as_sound(frame, flight.balance, row.speed, printed)
+        and trim.is_within_limits(frame, printed.glide.attitude)
+        and setting.digits_keep_limits_and_speed(frame, flight.balance, row.speed, printed)
     }
   }
 }
@@ -95,8 +95,8 @@ spec fn answers_cruise(flight: Flight, wish: Cruise?) -> Bool {
   wanted = wish else return false
   if flight.verdict is :unstable or not identical(given.speed, wanted.speed) { return false }
   :set(stabilizer) = given.advice else return true
-  cruise.is_held_by(wanted, flight.balance, stabilizer.angle)
-    and cruise.is_shimmed_by(wanted, flight.balance, stabilizer.shim)
+  cruise.angle_flies_cruise(wanted, flight.balance, stabilizer.angle)
+    and cruise.shim_flies_cruise(wanted, flight.balance, stabilizer.shim)
 }
 
 spec fn cures(correction: Correction, built: Balance, nose: Position, range: Range) -> Bool {

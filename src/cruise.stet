@@ -5,9 +5,9 @@
 import ./airflow
 import ./balance { Balance }
 import ./design { Design, Refusal, Tail, Travel }
-import ./hands_off
 import ./lever
 import ./numbers { read_back }
+import ./setting { check_speed, cruise_tolerance, flies_speed, speed_tolerance }
 import ./trim { Airframe, Trim }
 
 // `frame` is the glider with an all-moving tail. The angle and the chord are its stabilizer's.
@@ -44,24 +44,23 @@ pub fn Cruise.of(glider: Design) -> Cruise? {
   Cruise { speed, frame, built_angle: elevator.stabilizer_angle, root_chord }
 }
 
-// Left at the angle that's printed, the glider settles within the limits, and 1% of the speed.
-pub spec fn is_held_by(cruise: Cruise, balance: Balance, angle_text: Str) -> Bool {
+// Left at the angle that's printed, the stabilizer flies the cruise to within 1%.
+pub spec fn angle_flies_cruise(cruise: Cruise, balance: Balance, angle_text: Str) -> Bool {
   angle_text.to_float() is some(angle)
-    and hands_off.find(cruise.frame, balance, angle) is :glides(glide)
-    and trim.is_flyable(cruise.frame, glide.attitude)
-    and (glide.speed - cruise.speed).abs() <= 0.01 * cruise.speed
+    and flies_speed(cruise.frame, balance, angle, cruise.speed, 0.01)
 }
 
-// With the shim that's printed, the stabilizer flies the cruise. One of 0 leaves it as it's built.
-pub spec fn is_shimmed_by(cruise: Cruise, balance: Balance, shim_text: Str) -> Bool {
+// With the shim that's printed, it flies the cruise to within 5%. One of 0 leaves it as it's built.
+pub spec fn shim_flies_cruise(cruise: Cruise, balance: Balance, shim_text: Str) -> Bool {
   shim = shim_text.to_float() else return false
   angle = cruise.built_angle + (shim / cruise.root_chord).asin().to_degrees()
-  hands_off.is_flown_at(cruise.frame, balance, angle, cruise.speed)
+  flies_speed(cruise.frame, balance, angle, cruise.speed, 0.05)
 }
 
 pub fn Cruise.advise(self, balance: Balance) -> Trim<Stabilizer> {
   claim if result is :set(stabilizer) {
-    is_held_by(self, balance, stabilizer.angle) and is_shimmed_by(self, balance, stabilizer.shim)
+    angle_flies_cruise(self, balance, stabilizer.angle)
+      and shim_flies_cruise(self, balance, stabilizer.shim)
   }
 
   claim if result is :refused(obstacle) {
@@ -74,8 +73,7 @@ pub fn Cruise.advise(self, balance: Balance) -> Trim<Stabilizer> {
   }
 
   angle = numbers.shortest(exact, 2, text => {
-    hands_off.find(@frame, balance, read_back(text)) is :glides(glide)
-      and glide.speed.is_near(@speed, 0.01 * @speed)
+    check_speed(@frame, balance, read_back(text), @speed, cruise_tolerance)
   }) else return :refused(:too_fine)
 
   shim = @write_shim(balance, read_back(angle)) else return :refused(:too_fine)
@@ -84,10 +82,10 @@ pub fn Cruise.advise(self, balance: Balance) -> Trim<Stabilizer> {
 
 // Returns the shim for this angle, to one place or as many more as it takes to fly the cruise.
 fn Cruise.write_shim(self, balance: Balance, angle: F64) -> Text? {
-  claim if result is some(text) { is_shimmed_by(self, balance, text) }
+  claim if result is some(text) { shim_flies_cruise(self, balance, text) }
 
   numbers.shortest(lever.distance(@root_chord, angle - @built_angle), 1, text => {
     shimmed = @built_angle + lever.angle(@root_chord, read_back(text))
-    hands_off.flies(@frame, balance, shimmed, @speed)
+    check_speed(@frame, balance, shimmed, @speed, speed_tolerance)
   })
 }

@@ -1,4 +1,5 @@
 import ./design { Elevator, Speed }
+import ./hands_off
 import ./samples { balanced, coarse_trainer, with_elevator }
 import ./stall
 

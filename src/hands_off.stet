@@ -11,7 +11,7 @@ pub spec fn is_answer(frame: Airframe, balance: Balance, tail: F64, answer: Hand
   lifts = frame.flow.lift.at(attitude) > 0.0
   match answer {
     :glides(glide) =>
-      lifts and identical(glide.attitude, attitude) and trim.is_flyable(frame, attitude)
+      lifts and identical(glide.attitude, attitude) and trim.is_within_limits(frame, attitude)
     :dives => not lifts
     :blocked(obstacle) => lifts and trim.runs_into(frame, attitude, obstacle)
   }
@@ -28,24 +28,8 @@ pub fn find(frame: Airframe, balance: Balance, tail: F64) -> HandsOff {
   :glides(frame.glide_at(balance, attitude, lift))
 }
 
-// Left at this angle, the glider settles upright, within the limits, and within 5% of the speed.
-pub spec fn is_flown_at(frame: Airframe, balance: Balance, tail: F64, speed: F64) -> Bool {
-  attitude = settled(frame, balance, tail)
-  lift = frame.flow.lift.at(attitude)
-  lift > 0.0
-    and trim.is_flyable(frame, attitude)
-    and (frame.glide_at(balance, attitude, lift).speed - speed).abs() <= 0.05 * speed
-}
-
-// Whether a builder who sets just this angle gets this speed.
-pub fn flies(frame: Airframe, balance: Balance, tail: F64, speed: F64) -> Bool {
-  claim result == is_flown_at(frame, balance, tail, speed)
-
-  find(frame, balance, tail) is :glides(glide) and glide.speed.is_near(speed, 0.05 * speed)
-}
-
 // The body pitches until there's no moment about the balance point.
-fn settled(frame: Airframe, balance: Balance, tail: F64) -> Attitude {
+pub fn settled(frame: Airframe, balance: Balance, tail: F64) -> Attitude {
   moment = frame.flow.moment_about(balance.center())
   Attitude { body: -moment.at(Attitude { body: 0.0, tail }) / moment.per_body, tail }
 }

@@ -111,7 +111,7 @@ pub type Trim<T> = set(T) | refused(Obstacle)
 
 // No strip is past its section's lift limits, the tail is within its travel, and the body points
 // more along the flight path than across it.
-pub spec fn is_flyable(frame: Airframe, attitude: Attitude) -> Bool {
+pub spec fn is_within_limits(frame: Airframe, attitude: Attitude) -> Bool {
   -45.0 <= attitude.body <= 45.0
     and frame.travel.min <= attitude.tail <= frame.travel.max
     and every load in frame.flow.loads {
@@ -152,7 +152,8 @@ pub spec fn is_ruled_out(
 pub fn Airframe.trim(self, balance: Balance, speed: F64) -> Trim<Glide> {
   // A speed gets the glide that was solved for it, unless there's a true reason to refuse it.
   claim match result {
-    :set(glide) => is_solved_for(self, balance, speed, glide) and is_flyable(self, glide.attitude)
+    :set(glide) =>
+      is_solved_for(self, balance, speed, glide) and is_within_limits(self, glide.attitude)
     :refused(obstacle) => is_ruled_out(self, balance, speed, obstacle)
   }
 
@@ -161,7 +162,7 @@ pub fn Airframe.trim(self, balance: Balance, speed: F64) -> Trim<Glide> {
 }
 
 pub fn Airframe.obstacle(self, attitude: Attitude) -> Obstacle? {
-  claim (result is none) == is_flyable(self, attitude)
+  claim (result is none) == is_within_limits(self, attitude)
   claim if result is some(obstacle) { runs_into(self, attitude, obstacle) }
 
   for load in @flow.loads {
