@@ -1,35 +1,13 @@
 // Works out all that the report says about a design.
-import ./airflow { Part, StripLoad }
+import ./airflow { Part }
 import ./balance { Balance, Mark, Range, Tenths }
-import ./cruise { Cruise, Stabilizer }
-import ./design { Design, Grams, Position, Refusal, Speed }
-import ./hands_off { HandsOff }
+import ./cruise { Cruise }
+import ./design { Design, Grams, Position, Refusal }
+import ./flight { Flight, fly, judge }
 import ./nose_weight { Pieces }
 import ./planform { Planform }
 import ./safe_range { SafeRange }
-import ./setting { Setting }
-import ./stall
-import ./trim { Airframe, Glide, Trim }
-
-pub type Verdict = unstable | tail_heavy | safe | nose_heavy | no_safe_range
-
-pub data SpeedTrim { speed: F64, trim: Trim<Setting> }
-
-pub data CruiseAdvice { speed: F64, advice: Trim<Stabilizer> }
-
-// The slowest glide that the sections allow, and the strip that sets it.
-pub data Stall { glide: Glide, load: StripLoad }
-
-// How the glider flies with one set of masses. An unstable one has just its balance and its
-// verdict.
-pub data Flight {
-  balance: Balance,
-  verdict: Verdict,
-  trims: List<SpeedTrim>,
-  hands_off: HandsOff?,       // Only with an elevator.
-  stabilizer: CruiseAdvice?,  // Only with a cruise speed.
-  stall: Stall?,
-}
+import ./trim { Airframe }
 
 // A change of nose weight, which is negative if weight comes out. `least` reaches the safe range.
 // `ideal` reaches its middle if that's practical. `advised` is that one, rounded to `pieces` if
@@ -59,44 +37,10 @@ pub fn Analysis.outline(self, part: Part) -> read Planform {
   }
 }
 
-spec fn sets_only_flyable(flight: Flight, frame: Airframe) -> Bool {
-  opaque
-  every row in flight.trims {
-    if row.trim is :set(printed) {
-      flight.verdict is not :unstable
-        and trim.is_within_limits(frame, printed.glide.attitude)
-        and setting.digits_keep_limits_and_speed(frame, flight.balance, row.speed, printed)
-    }
-  }
-}
-
-// Unless the flight is unstable, each speed has its row, in order, and none is wrongly refused.
-spec fn answers_each(flight: Flight, frame: Airframe, speeds: [Speed]) -> Bool {
-  opaque
-  if flight.verdict is :unstable { return flight.trims.is_empty() }
-  flight.trims.size == speeds.size and every i, row in flight.trims {
-    identical(row.speed, speeds[i])
-      and setting.is_answer(frame, flight.balance, row.speed, row.trim)
-  }
-}
-
-// Just a stable glider with an elevator is told what it does with that elevator at 0.
-spec fn answers_hands_off(flight: Flight, frame: Airframe) -> Bool {
-  is_due = flight.verdict is not :unstable and frame.control is :elevator(_)
-  answer = flight.hands_off else return not is_due
-  is_due and hands_off.is_answer(frame, flight.balance, 0.0, answer)
-}
-
-// Just a stable glider with a cruise is advised on it, and any angle and shim that it's given fly
-// it.
-spec fn answers_cruise(flight: Flight, wish: Cruise?) -> Bool {
-  opaque
-  given = flight.stabilizer else return flight.verdict is :unstable or wish is none
-  wanted = wish else return false
-  if flight.verdict is :unstable or not identical(given.speed, wanted.speed) { return false }
-  :set(stabilizer) = given.advice else return true
-  cruise.angle_flies_cruise(wanted, flight.balance, stabilizer.angle)
-    and cruise.shim_flies_cruise(wanted, flight.balance, stabilizer.shim)
+// The glider as it's built, and then with its nose weight in, if a change is advised.
+spec fn Analysis.flights(self) -> [Flight] {
+  :change(correction) = @nose_weight else return [@as_built]
+  [@as_built, correction.flight]
 }
 
 spec fn cures(correction: Correction, built: Balance, nose: Position, range: Range) -> Bool {
@@ -192,30 +136,10 @@ pub fn analyze(glider: Design) -> Analysis {
     Airframe.of(glider) is some(frame) and identical(result.frame, frame)
   }
 
-  // Every trim setting is within the limits, and flies its speed as it's printed.
-  claim if succeeds { sets_only_flyable(result.as_built, result.frame) }
-  claim if succeeds and result.nose_weight is :change(correction) {
-    sets_only_flyable(correction.flight, result.frame)
-  }
-
-  // Every speed that can be flown gets a setting, unless no digits will do.
-  claim if succeeds { answers_each(result.as_built, result.frame, glider.speeds) }
-  claim if succeeds and result.nose_weight is :change(correction) {
-    answers_each(correction.flight, result.frame, glider.speeds)
-  }
-
-  // A hands-off glide is stable, and within the limits.
-  claim if succeeds { answers_hands_off(result.as_built, result.frame) }
-  claim if succeeds and result.nose_weight is :change(correction) {
-    answers_hands_off(correction.flight, result.frame)
-  }
-
-  // The stabilizer's angle and its shim each give the design's cruise.
-  claim if succeeds and Cruise.of(glider) returns wanted { answers_cruise(result.as_built, wanted) }
-  claim if succeeds
-      and Cruise.of(glider) returns wanted
-      and result.nose_weight is :change(correction) {
-    answers_cruise(correction.flight, wanted)
+  claim if succeeds {
+    every flown in result.flights() {
+      flight.keeps_rules(flown, result.frame, Cruise.of(glider), glider.speeds)
+    }
   }
 
   // Either weight, put with the design's masses, balances the glider in its safe range.
@@ -313,10 +237,7 @@ fn correct(
 
   claim if result is :change(correction) {
     cures(correction, built, glider.nose_weight_x, range)
-      and sets_only_flyable(correction.flight, frame)
-      and answers_each(correction.flight, frame, glider.speeds)
-      and answers_hands_off(correction.flight, frame)
-      and answers_cruise(correction.flight, wish)
+      and flight.keeps_rules(correction.flight, frame, wish, glider.speeds)
   }
 
   claim if result is :change(correction) {
@@ -365,56 +286,12 @@ fn correct(
   }
 
   verdict = judge(advised.after, neutral_point, :found(range))
-  flight = fly(frame, wish, advised.after, verdict, glider.speeds)
+  flown = fly(frame, wish, advised.after, verdict, glider.speeds)
   :change(Correction {
     least: max(least.grams, -listed),
     ideal,
     advised: advised.grams,
     pieces: advised.pieces,
-    flight,
+    flight: flown,
   })
-}
-
-fn judge(load: Balance, neutral_point: Mark, safe: SafeRange) -> Verdict {
-  claim if safe is :found(range) and range.aft < neutral_point {
-    (result is :safe) == (not load.is_behind(range.aft) and not load.is_ahead_of(range.forward))
-  }
-
-  // At the neutral point itself nothing brings the nose back, so that isn't stable either.
-  if not load.is_ahead_of(neutral_point) { return :unstable }
-  :found(range) = safe else return :no_safe_range
-  if load.is_behind(range.aft) { return :tail_heavy }
-  if load.is_ahead_of(range.forward) { :nose_heavy } else { :safe }
-}
-
-fn fly(frame: Airframe, wish: Cruise?, load: Balance, verdict: Verdict, speeds: [Speed]) -> Flight {
-  claim result.verdict == verdict and result.balance == load and sets_only_flyable(result, frame)
-  claim answers_each(result, frame, speeds)
-  claim answers_hands_off(result, frame)
-  claim answers_cruise(result, wish)
-
-  if verdict is :unstable {
-    return Flight {
-      balance: load,
-      verdict,
-      trims: [],
-      hands_off: none,
-      stabilizer: none,
-      stall: none,
-    }
-  }
-
-  trims = speeds.map(speed => SpeedTrim { speed, trim: setting.advise(frame, load, speed) })
-  slowest = stall.onset(frame, load.center()).map(onset => {
-    Stall { glide: frame.glide_with_lift(load, onset.lift), load: onset.load }
-  })
-
-  released = if frame.control is :elevator(_) {
-    some(hands_off.find(frame, load, 0.0))
-  } else {
-    none
-  }
-
-  stabilizer = wish.map(wanted => CruiseAdvice { speed: wanted.speed, advice: wanted.advise(load) })
-  Flight { balance: load, verdict, trims, hands_off: released, stabilizer, stall: slowest }
 }

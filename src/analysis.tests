@@ -1,90 +1,6 @@
 import format
-import ./balance { Range }
-import ./gliders { for_many_elevators, for_many_gliders, newtons_per_gram }
-import ./samples { balanced }
-
-test "each balance point gets its verdict, and the ends of the safe range are safe" {
-  safe: SafeRange = :found(Range { forward: 330.0, aft: 360.0 })
-  verdicts = [329, 330, 360, 361, 369, 370, 371].map(x => judge(balanced(500, x), 370.0, safe))
-  expect verdicts == [:nose_heavy, :safe, :safe, :tail_heavy, :tail_heavy, :unstable, :unstable]
-}
-
-test "a glider with no safe range is still labeled unstable" {
-  expect judge(balanced(500, 371), 370.0, :lacking(:always_stalled)) == :unstable
-  expect judge(balanced(500, 350), 370.0, :lacking(:always_stalled)) == :no_safe_range
-}
-
-// A flight, with the weight and the balance point that the design and the advice give it.
-data Loaded { flight: Flight, grams: F64, center: F64 }
-
-fn loaded_flights(glider: Design, found: Analysis) -> List<Loaded> {
-  grams = glider.masses.sum(mass => F64(mass.grams))
-  moment = glider.masses.sum(mass => F64(mass.grams) * F64(mass.x))
-  built = Loaded { flight: found.as_built, grams, center: moment / grams }
-  :change(correction) = found.nose_weight else return [built]
-  added = F64(correction.advised)
-  center = (moment + added * F64(glider.nose_weight_x)) / (grams + added)
-  [built, Loaded { flight: correction.flight, grams: grams + added, center }]
-}
-
-fn expect_steady(glider: Design, found: Analysis, loaded: Loaded, glide: Glide) {
-  flow = found.frame.flow
-  weight = loaded.grams * newtons_per_gram
-  pressure = 0.5 * glider.air_density * glide.speed * glide.speed
-  weights = pressure * found.wing.area() / 1e6 / weight
-  lift = flow.lift.at(glide.attitude) * weights
-  drag = flow.drag(glide.attitude) * weights
-  path = (glide.sink_rate() / glide.speed).asin()
-  expect path > 0.0
-  expect (lift * path.cos() + drag * path.sin()).is_near(1.0, 1e-9)
-  expect (lift * path.sin() - drag * path.cos()).is_near(0.0, 1e-9)
-  expect flow.moment_about(loaded.center).at(glide.attitude).is_near(0.0, 1e-9)
-  expect (glide.ratio() * path.tan()).is_near(1.0, 1e-6)
-}
-
-test "each setting and each stall is a steady glide, in the design's own air" {
-  var settings = 0
-  for_many_gliders(glider => {
-    found = analyze(glider)
-    for loaded in loaded_flights(glider, found) {
-      if loaded.flight.stall is some(slowest) {
-        expect_steady(glider, found, loaded, slowest.glide)
-      }
-
-      for row in loaded.flight.trims {
-        :set(Setting { glide, .. }) = row.trim else continue
-        expect glide.speed == row.speed
-        expect_steady(glider, found, loaded, glide)
-        settings += 1
-      }
-    }
-  })
-
-  expect settings > 500
-}
-
-test "an elevator's settings are steady, and a hands-off glide is also stable and unstalled" {
-  var settings = 0, glides = 0
-  for_many_elevators((glider, _) => {
-    found = analyze(glider)
-    for loaded in loaded_flights(glider, found) {
-      for row in loaded.flight.trims {
-        :set(Setting { glide, .. }) = row.trim else continue
-        expect_steady(glider, found, loaded, glide)
-        settings += 1
-      }
-
-      some(:glides(glide)) = loaded.flight.hands_off else continue
-      expect glide.attitude.tail == 0.0 and glide.lift > 0.0
-      expect_steady(glider, found, loaded, glide)
-      expect found.frame.flow.moment_about(loaded.center).per_body < 0.0
-      expect samples.keeps_limits(glider, found.frame.flow, glide.attitude)
-      glides += 1
-    }
-  })
-
-  expect settings > 500 and glides > 50
-}
+import ./gliders
+import ./samples
 
 fn is_said_to_overlap(wing: design.Surface, tail: design.Surface) -> Bool {
   var glider = samples.trainer()

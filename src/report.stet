@@ -2,9 +2,10 @@
 import printf
 import unicode
 import ./airflow { Mounted }
-import ./analysis { Analysis, CruiseAdvice, Flight, SpeedTrim, Stall, Verdict }
+import ./analysis { Analysis }
 import ./balance { Mark }
 import ./design { Design, Grams }
+import ./flight { CruiseAdvice, Flight, SpeedTrim, Stall, Verdict }
 import ./hands_off { HandsOff }
 import ./nose_weight { Pieces }
 import ./numbers { fixed, unrounded }

@@ -1,7 +1,7 @@
 // Shows the lift along each half span, in a cruise and as the stall begins.
 import unicode
 import ./airflow { Part, StripLoad }
-import ./analysis { Flight, Stall }
+import ./flight { Flight, Stall }
 import ./numbers { fixed, unrounded }
 import ./trim { Airframe, Glide }
 

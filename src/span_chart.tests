@@ -1,3 +1,4 @@
+import ./analysis
 import ./design { Design }
 import ./samples { coarse_trainer }
 
