@@ -23,9 +23,10 @@ fn loaded_flights(glider: Design, found: Analysis) -> List<Loaded> {
   moment = glider.masses.sum(mass => F64(mass.grams) * F64(mass.x))
   built = Loaded { flight: found.as_built, grams, center: moment / grams }
   :change(correction) = found.nose_weight else return [built]
-  added = F64(correction.advised)
+  added = F64(correction.advised.grams)
   center = (moment + added * F64(glider.nose_weight_x)) / (grams + added)
-  [built, Loaded { flight: correction.flight, grams: grams + added, center }]
+  corrected = found.corrected else panic("a change has its flight")
+  [built, Loaded { flight: corrected, grams: grams + added, center }]
 }
 
 fn expect_steady(glider: Design, found: Analysis, loaded: Loaded, glide: Glide) {

@@ -1,12 +1,23 @@
 // Works out how much weight to add to the nose, or to take out of it.
-import ./balance { Balance, Mark, Milligrams, Range }
-import ./design { Grams, Mass, Position, Weight }
+import ./balance { Balance, Mark, Milligrams, Range, Tenths }
+import ./design { Design, Grams, Mass, Position, Weight }
+import ./safe_range { SafeRange }
 
 // Equal weights, of `piece` grams each.
 pub data Pieces { count: Int, piece: Weight }
 
 // `grams` is negative if weight comes out. `after` is the glider with the change made.
 pub data Change { grams: Grams, after: Balance, pieces: Pieces? = none }
+
+// `least` reaches the safe range, and `ideal` reaches its middle if that's practical. `advised` is
+// the ideal, in whole pieces if it can be.
+pub data Correction { least: Grams, ideal: Grams, advised: Change }
+
+// `needed` would have to come out of the nose, where the design has only `listed`. The balance
+// point is `distance` millimeters ahead of the safe range.
+pub data Shortfall { listed: Grams, needed: Grams, distance: Tenths }
+
+pub type Advice = not_needed | change(Correction) | too_little(Shortfall) | cannot_help
 
 // Whether this many more milligrams at the nose leave a glider that balances in the range.
 pub spec fn is_cure(before: Balance, nose: Position, range: Range, added: Int) -> Bool {
@@ -17,7 +28,7 @@ pub spec fn is_cure(before: Balance, nose: Position, range: Range, added: Int) -
 }
 
 // A weight that lies between two cures is one too.
-pub proof fn cures_between(before: Balance, nose: Position, range: Range, low: Int, middle: Int) {
+proof fn cures_between(before: Balance, nose: Position, range: Range, low: Int, middle: Int) {
   require low <= middle, is_cure(before, nose, range, low)
   claim every high: Int {
     if middle <= high and is_cure(before, nose, range, high) {
@@ -26,14 +37,14 @@ pub proof fn cures_between(before: Balance, nose: Position, range: Range, low: I
   }
 }
 
-pub spec fn is_with(after: Balance, before: Balance, nose: Position, added: Int) -> Bool {
+spec fn is_with(after: Balance, before: Balance, nose: Position, added: Int) -> Bool {
   after.milligrams == before.milligrams + added
     and after.moment == before.moment + added * nose.units
 }
 
 // Whether the glider is tail-heavy and adding this much cures it, or it's nose-heavy and taking
 // this much out of a nose that's ahead of the range does.
-pub spec fn can_help(before: Balance, nose: Position, range: Range, added: Int) -> Bool {
+spec fn can_help(before: Balance, nose: Position, range: Range, added: Int) -> Bool {
   is_cure(before, nose, range, added)
     and if added >= 0 {
       before.is_behind(range.aft)
@@ -42,9 +53,168 @@ pub spec fn can_help(before: Balance, nose: Position, range: Range, added: Int) 
     }
 }
 
+// Either weight, put with the design's masses, balances the glider in the range.
+spec fn cures(correction: Correction, built: Balance, nose: Position, range: Range) -> Bool {
+  is_cure(built, nose, range, correction.least.units)
+    and is_cure(built, nose, range, correction.advised.grams.units)
+    and is_with(correction.advised.after, built, nose, correction.advised.grams.units)
+}
+
+// Whether the design lists at least this many milligrams at the place for nose weight.
+spec fn can_spare(glider: Design, milligrams: Int) -> Bool {
+  milligrams
+    <= glider.masses.sum(mass => if mass.x == glider.nose_weight_x { mass.grams.units } else { 0 })
+}
+
+// Just `listed` is there, and that's less than `needed`, which would balance the glider.
+spec fn falls_short(shortfall: Shortfall, glider: Design, built: Balance, range: Range) -> Bool {
+  can_spare(glider, shortfall.listed.units)
+    and not can_spare(glider, shortfall.listed.units + 1)
+    and shortfall.listed < shortfall.needed
+    and is_cure(built, glider.nose_weight_x, range, -shortfall.needed.units)
+}
+
+// Any pieces are the design's, and weigh just what's advised. Without them, nothing is rounded.
+spec fn adds_up(correction: Correction, glider: Design) -> Bool {
+  pieces = correction.advised.pieces else return correction.advised.grams == correction.ideal
+  glider.nose_weight_piece == pieces.piece
+    and pieces.count >= 1
+    and pieces.count * pieces.piece.units == correction.advised.grams.units.abs()
+}
+
+// If any count of the design's pieces would do, one is advised, and none that would is nearer.
+spec fn has_nearest_count(
+  correction: Correction,
+  glider: Design,
+  built: Balance,
+  range: Range,
+) -> Bool {
+  piece = glider.nose_weight_piece else return true
+  listed = listed_at(glider.masses, glider.nose_weight_x)
+  every count: Int {
+    rival = Pieces { count, piece }
+    if is_usable(built, glider.nose_weight_x, range, listed, correction.ideal, rival) {
+      correction.advised.pieces is not none
+        and is_nearer(correction.advised.grams, count * piece.units, correction.ideal)
+    }
+  }
+}
+
+// Before it's rounded to pieces, the advice only outweighs the glider if no weight that's 0.1 g
+// lighter would do.
+spec fn is_light_enough(
+  correction: Correction,
+  built: Balance,
+  nose: Position,
+  range: Range,
+) -> Bool {
+  correction.ideal.units <= built.milligrams or every added: Int {
+    if added >= 0 and is_cure(built, nose, range, added) { correction.ideal.units < added + 100 }
+  }
+}
+
+// `built` is the balance of the design's masses.
+pub fn advise(glider: Design, built: Balance, safe: SafeRange) -> Advice {
+  claim (result is :not_needed)
+    == (safe is :found(range) and is_cure(built, glider.nose_weight_x, range, 0))
+  claim if result is :change(correction) {
+    safe is :found(range) and cures(correction, built, glider.nose_weight_x, range)
+  }
+
+  // Neither weight takes out more than is there.
+  claim if result is :change(correction) {
+    can_spare(glider, -correction.advised.grams.units)
+      and can_spare(glider, -correction.least.units)
+  }
+
+  claim if safe is :found(range) and result is :change(correction) {
+    is_light_enough(correction, built, glider.nose_weight_x, range)
+  }
+
+  claim if safe is :found(range) and result is :change(correction) {
+    adds_up(correction, glider) and has_nearest_count(correction, glider, built, range)
+  }
+
+  // If some weight would do it, the glider is given one, unless that much isn't there to come out.
+  claim every added: Int {
+    if safe is :found(range) and can_help(built, glider.nose_weight_x, range, added) {
+      result is :change(_) or (result is :too_little(_) and not can_spare(glider, -added))
+    }
+  }
+
+  claim if result is :too_little(shortfall) {
+    safe is :found(range) and falls_short(shortfall, glider, built, range)
+  }
+
+  :found(range) = safe else return :cannot_help
+  if not built.is_behind(range.aft) and not built.is_ahead_of(range.forward) { return :not_needed }
+
+  nose = glider.nose_weight_x
+  listed = listed_at(glider.masses, nose)
+  least = to_reach(built, nose, range) else return :cannot_help
+  wanted = to_middle(built, nose, range) else least
+  ideal = limited_to_listed(built, nose, range, listed, wanted) else {
+    distance = built.distance_ahead_of(range.forward)
+    return :too_little(Shortfall { listed, needed: -least.grams, distance })
+  }
+
+  advised = if glider.nose_weight_piece is some(piece) {
+    in_pieces(built, nose, range, listed, ideal.grams, piece) else ideal
+  } else {
+    ideal
+  }
+
+  // Rounding up can carry the least past what's listed, though all of that would do.
+  :change(Correction { least: max(least.grams, -listed), ideal: ideal.grams, advised })
+}
+
+// Returns the change that reaches the middle of the range. Returns none if no weight does, or if it
+// would add more than the glider weighs.
+fn to_middle(before: Balance, nose: Position, range: Range) -> Change? {
+  claim if result is some(change) {
+    is_cure(before, nose, range, change.grams.units)
+      and is_with(change.after, before, nose, change.grams.units)
+  }
+
+  far_half = if before.is_behind(range.aft) {
+    Range { ..range, aft: range.middle() }
+  } else {
+    Range { ..range, forward: range.middle() }
+  }
+
+  change = try to_reach(before, nose, far_half)
+  if change.grams > before.grams() { none } else { change }
+}
+
+// If a cure takes out more than is listed, all that's listed comes out in its place. Returns none
+// if that doesn't reach the range.
+fn limited_to_listed(
+  before: Balance,
+  nose: Position,
+  range: Range,
+  listed: Grams,
+  cure: Change,
+) -> Change? {
+  // If all of it is too little, so is any part of it.
+  claim every added: Int {
+    if result is none
+        and is_cure(before, nose, range, cure.grams.units)
+        and is_cure(before, nose, range, added) {
+      added < -listed.units
+    }
+  }
+
+  if cure.grams >= -listed { return cure }
+  proof if is_cure(before, nose, range, cure.grams.units) {
+    cures_between(before, nose, range, cure.grams.units, -listed.units)
+  }
+
+  try_change(before, nose, range, -listed.units)
+}
+
 // Returns the change that brings the balance into the range. It's the least that will do, rounded
 // up to what a builder's scale can weigh unless that would carry the balance out the other side.
-pub fn to_reach(before: Balance, nose: Position, range: Range) -> Change? {
+fn to_reach(before: Balance, nose: Position, range: Range) -> Change? {
   claim if result is some(change) {
     is_cure(before, nose, range, change.grams.units)
       and is_with(change.after, before, nose, change.grams.units)
@@ -67,7 +237,7 @@ pub fn to_reach(before: Balance, nose: Position, range: Range) -> Change? {
 }
 
 // Whether this many pieces, put in or taken out as `ideal` is, are a cure that can be carried out.
-pub spec fn is_usable(
+spec fn is_usable(
   before: Balance,
   nose: Position,
   range: Range,
@@ -82,7 +252,7 @@ pub spec fn is_usable(
 
 // Whether `chosen` is nearer the ideal's size than this many milligrams are, or as near and no
 // less.
-pub spec fn is_nearer(chosen: Grams, rival: Int, ideal: Grams) -> Bool {
+spec fn is_nearer(chosen: Grams, rival: Int, ideal: Grams) -> Bool {
   miss = (chosen.units.abs() - ideal.units.abs()).abs()
   rival_miss = (rival - ideal.units.abs()).abs()
   miss < rival_miss or (miss == rival_miss and chosen.units.abs() >= rival)
@@ -90,7 +260,7 @@ pub spec fn is_nearer(chosen: Grams, rival: Int, ideal: Grams) -> Bool {
 
 // Rounds a cure to the nearest whole number of pieces that's a cure too, and takes out no more than
 // is listed. A tie goes to the larger number. Returns none if no number of them will do.
-pub fn in_pieces(
+fn in_pieces(
   before: Balance,
   nose: Position,
   range: Range,
@@ -141,7 +311,7 @@ pub fn in_pieces(
 }
 
 // Returns all that can come out, which is the masses at exactly this place.
-pub fn listed_at(masses: [Mass], nose: Position) -> Grams {
+fn listed_at(masses: [Mass], nose: Position) -> Grams {
   Grams.units(masses.sum(mass => if mass.x == nose { mass.grams.units } else { 0 }))
 }
 
@@ -198,7 +368,7 @@ fn scale_step(glider: Balance) -> Int {
 }
 
 // Returns none unless this many more milligrams at the nose balance the glider in the range.
-pub fn try_change(before: Balance, nose: Position, range: Range, added: Int) -> Change? {
+fn try_change(before: Balance, nose: Position, range: Range, added: Int) -> Change? {
   claim (result is not none) == is_cure(before, nose, range, added)
 
   milligrams = try Milligrams.of(before.milligrams + added)

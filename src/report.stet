@@ -30,22 +30,22 @@ spec fn rears_up(flight: Flight, found: Analysis) -> Bool {
 spec fn drops_pieces(glider: Design, found: Analysis) -> Bool {
   glider.nose_weight_piece is not none
     and found.nose_weight is :change(correction)
-    and correction.pieces is none
+    and correction.advised.pieces is none
 }
 
 pub fn render(glider: Design, found: Analysis) -> Text {
   claim if found.as_built.verdict is :unstable { result.contains("UNSTABLE") }
 
   claim if rears_up(found.as_built, found)
-      or (found.nose_weight is :change(correction) and rears_up(correction.flight, found)) {
+      or (found.corrected is some(corrected) and rears_up(corrected, found)) {
     result.contains("WARNING: the wing stalls before the canard")
   }
 
   claim if drops_pieces(glider, found) { result.contains("No whole number of ") }
 
   // Once nose weight is advised, the chart is of the glider with that weight in place.
-  claim if found.nose_weight is :change(correction)
-      and span_chart.render(found.frame, correction.flight) is some(chart) {
+  claim if found.corrected is some(corrected)
+      and span_chart.render(found.frame, corrected) is some(chart) {
     result.ends_with(chart)
   }
 
@@ -57,7 +57,11 @@ pub fn render(glider: Design, found: Analysis) -> Text {
     nose_weight_text(glider, found),
   ]
 
-  last = if found.nose_weight is :change(correction) { correction.flight } else { found.as_built }
+  if found.corrected is some(corrected) {
+    sections.push(flight_text("With that change", corrected, found))
+  }
+
+  last = found.corrected else found.as_built
   if span_chart.render(found.frame, last) is some(chart) { sections.push(chart) }
   sections.join("\n")
 }
@@ -140,19 +144,17 @@ fn nose_weight_text(glider: Design, found: Analysis) -> Text {
       + "and {grams(shortfall.needed)} would have to come out. "
       + "Or move the balance point {shortfall.distance} mm aft.\n"
     :change(correction) => {
-      action = if correction.advised > 0 { "add" } else { "take out" }
-      weight = grams(correction.advised.abs()) + pieces_text(correction.pieces)
-      no_count = if correction.pieces is none and glider.nose_weight_piece is some(piece) {
+      advised = correction.advised
+      action = if advised.grams > 0 { "add" } else { "take out" }
+      weight = grams(advised.grams.abs()) + pieces_text(advised.pieces)
+      no_count = if advised.pieces is none and glider.nose_weight_piece is some(piece) {
         "No whole number of {grams(piece)} pieces will do.\n"
       } else {
         ""
       }
 
-      """
-        Nose weight: {action} {weight} at {place}. The least that reaches the safe range is {grams(correction.least.abs())}.
-        {no_count}
-        {flight_text("With that change", correction.flight, found)}
-        """
+      "Nose weight: {action} {weight} at {place}. "
+        + "The least that reaches the safe range is {grams(correction.least.abs())}.\n{no_count}"
     }
   }
 }

@@ -99,8 +99,8 @@ fn at_its_limits(take glider: Design) -> Design {
 }
 
 fn flights_of(found: Analysis) -> List<Flight> {
-  :change(correction) = found.nose_weight else return [found.as_built]
-  [found.as_built, correction.flight]
+  corrected = found.corrected else return [found.as_built]
+  [found.as_built, corrected]
 }
 
 // Returns the fewest places, from `least` up, to which a number can be rounded and pass the check.
@@ -118,7 +118,7 @@ test "each printed setting is its glide's, rounded to angles that keep the desig
     for glider in [drawn, at_its_limits(drawn)] {
       found = analysis.analyze(glider)
       var trims = copy found.as_built.trims
-      if found.nose_weight is :change(correction) { trims += correction.flight.trims }
+      if found.corrected is some(corrected) { trims += corrected.trims }
 
       rows = trim_rows(render(glider, found))
       expect rows.size == trims.size
@@ -302,7 +302,7 @@ test "the chart carries the weight with the nose weight in, at the best glide's 
   var corrected = 0, left_out = 0
   for_many_gliders(glider => {
     found = analysis.analyze(glider)
-    last = if found.nose_weight is :change(correction) { correction.flight } else { found.as_built }
+    last = found.corrected else found.as_built
     (_, after) = render(glider, found).cut_text("Lift along the span ")
     expect (after is none) == (last.stall is none)
     chart = after else {
@@ -632,7 +632,7 @@ fn expect_pieces(drawn: Design, fraction: F64) -> Int? {
   plain = render(drawn, found)
   :change(correction) = found.nose_weight else return none
   :found(range) = found.safe else panic("a change has one")
-  ideal = correction.advised
+  ideal = correction.advised.grams
   piece = Grams.units((F64(ideal.abs().units) * fraction).ceil().to_int() else panic("it's finite"))
   glider = Design { ..drawn, nose_weight_piece: piece }
   text = render(glider, analysis.analyze(glider))
@@ -723,12 +723,13 @@ test "a weight that would reach the range is only withheld by a rule that the re
     for place in [-5.0, -0.1, 0.1, 5.0].map(chords => center + chords * found.wing.mean_chord()) {
       nose_weight_x = design.Millimeters.from_float(place, :half_even) else panic("it's finite")
       glider = Design { ..drawn, nose_weight_x }
-      advice = nose_weight_text(glider, analysis.analyze(glider))
+      text = render(glider, analysis.analyze(glider))
+      advice = text.cut_text("Nose weight: ").1 else panic("it's always there")
       is_curable = List.filled_by(400, i => grams * (1.01.powi(i - 200) - 1.0)).any(added => {
         F64(range.forward) <= center_with(glider, added) <= F64(range.aft)
       })
 
-      if advice.starts_with("Nose weight: only ") {
+      if advice.starts_with("only ") {
         expect_shortfall(glider, advice, F64(range.forward))
       } else if is_curable
           and not advice.contains("SAFE")
