@@ -13,9 +13,13 @@ import ./trim { Airframe, Trim }
 // `frame` is the glider with an all-moving tail. The angle and the chord are its stabilizer's.
 pub data Cruise { speed: F64, frame: Airframe, built_angle: F64, root_chord: F64 }
 
-// `angle` and `shim` are as they're printed. The shim raises the leading edge by that many
-// millimeters, or the trailing edge if it's negative.
-pub data Stabilizer { angle: Text, shim: Text }
+pub type Edge = leading | trailing
+
+// The edge of the stabilizer to raise, and by how many millimeters, as they're printed.
+pub type Shim = not_needed | raise(edge: Edge, millimeters: Text)
+
+// The stabilizer's angle, as it's printed, and the shim that sets it.
+pub data Stabilizer { angle: Text, shim: Shim }
 
 // Returns none if the design has no cruise speed.
 pub fn Cruise.of(glider: Design) -> Cruise? {
@@ -50,10 +54,13 @@ pub spec fn angle_flies_cruise(cruise: Cruise, balance: Balance, angle_text: Str
     and flies_speed(cruise.frame, balance, angle, cruise.speed, 0.01)
 }
 
-// With the shim that's printed, it flies the cruise to within 5%. One of 0 leaves it as it's built.
-pub spec fn shim_flies_cruise(cruise: Cruise, balance: Balance, shim_text: Str) -> Bool {
-  shim = shim_text.to_float() else return false
-  angle = cruise.built_angle + (shim / cruise.root_chord).asin().to_degrees()
+// With the shim that's printed, or as it's built if none is, it flies the cruise to within 5%.
+pub spec fn shim_flies_cruise(cruise: Cruise, balance: Balance, shim: Shim) -> Bool {
+  :raise(edge, text) =
+    shim else return flies_speed(cruise.frame, balance, cruise.built_angle, cruise.speed, 0.05)
+  millimeters = text.to_float() else return false
+  turn = (millimeters / cruise.root_chord).asin().to_degrees()
+  angle = if edge is :leading { cruise.built_angle + turn } else { cruise.built_angle - turn }
   flies_speed(cruise.frame, balance, angle, cruise.speed, 0.05)
 }
 
@@ -81,11 +88,22 @@ pub fn Cruise.advise(self, balance: Balance) -> Trim<Stabilizer> {
 }
 
 // Returns the shim for this angle, to one place or as many more as it takes to fly the cruise.
-fn Cruise.write_shim(self, balance: Balance, angle: F64) -> Text? {
-  claim if result is some(text) { shim_flies_cruise(self, balance, text) }
+// Returns none if no number of places will do.
+fn Cruise.write_shim(self, balance: Balance, angle: F64) -> Shim? {
+  claim if result is some(shim) { shim_flies_cruise(self, balance, shim) }
 
-  numbers.shortest(lever.distance(@root_chord, angle - @built_angle), 1, text => {
-    shimmed = @built_angle + lever.angle(@root_chord, read_back(text))
+  edge: Edge = if angle > @built_angle { :leading } else { :trailing }
+  exact = lever.distance(@root_chord, (angle - @built_angle).abs())
+  if exact.round_to(1) == 0.0
+      and check_speed(@frame, balance, @built_angle, @speed, speed_tolerance) {
+    return :not_needed
+  }
+
+  millimeters = try numbers.shortest(exact, 1, text => {
+    turn = lever.angle(@root_chord, read_back(text))
+    shimmed = if edge is :leading { @built_angle + turn } else { @built_angle - turn }
     check_speed(@frame, balance, shimmed, @speed, speed_tolerance)
   })
+
+  :raise(edge, millimeters)
 }

@@ -31,7 +31,7 @@ test "no angle is given if the margin is so slight that no float would hold the 
 }
 
 // Returns the shim that would be `exact` millimeters, on the trainer that balances at x.
-fn shim_of(exact: F64, x: Int) -> Text? {
+fn shim_of(exact: F64, x: Int) -> Shim? {
   var cruise = cruise_at(10.0)
   :set(Stabilizer { angle: text, .. }) =
     cruise.advise(balanced(660, x)) else panic("it should cruise")
@@ -41,11 +41,11 @@ fn shim_of(exact: F64, x: Int) -> Text? {
 
 // At 372 mm the glider is barely stable, so the stabilizer as built doesn't fly the cruise.
 test shim_of {
-  0.0501, 340  => "0.1"
-  0.049, 340   => "0.0"
-  -0.049, 340  => "0.0"
-  -0.0501, 340 => "-0.1"
-  0.04, 372    => "0.04"
-  -0.04, 372   => "-0.04"
-  0.0, 372     => "0.0"
+  0.0501, 340  => :raise(:leading, "0.1")
+  0.049, 340   => :not_needed
+  -0.049, 340  => :not_needed
+  -0.0501, 340 => :raise(:trailing, "0.1")
+  0.04, 372    => :raise(:leading, "0.04")
+  -0.04, 372   => :raise(:trailing, "0.04")
+  0.0, 372     => :not_needed
 }

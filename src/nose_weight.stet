@@ -17,7 +17,13 @@ pub data Correction { least: Grams, ideal: Grams, advised: Change }
 // point is `distance` millimeters ahead of the safe range.
 pub data Shortfall { listed: Grams, needed: Grams, distance: Tenths }
 
-pub type Advice = not_needed | change(Correction) | too_little(Shortfall) | cannot_help
+pub type Advice =
+  | not_needed
+  | change(Correction)
+  | too_little(Shortfall)
+  | no_safe_range
+  | nose_too_far_aft
+  | none_lands_in_range  // Every whole number of milligrams misses it, up to a tonne in all.
 
 // Whether this many more milligrams at the nose leave a glider that balances in the range.
 pub spec fn is_cure(before: Balance, nose: Position, range: Range, added: Int) -> Bool {
@@ -146,12 +152,15 @@ pub fn advise(glider: Design, built: Balance, safe: SafeRange) -> Advice {
     safe is :found(range) and falls_short(shortfall, glider, built, range)
   }
 
-  :found(range) = safe else return :cannot_help
+  :found(range) = safe else return :no_safe_range
   if not built.is_behind(range.aft) and not built.is_ahead_of(range.forward) { return :not_needed }
 
   nose = glider.nose_weight_x
   listed = listed_at(glider.masses, nose)
-  least = to_reach(built, nose, range) else return :cannot_help
+  least = to_reach(built, nose, range) else {
+    return if is_too_far_aft(built, nose, range) { :nose_too_far_aft } else { :none_lands_in_range }
+  }
+
   wanted = to_middle(built, nose, range) else least
   ideal = limited_to_listed(built, nose, range, listed, wanted) else {
     distance = built.distance_ahead_of(range.forward)
@@ -316,7 +325,7 @@ fn listed_at(masses: [Mass], nose: Position) -> Grams {
 }
 
 // Weight only moves the balance forward if it's put ahead of it, and only as far as its own place.
-pub fn is_too_far_aft(before: Balance, nose: Position, range: Range) -> Bool {
+fn is_too_far_aft(before: Balance, nose: Position, range: Range) -> Bool {
   nose.units >= balance.micrometers(range.aft) or nose.units * before.milligrams >= before.moment
 }
 

@@ -4,6 +4,7 @@ import unicode
 import ./airflow { Mounted }
 import ./analysis { Analysis }
 import ./balance { Mark }
+import ./cruise { Shim }
 import ./design { Design, Grams }
 import ./flight { CruiseAdvice, Flight, SpeedTrim, Stall, Verdict }
 import ./hands_off { HandsOff }
@@ -132,14 +133,11 @@ fn nose_weight_text(glider: Design, found: Analysis) -> Text {
   place = "x = {glider.nose_weight_x.text().without_trailing_zeros()} mm"
   match found.nose_weight {
     :not_needed => "Nose weight: none is needed.\n"
-    :cannot_help => {
-      :found(range) = found.safe else return "Nose weight: none helps without a safe range.\n"
-      if nose_weight.is_too_far_aft(found.as_built.balance, glider.nose_weight_x, range) {
-        "Nose weight: {place} is too far aft. It has to be ahead of the balance point and the safe range's aft end.\n"
-      } else {
-        "Nose weight: none at {place} lands in the safe range, in steps of 0.001 g up to a tonne in all.\n"
-      }
-    }
+    :no_safe_range => "Nose weight: none helps without a safe range.\n"
+    :nose_too_far_aft => "Nose weight: {place} is too far aft. "
+      + "It has to be ahead of the balance point and the safe range's aft end.\n"
+    :none_lands_in_range => "Nose weight: none at {place} lands in the safe range, "
+      + "in steps of 0.001 g up to a tonne in all.\n"
     :too_little(shortfall) => "Nose weight: only {grams(shortfall.listed)} is listed at {place}, "
       + "and {grams(shortfall.needed)} would have to come out. "
       + "Or move the balance point {shortfall.distance} mm aft.\n"
@@ -281,10 +279,9 @@ fn cruise_text(given: CruiseAdvice) -> Text {
   }
 }
 
-fn shim_text(shim: Str) -> Text {
-  if shim == "0.0" { return "" }
-  edge = if shim.starts_with("-") { "trailing" } else { "leading" }
-  ", by raising its {edge} edge about {shim.trim_prefix("-")} mm"
+fn shim_text(shim: Shim) -> Text {
+  :raise(edge, millimeters) = shim else return ""
+  ", by raising its {edge.name} edge about {millimeters} mm"
 }
 
 // A speed is rounded up, so that the one that's printed isn't stalled.

@@ -745,10 +745,10 @@ test "a weight that would reach the range is only withheld by a rule that the re
 }
 
 test shim_text {
-  "0.1"   => ", by raising its leading edge about 0.1 mm"
-  "0.0"   => ""
-  "-0.1"  => ", by raising its trailing edge about 0.1 mm"
-  "-0.04" => ", by raising its trailing edge about 0.04 mm"
+  :raise(:leading, "0.1")   => ", by raising its leading edge about 0.1 mm"
+  :not_needed               => ""
+  :raise(:trailing, "0.1")  => ", by raising its trailing edge about 0.1 mm"
+  :raise(:trailing, "0.04") => ", by raising its trailing edge about 0.04 mm"
 }
 
 test "a speed or a cruise that no digits will fly is told so" {
@@ -796,7 +796,10 @@ test "a cruise gets an all-moving tail's answer, and a glider that's rebuilt to 
     shim = tail.surface.value.root_chord * (angle - elevator.stabilizer_angle).to_radians().sin()
     load = Balance.of(glider.masses) else panic("it's light enough")
     fewest = fewest_places(shim, 1, tried => shim_flies(glider, load, tried))
-    expect advice.lines()[0].ends_with("°{shim_text(fixed(shim, fewest))}.")
+    edge = if shim > 0.0 { "leading" } else { "trailing" }
+    digits = fixed(shim.abs(), fewest)
+    ending = if digits == "0.0" { "°." } else { "°, by raising its {edge} edge about {digits} mm." }
+    expect advice.lines()[0].ends_with(ending)
 
     rebuilt = samples.with_elevator(glider, design.Elevator { ..elevator, stabilizer_angle: angle })
     some(:glides(glide)) =
