@@ -23,17 +23,18 @@ pub fn Response.at(self, attitude: Attitude) -> F64 {
   @base + @per_body * attitude.body + @per_tail * attitude.tail
 }
 
-pub table Part | title: Str {
-  wing         | "Wing"
-  tail         | "Tail"
-}
-
 // A surface as it's mounted on the body.
-pub data Mounted { part: Part, lattice: Lattice, section: Section, incidence: F64, flap: Flap? }
+pub data Mounted {
+  part: design.Part,
+  lattice: Lattice,
+  section: Section,
+  incidence: F64,
+  flap: Flap?,
+}
 
 // What the air does to one strip, and to its mirror image. Velocities are fractions of the speed.
 pub data StripLoad {
-  part: Part,
+  part: design.Part,
   strip: Strip,
   section: Section,
   cl: Response,        // The section's lift coefficient.
@@ -68,7 +69,7 @@ pub fn Airflow.induced_drag(self, attitude: Attitude) -> F64 {
 
 pub fn Airflow.drag(self, attitude: Attitude) -> F64 { @profile_drag + @induced_drag(attitude) }
 
-fn mount(part: Part, surface: Surface, incidence: F64) -> Mounted {
+fn mount(part: design.Part, surface: Surface, incidence: F64) -> Mounted {
   Mounted { part, lattice: Lattice.of(surface), section: surface.section, incidence, flap: none }
 }
 
@@ -78,7 +79,7 @@ fn mount_tail(tail: Tail) -> Mounted {
   Mounted { ..stabilizer, flap: Flap.of(elevator.chord_percent) }
 }
 
-spec fn is_mounted(mounted: Mounted, part: Part, surface: Surface) -> Bool {
+spec fn is_mounted(mounted: Mounted, part: design.Part, surface: Surface) -> Bool {
   mounted.part == part
     and identical(mounted.section, surface.section)
     and mounted.lattice.strips.size == surface.strips
@@ -107,8 +108,8 @@ spec fn loads_each_strip(loads: [StripLoad], surfaces: [Mounted]) -> Bool {
 // The wing and the tail were solved with the sections and the elements that the design asks for.
 pub spec fn is_around(flow: Airflow, glider: Design) -> Bool {
   flow.surfaces.size == 2
-    and is_mounted(flow.surfaces[0], :wing, glider.wing.surface.value)
-    and is_mounted(flow.surfaces[1], :tail, glider.tail.surface.value)
+    and is_mounted(flow.surfaces[0], :wing, glider.surface(:wing))
+    and is_mounted(flow.surfaces[1], :tail, glider.surface(:tail))
     and loads_each_strip(flow.loads, flow.surfaces)
 }
 
@@ -116,9 +117,9 @@ pub spec fn is_around(flow: Airflow, glider: Design) -> Bool {
 pub fn Airflow.of(glider: Design) -> Airflow? {
   claim if result is some(flow) { is_around(flow, glider) }
 
-  wing = mount(:wing, glider.wing.surface.value, glider.wing.incidence)
+  wing = mount(:wing, glider.surface(:wing), glider.wing.incidence)
   tail = mount_tail(glider.tail)
-  solve([wing, tail], Planform.of(glider.wing.surface.value).area(), glider.extra_drag_area)
+  solve([wing, tail], Planform.of(glider.surface(:wing)).area(), glider.extra_drag_area)
 }
 
 fn solve(surfaces: [Mounted], area: F64, extra_drag_area: F64) -> Airflow? {
@@ -236,7 +237,7 @@ fn Mounted.inflow(self, strip: Strip) -> Response {
 // given the core radius to use, which is 0 within a surface.
 fn influences(
   surfaces: [Mounted],
-  target: Part,
+  target: design.Part,
   core: F64,
   effect: fn(Element, F64) -> F64,
 ) -> List<F64> {

@@ -1,5 +1,4 @@
 // Works out all that the report says about a design.
-import ./airflow { Part }
 import ./balance { Balance, Mark }
 import ./cruise { Cruise }
 import ./design { Design, Refusal }
@@ -20,7 +19,7 @@ pub data Analysis {
   corrected: Flight?,  // With the change of nose weight made, if one is advised.
 }
 
-pub fn Analysis.outline(self, part: Part) -> read Planform {
+pub fn Analysis.outline(self, part: design.Part) -> read Planform {
   match part {
     :wing => @wing
     :tail => @tail
@@ -34,8 +33,8 @@ spec fn Analysis.flights(self) -> [Flight] {
 pub fn analyze(glider: Design) -> Analysis {
   // The outlines, the lattice and the balance are the design's own.
   claim if succeeds {
-    identical(result.wing, Planform.of(glider.wing.surface.value))
-      and identical(result.tail, Planform.of(glider.tail.surface.value))
+    identical(result.wing, Planform.of(glider.surface(:wing)))
+      and identical(result.tail, Planform.of(glider.surface(:tail)))
       and Airframe.of(glider) is some(frame)
       and identical(result.frame, frame)
       and trim.is_built_from(result.frame, glider)
@@ -63,7 +62,7 @@ pub fn analyze(glider: Design) -> Analysis {
 
   // The safe range is stable, by the design's margins.
   claim if succeeds and result.safe is :found(range) {
-    chord = Planform.of(glider.wing.surface.value).mean_chord()
+    chord = Planform.of(glider.surface(:wing)).mean_chord()
     range.aft < result.neutral_point
       and safe_range.keeps_margins(range, result.neutral_point, chord, glider.static_margin)
   }
@@ -97,8 +96,8 @@ pub fn analyze(glider: Design) -> Analysis {
     }
   }
 
-  wing = Planform.of(glider.wing.surface.value)
-  tail = Planform.of(glider.tail.surface.value)
+  wing = Planform.of(glider.surface(:wing))
+  tail = Planform.of(glider.surface(:tail))
   if not wing.is_ahead_of(tail) and not tail.is_ahead_of(wing) {
     fail Refusal { message: "the wing and the tail overlap, as seen from above" }
   }

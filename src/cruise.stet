@@ -28,7 +28,7 @@ pub fn Cruise.of(glider: Design) -> Cruise? {
   // A shim is measured from the design's own stabilizer.
   claim if succeeds and result is some(cruise) {
     identical(glider.tail.elevator?.stabilizer_angle, some(cruise.built_angle))
-      and identical(cruise.root_chord, glider.tail.surface.value.root_chord)
+      and identical(cruise.root_chord, glider.surface(:tail).root_chord)
   }
 
   // It's the design's own lattice and air, and any angle that a `stabilizer_angle` may have.

@@ -100,6 +100,18 @@ pub data Design is Json {
   air_density: Density = 1.225,
 }
 
+pub table Part | title: Str {
+  wing         | "Wing"
+  tail         | "Tail"
+}
+
+pub fn Design.surface(self, part: Part) -> edit Surface {
+  match part {
+    :wing => @wing.surface.value
+    :tail => @tail.surface.value
+  }
+}
+
 // Why a design gets no report, in words for its builder.
 pub data Refusal { message: Text }
 

@@ -16,7 +16,7 @@ Options is cli.Cli { file as "DESIGN" }
 fn report_on(source: Str) -> Text {
   claim if succeeds
       and design.parse(source) returns glider
-      and analysis.analyze(refinement.fine_enough(glider)) returns found
+      and analysis.analyze(refinement.fine_enough(glider).glider) returns found
       and balance.tips_back(glider.masses, found.neutral_point) {
     result.contains("UNSTABLE")
   }
@@ -34,12 +34,12 @@ fn report_on(source: Str) -> Text {
   // No report is for fewer than 8 strips on a half span.
   claim if succeeds
       and design.parse(source) returns glider
-      and analysis.analyze(refinement.fine_enough(glider)) returns found {
+      and analysis.analyze(refinement.fine_enough(glider).glider) returns found {
     every surface in found.frame.flow.surfaces { surface.lattice.strips.size >= 8 }
   }
 
-  glider = design.parse(source)
-  report.render(glider, analysis.analyze(refinement.fine_enough(glider)))
+  chosen = refinement.fine_enough(design.parse(source))
+  report.render(chosen.glider, analysis.analyze(chosen.glider), chosen.is_refined)
 }
 
 fn report_error(exit_code: u8, message: Str) -> u8 {

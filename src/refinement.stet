@@ -2,10 +2,9 @@
 // disagree. A coarse lattice can put the neutral point half a chord too far aft.
 //
 // The masses and the speeds play no part, so adding nose weight never moves the safe range.
-import format
 import ./airflow { Airflow }
 import ./balance { Mark }
-import ./design { Design, Surface, Tail, Wing }
+import ./design { Design, Part, Surface, Tail, Wing }
 import ./planform { Planform }
 import ./stall
 import ./trim { Airframe }
@@ -18,14 +17,20 @@ const fine_rows = 6
 // With fewer strips than this, a lattice can agree where it's compared and still miss a lift limit.
 const fewest_strips = 8
 
-// How far the lattices may differ in a glide's CL, in its moment over the wing's mean chord, and in
-// the CL of the stall as a fraction of itself.
+// How far the lattices may differ in the neutral point, in percent of the wing's mean chord.
+const neutral_point_tolerance = 0.5
+
+// How far they may differ in a glide's CL, in its moment over the wing's mean chord, and in the CL
+// of the stall as a fraction of itself.
 const lift_tolerance = 0.02
 const moment_tolerance = 0.01
 const stall_tolerance = 0.02
 
 // Beyond this fraction of the half span, a pointed tip's cl grows with the number of strips.
 pub const settled_fraction = 0.99
+
+// The design that's to be solved. It's refined if it has more elements than were asked for.
+pub data Choice { glider: Design, is_refined: Bool }
 
 spec fn only_refines(finer: Surface, surface: Surface) -> Bool {
   finer.strips >= surface.strips
@@ -35,54 +40,69 @@ spec fn only_refines(finer: Surface, surface: Surface) -> Bool {
 
 // By more than 0.5% of the wing's mean chord.
 pub spec fn is_behind_fine_neutral_point(glider: Design, mark: Mark) -> Bool {
-  chord = Planform.of(glider.wing.surface.value).mean_chord()
+  chord = Planform.of(glider.surface(:wing)).mean_chord()
   Airframe.of(refined(glider)) is some(fine)
     and chord > 0.0
-    and fine.flow.neutral_point() + chord / 200.0 <= balance.millimeters(mark)
+    and fine.flow.neutral_point() + chord * 0.5 / 100.0 <= balance.millimeters(mark)
 }
 
 // Returns the design with a lattice that's fine enough for its shape.
-pub fn fine_enough(glider: Design) -> Design {
+pub fn fine_enough(glider: Design) -> Choice {
   // It's the same glider, and has at least the elements that were asked for.
-  claim only_refines(result.wing.surface.value, glider.wing.surface.value)
-  claim only_refines(result.tail.surface.value, glider.tail.surface.value)
+  claim every part: Part {
+    only_refines(result.glider.surface(part), glider.surface(part))
+  }
+
   claim {
-    wing = Wing { ..glider.wing, surface: result.wing.surface }
-    tail = Tail { ..glider.tail, surface: result.tail.surface }
-    identical(result, Design { ..glider, wing, tail })
+    wing = Wing { ..glider.wing, surface: result.glider.wing.surface }
+    tail = Tail { ..glider.tail, surface: result.glider.tail.surface }
+    identical(result.glider, Design { ..glider, wing, tail })
   }
 
   // Neither surface is left with fewer than 8 strips. If one had, both get the fine lattice.
-  claim result.wing.surface.value.strips >= 8 and result.tail.surface.value.strips >= 8
-  claim if glider.wing.surface.value.strips < 8 or glider.tail.surface.value.strips < 8 {
-    identical(result, refined(glider))
+  claim every part: Part { result.glider.surface(part).strips >= 8 }
+  claim every part: Part {
+    if glider.surface(part).strips < 8 { identical(result.glider, refined(glider)) }
   }
 
   claim every mark: Mark {
-    if is_behind_fine_neutral_point(glider, mark) and Airframe.of(result) is some(used) {
+    if is_behind_fine_neutral_point(glider, mark) and Airframe.of(result.glider) is some(used) {
       used.flow.neutral_point() <= balance.millimeters(mark)
     }
   }
 
-  finer = refined(glider)
-  if min(glider.wing.surface.value.strips, glider.tail.surface.value.strips) < fewest_strips {
-    return finer
+  if is_fine(glider) or (has_enough_strips(glider) and agrees_with_fine(glider)) {
+    Choice { glider, is_refined: false }
+  } else {
+    Choice { glider: refined(glider), is_refined: true }
   }
+}
 
-  if is_fine(glider.wing.surface.value) and is_fine(glider.tail.surface.value) { return finer }
-  asked = Airframe.of(glider) else return finer
-  fine = Airframe.of(finer) else return finer
-  if agrees(asked, fine, glider) { glider } else { finer }
+fn is_fine(glider: Design) -> Bool {
+  claim if result { identical(refined(glider), glider) }
+
+  Part.all.all(part => glider.surface(part) == refined_surface(glider.surface(part)))
+}
+
+fn has_enough_strips(glider: Design) -> Bool {
+  Part.all.all(part => glider.surface(part).strips >= fewest_strips)
+}
+
+fn agrees_with_fine(glider: Design) -> Bool {
+  Airframe.of(glider) is some(asked)
+    and Airframe.of(refined(glider)) is some(fine)
+    and agrees(asked, fine, glider)
 }
 
 // Returns the design with the fine lattice, or its own wherever that's finer.
 fn refined(take glider: Design) -> Design {
-  claim every surface in [result.wing.surface.value, result.tail.surface.value] {
+  claim every part: Part {
+    surface = result.surface(part)
     surface.strips >= 64 + surface.panels.size and surface.rows >= 6
   }
 
-  glider.wing.surface = format.Flat(refined_surface(glider.wing.surface.value))
-  glider.tail.surface = format.Flat(refined_surface(glider.tail.surface.value))
+  glider.surface(:wing) = refined_surface(glider.surface(:wing))
+  glider.surface(:tail) = refined_surface(glider.surface(:tail))
   glider
 }
 
@@ -91,20 +111,19 @@ fn refined_surface(take surface: Surface) -> Surface {
   Surface { ..surface, strips, rows: max(surface.rows, fine_rows) }
 }
 
-fn is_fine(surface: Surface) -> Bool { surface == refined_surface(surface) }
-
-// To within 0.5% of the wing's mean chord, and closely enough to leave the whole safe range stable.
+// To within its tolerance, and closely enough to leave the whole safe range stable.
 fn has_same_neutral_point(asked: Airflow, fine: Airflow, glider: Design) -> Bool {
-  chord = Planform.of(glider.wing.surface.value).mean_chord()
+  chord = Planform.of(glider.surface(:wing)).mean_chord()
   neutral = fine.neutral_point()
-  neutral - chord / 200.0 < asked.neutral_point() < neutral + chord / 200.0
+  allowed = chord * neutral_point_tolerance / 100.0
+  neutral - allowed < asked.neutral_point() < neutral + allowed
     and asked.neutral_point() < neutral + chord * glider.static_margin.min / 100.0
 }
 
 fn agrees(asked: Airframe, fine: Airframe, glider: Design) -> Bool {
   claim if result { has_same_neutral_point(asked.flow, fine.flow, glider) }
 
-  chord = Planform.of(glider.wing.surface.value).mean_chord()
+  chord = Planform.of(glider.surface(:wing)).mean_chord()
   margins = [glider.static_margin.min, glider.static_margin.max]
   has_same_neutral_point(asked.flow, fine.flow, glider) and margins.all(margin => {
     flies_alike(asked, fine, fine.flow.neutral_point() - chord * margin / 100.0, chord)

@@ -1,13 +1,22 @@
+import format
 import ./samples { airframe, coarse_trainer, trainer }
 
-test "the trainer keeps the usual lattice" { expect fine_enough(trainer()) == trainer() }
+test "the trainer keeps the usual lattice" {
+  expect fine_enough(trainer()) == Choice { glider: trainer(), is_refined: false }
+}
 
 test "the trainer keeps 8 strips on either surface, and gets the fine lattice for 7" {
   (wing, tail, is_kept) = each((8, 8, true), (7, 16, false), (16, 7, false))
   var glider = trainer()
   glider.wing.surface.value.strips = wing
   glider.tail.surface.value.strips = tail
-  expect fine_enough(glider) == if is_kept { glider } else { refined(glider) }
+  expect fine_enough(glider).glider == if is_kept { glider } else { refined(glider) }
+  expect fine_enough(glider).is_refined == not is_kept
+}
+
+test "a lattice that's already fine isn't said to be refined" {
+  glider = refined(trainer())
+  expect fine_enough(glider) == Choice { glider, is_refined: false }
 }
 
 test "refining adds a strip for each panel, and keeps whatever is already finer" {

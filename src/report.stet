@@ -19,6 +19,9 @@ import ./trim { Control, Obstacle }
 // A stall that begins further out than this on the wing gets a warning.
 const tip_stall_fraction = 0.6
 
+const refinement_note =
+  "The design's strips and rows are too few for this shape, so a finer lattice was solved.\n"
+
 // The tail is in front, and the flight has a stall that begins on the wing.
 spec fn rears_up(flight: Flight, found: Analysis) -> Bool {
   found.tail.is_ahead_of(found.wing)
@@ -34,7 +37,8 @@ spec fn drops_pieces(glider: Design, found: Analysis) -> Bool {
     and correction.advised.pieces is none
 }
 
-pub fn render(glider: Design, found: Analysis) -> Text {
+// `is_refined` says that a finer lattice was solved than the builder asked for.
+pub fn render(glider: Design, found: Analysis, is_refined: Bool = false) -> Text {
   claim if found.as_built.verdict is :unstable { result.contains("UNSTABLE") }
 
   claim if rears_up(found.as_built, found)
@@ -52,7 +56,7 @@ pub fn render(glider: Design, found: Analysis) -> Text {
 
   var sections: List<Text> = [
     "{printf.replace_control_chars(glider.name)}\n",
-    surfaces(found) + refinement_note(glider, found),
+    surfaces(found) + if is_refined { refinement_note } else { "" },
     "Neutral point: x = {found.neutral_point} mm\n{range_text(found)}\n",
     flight_text("As built", found.as_built, found),
     nose_weight_text(glider, found),
@@ -78,13 +82,6 @@ fn surfaces(found: Analysis) -> Text {
   ]
   rows = found.frame.flow.surfaces.map(surface => surface_row(surface, found.outline(surface.part)))
   unicode.format_table([header] + rows, [:left, :right, :right, :right, :right, :right])
-}
-
-fn refinement_note(glider: Design, found: Analysis) -> Str {
-  asked = [glider.wing.surface.value, glider.tail.surface.value].sum(it => it.strips * it.rows)
-  solved = found.frame.flow.surfaces.sum(surface => surface.lattice.right_half.size)
-  if solved <= asked { return "" }
-  "The design's strips and rows are too few for this shape, so a finer lattice was solved.\n"
 }
 
 fn surface_row(surface: Mounted, outline: Planform) -> List<Text> {

@@ -1,6 +1,6 @@
 // These tests put generated designs through the whole analysis, and read the report.
 import format
-import ./airflow { Airflow, Attitude, Part }
+import ./airflow { Airflow, Attitude }
 import ./balance { Balance }
 import ./design { Length, Mass, Offset, Panel, Position, Section, Surface, Tail, Travel, Wing }
 import ./gliders { for_many_elevators, for_many_gliders, newtons_per_gram }
@@ -343,7 +343,7 @@ test "the chart carries the weight with the nose weight in, at the best glide's 
 }
 
 // The trainer's wing has a half span of 1000 mm along its panels, and its tail one of 270 mm.
-fn stall_text_at(part: Part, along: F64) -> Text {
+fn stall_text_at(part: design.Part, along: F64) -> Text {
   found = analysis.analyze(coarse_trainer())
   var stall = found.as_built.stall else panic("it flies")
   stall.load.part = part
@@ -351,7 +351,7 @@ fn stall_text_at(part: Part, along: F64) -> Text {
   stall_text(stall, found)
 }
 
-fn warns_of_tip_stall(part: Part, along: F64) -> Bool {
+fn warns_of_tip_stall(part: design.Part, along: F64) -> Bool {
   stall_text_at(part, along).contains("That's a tip stall")
 }
 
@@ -363,7 +363,7 @@ test warns_of_tip_stall {
   :tail, 269.0  => false
 }
 
-fn is_called_rough(part: Part, along: F64) -> Bool {
+fn is_called_rough(part: design.Part, along: F64) -> Bool {
   stall_text_at(part, along).contains("That's in the last 1%")
 }
 
@@ -378,7 +378,7 @@ test is_called_rough {
 test "each stall in the last 1% of its surface says so, below all but a canard's warning" {
   var on_wing = 0, on_tail = 0, just_inboard = 0
   for_many_gliders(drawn => {
-    for pointed in Part.all {
+    for pointed in design.Part.all {
       var glider = copy drawn
       edit surface = if pointed is :wing {
         glider.wing.surface.value

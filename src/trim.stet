@@ -1,5 +1,5 @@
 // Finds the body and tail angles that hold a steady glide.
-import ./airflow { Airflow, Attitude, Part, StripLoad }
+import ./airflow { Airflow, Attitude, StripLoad }
 import ./balance { Balance }
 import ./design { Design, Tail, Travel }
 
@@ -99,8 +99,8 @@ fn Airframe.glide_at_speed(self, balance: Balance, speed: F64) -> Glide? {
 // Why a speed gets no trim setting. It's too fine if it has a glide within the limits, but no
 // printed digits fly that glide.
 pub type Obstacle =
-  | above_cl_max(Part)
-  | below_cl_min(Part)
+  | above_cl_max(design.Part)
+  | below_cl_min(design.Part)
   | out_of_travel
   | too_steep
   | faster_than_dive
