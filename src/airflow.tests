@@ -132,14 +132,14 @@ test "a panel with dihedral drags by its own area, and not its shadow's" {
 }
 
 test "an elevator acts as a change of section would, on a tail that's set at the stabilizer's angle" {
-  var glider = each(trainer(), samples.v_tail(), samples.canard())
+  var glider = each(trainer(), samples.example("v-tail"), samples.example("canard"))
   elevator = Elevator { chord_percent: 50.0, stabilizer_angle: 2.0 }
   hinged = samples.airframe(samples.with_elevator(glider, elevator)).flow
   deflected = Attitude { body: 3.0, tail: 8.0 }
 
   // With the hinge at half the chord, t is a right angle.
-  glider.tail.surface.value.section.zero_lift_angle -= 8.0 * (0.5 + 1.0 / pi)
-  glider.tail.surface.value.section.cm -= 8.0.to_radians() / 2.0
+  glider.surface(:tail).section.zero_lift_angle -= 8.0 * (0.5 + 1.0 / pi)
+  glider.surface(:tail).section.cm -= 8.0.to_radians() / 2.0
   cambered = samples.airframe(glider).flow
   set = Attitude { body: 3.0, tail: 2.0 }
 

@@ -1,11 +1,10 @@
-import format
 import ./gliders
 import ./samples
 
 fn is_said_to_overlap(wing: design.Surface, tail: design.Surface) -> Bool {
   var glider = samples.trainer()
-  glider.wing.surface = format.Flat(wing)
-  glider.tail.surface = format.Flat(tail)
+  glider.surface(:wing) = wing
+  glider.surface(:tail) = tail
   _ = analyze(glider) catch e { return e.message.contains("overlap") }
   false
 }

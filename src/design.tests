@@ -7,11 +7,11 @@ fn refusal(piece: Str, replacement: Str) -> Text {
 
 test "what a design leaves out has a default" {
   glider = trainer()
-  expect glider.wing.surface.value.panels[0].twist == 0.0
+  expect glider.surface(:wing).panels[0].twist == 0.0
   expect glider.static_margin == Margins { min: 5.0, max: 20.0 }
   expect glider.air_density == 1.225
   expect parse(trainer_with(`"extra_drag_area": 1500,`, "")).extra_drag_area == 0.0
-  expect parse(trainer_with(`, "cd": 0.014`, "")).tail.surface.value.section.cd == 0.015
+  expect parse(trainer_with(`, "cd": 0.014`, "")).surface(:tail).section.cd == 0.015
 }
 
 test "a number out of range is refused by its path" {

@@ -80,13 +80,13 @@ fn move_to_nose(edit glider: Design, grams: F64) {
 pub fn with_any_lattice(seed: Int) -> Design {
   var glider = random_glider(seed)
   var rng = random.new(seed + 1000)
-  var wing = copy glider.wing.surface.value, tail = copy glider.tail.surface.value
+  var wing = copy glider.surface(:wing), tail = copy glider.surface(:tail)
   slope = between(edit rng, 0.0, 0.25)
   for edit panel in wing.panels { panel.sweep = slope * panel.span }
   if rng.chance(0.25) { tail = Surface { ..wing, x: tail.x, z: 0.0 } }
 
-  glider.wing.surface = format.Flat(divided(edit rng, wing))
-  glider.tail.surface = format.Flat(divided(edit rng, tail))
+  glider.surface(:wing) = divided(edit rng, wing)
+  glider.surface(:tail) = divided(edit rng, tail)
   glider
 }
 

@@ -16,7 +16,7 @@ test "one element has its vortex at a quarter of the chord, and its control at t
 }
 
 test "a joint between panels is an edge of a strip" {
-  mesh = Lattice.of(trainer().wing.surface.value)
+  mesh = Lattice.of(trainer().surface(:wing))
   expect mesh.strips.any(strip => strip.outer.along.is_near(550.0, 1e-9))
 }
 

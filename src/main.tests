@@ -7,7 +7,7 @@ import ./design { Design, Elevator, Mass, Panel, Position, Surface }
 import ./gliders { newtons_per_gram }
 import ./planform { Planform }
 import ./samples { airframe, number, number_after, trainer, trainer_text, trainer_with, trim_rows }
-import ./samples { with_elevator }
+import ./samples { lone_mass, trainer_at, with_elevator }
 
 fn with_tool(scene: fn()) {
   scenarios.run(main, autostart: false, files: [("trainer.json", trainer_text())], scene)
@@ -175,23 +175,14 @@ test "a canard that overlaps the wing is refused, and so is more than a tonne" w
   })
 }
 
-// Returns the trainer with all of its weight at x.
-fn trainer_at(x: Position) -> Design {
-  Design { ..trainer(), masses: [Mass { name: "all", grams: 660, x }] }
-}
-
-fn with_wing(take glider: Design, panels: [Panel], strips: design.StripCount = 16) -> Design {
-  wing = Surface { ..glider.wing.surface.value, panels: copy panels, strips }
-  glider.wing.surface = format.Flat(wing)
-  glider
-}
-
 // Returns the report as far as the end of the glider as built.
 fn as_built(glider: Design) -> Text { report_on(json.encode(glider)).cut_text("Nose weight: ").0 }
 
 test "a glider behind its neutral point is unstable, however few strips it asks for" {
-  panels: List<Panel> = [Panel { span: 1000.0, tip_chord: 140.0, sweep: 150.0 }]
-  expect as_built(with_wing(trainer_at(432), panels, each(1, 2, 16, 100))).contains("\nUNSTABLE: ")
+  var glider = trainer_at(432)
+  glider.surface(:wing).panels = [Panel { span: 1000.0, tip_chord: 140.0, sweep: 150.0 }]
+  glider.surface(:wing).strips = each(1, 2, 16, 100)
+  expect as_built(glider).contains("\nUNSTABLE: ")
 }
 
 test "a glider behind its neutral point is unstable, though its tip takes up the usual strips" {
@@ -201,13 +192,12 @@ test "a glider behind its neutral point is unstable, though its tip takes up the
   }
 
   strips = each(16, 100)
-  text = as_built(with_wing(trainer_at(444), panels, strips))
+  var glider = trainer_at(444)
+  glider.surface(:wing).strips = strips
+  glider.surface(:wing).panels = panels
+  text = as_built(glider)
   expect text.contains("\nUNSTABLE: ")
   expect text.contains("too few for this shape, so a finer lattice was solved") == (strips == 16)
-}
-
-fn with_more_elements(surface: Surface) -> Surface {
-  Surface { ..surface, strips: surface.strips + 7, rows: surface.rows + 2 }
 }
 
 // The truth here is a lattice that the design has no say in, and that the program never solves.
@@ -216,11 +206,12 @@ test "whatever lattice a design asks for, its report is true of a fine one" {
   var settings = 0, kept = 0
   for seed in 0..20 {
     var glider = gliders.with_any_lattice(seed)
-    wing = glider.wing.surface.value
-    chord = Planform.of(wing).mean_chord()
+    chord = Planform.of(glider.surface(:wing)).mean_chord()
     var fine = copy glider
-    fine.wing.surface = format.Flat(Surface { ..wing, strips: 100, rows: 5 })
-    fine.tail.surface = format.Flat(Surface { ..glider.tail.surface.value, strips: 90, rows: 5 })
+    fine.surface(:wing).strips = 100
+    fine.surface(:wing).rows = 5
+    fine.surface(:tail).strips = 90
+    fine.surface(:tail).rows = 5
     flow = airframe(fine).flow
 
     center = flow.neutral_point() - 0.1 * chord
@@ -231,8 +222,11 @@ test "whatever lattice a design asks for, its report is true of a fine one" {
 
     // Most of the drawn lattices are too coarse to be kept, so each is tried a little finer too.
     var keepable = copy glider
-    keepable.wing.surface = format.Flat(with_more_elements(wing))
-    keepable.tail.surface = format.Flat(with_more_elements(glider.tail.surface.value))
+    for part in design.Part.all {
+      keepable.surface(part).strips += 7
+      keepable.surface(part).rows += 2
+    }
+
     for asked in [glider, keepable] {
       text = as_built(asked)
       if not text.contains("a finer lattice was solved") { kept += 1 }
@@ -252,14 +246,10 @@ test "whatever lattice a design asks for, its report is true of a fine one" {
 }
 
 test "a wing that only lifts enough when it's flown backward gets no setting, and isn't safe" {
-  var glider = with_wing(trainer_at(249), [Panel { span: 20.0, tip_chord: 230.0 }])
-  stub = Surface { ..samples.rectangle(15.0, 100.0), x: 1020.0, z: 40.0 }
-  glider.tail = design.Tail {
-    surface: format.Flat(stub),
-    travel: design.Travel { min: -45.0, max: 45.0 },
-  }
-
-  glider.masses[0].grams = 20
+  var glider = trainer_at(249, grams: 20)
+  glider.surface(:wing).panels = [Panel { span: 20.0, tip_chord: 230.0 }]
+  glider.surface(:tail) = Surface { ..samples.rectangle(15.0, 100.0), x: 1020.0, z: 40.0 }
+  glider.tail.travel = design.Travel { min: -45.0, max: 45.0 }
   glider.speeds = [5.0, 6.0]
 
   text = as_built(glider)
@@ -277,10 +267,10 @@ test "a glider that's called stable isn't said to balance on its neutral point" 
 
 test "a glider that gets a setting within its margins isn't said to be stalled at all of them" {
   var glider = trainer_at(335)
-  glider.wing.surface.value.section.cl_min = 0.0
-  glider.wing.surface.value.section.cm = 0.05
-  glider.wing.surface.value.panels[1].twist = -4.0
-  glider.tail.surface.value.section.cl_max = 0.2
+  glider.surface(:wing).section.cl_min = 0.0
+  glider.surface(:wing).section.cm = 0.05
+  glider.surface(:wing).panels[1].twist = -4.0
+  glider.surface(:tail).section.cl_max = 0.2
 
   text = as_built(glider)
   expect text.contains("static margin 18.3%") and text.contains("\n     8.00    0.42    3.60 ")
@@ -407,7 +397,7 @@ test "one is a piece, and the weights and the count are printed in full" {
     """
   expect advice_in_pieces(trainer(), 0.001).starts_with("add 45.1 g (45100 pieces of 0.001 g) at")
 
-  var repaired = samples.canard()
+  var repaired = samples.example("canard")
   repaired.masses.push(Mass { name: "repair", grams: 3, x: 305 })
   expect advice_in_pieces(repaired, 0.375) == """
     add 1.875 g (5 pieces of 0.375 g) at x = 5 mm. The least that reaches the safe range is 1.4 g.
@@ -461,8 +451,8 @@ test "pieces don't alter a report that advises no change of weight" {
 fn stalls_of(glider: Design) -> Text { samples.stalls(report_on(json.encode(glider))).join("\n") }
 
 test "a canard whose wing stalls first is warned, even once it's SAFE" {
-  var glider = samples.canard()
-  glider.tail.surface.value.section.cl_max = 1.1
+  var glider = samples.example("canard")
+  glider.surface(:tail).section.cl_max = 1.1
   expect advice_for(glider).contains("\nSAFE: ")
   expect stalls_of(glider) == """
     Stall begins at 2.94 m/s on the wing, 103 mm from the root (51% of the half span).
@@ -473,7 +463,7 @@ test "a canard whose wing stalls first is warned, even once it's SAFE" {
 }
 
 test "the canard example is warned only as built, since its nose weight moves the stall" {
-  expect stalls_of(samples.canard()) == """
+  expect stalls_of(samples.example("canard")) == """
     Stall begins at 2.94 m/s on the wing, 103 mm from the root (51% of the half span).
     WARNING: the wing stalls before the canard, so the nose will rise into a deeper stall.
     Stall begins at 3.12 m/s on the tail, 23 mm from the root (29% of the half span).
@@ -481,13 +471,16 @@ test "the canard example is warned only as built, since its nose weight moves th
 }
 
 fn elliptic_trainer(tip_chord: design.Length) -> Design {
-  with_wing(trainer(), [
+  var glider = trainer()
+  glider.surface(:wing).panels = [
     Panel { span: 309.0, tip_chord: 218.7, sweep: 6.8 },
     Panel { span: 278.8, tip_chord: 186.1, sweep: 19.6 },
     Panel { span: 221.2, tip_chord: 135.2, sweep: 30.5 },
     Panel { span: 142.0, tip_chord: 71.1, sweep: 38.5 },
     Panel { span: 48.9, tip_chord, sweep: 42.0 },
-  ])
+  ]
+
+  glider
 }
 
 test "a pointed tip's stall speed is given with a warning that it may be far too high" {
@@ -500,10 +493,11 @@ test "a pointed tip's stall speed is given with a warning that it may be far too
 }
 
 test "a canard with a pointed wing gets both warnings, with the canard's last" {
-  glider = with_wing(samples.canard(), [
+  var glider = samples.example("canard")
+  glider.surface(:wing).panels = [
     Panel { span: 170.0, tip_chord: 55.0, sweep: 25.0, dihedral: 8.0 },
     Panel { span: 30.0, tip_chord: 0.5, sweep: 45.0, dihedral: 8.0 },
-  ])
+  ]
 
   expect stalls_of(glider) == """
     Stall begins at 4.91 m/s on the wing, 200 mm from the root (100% of the half span).
@@ -557,8 +551,8 @@ fn hands_off_of(glider: Design) -> Text {
 }
 
 test "each trim table is followed by a hands-off glide, but only if there's an elevator" {
-  expect hands_off_of(samples.v_tail()) == ""
-  glider = with_elevator(samples.v_tail(), Elevator { chord_percent: 30.0 }, -12.0, 12.0)
+  expect hands_off_of(samples.example("v-tail")) == ""
+  glider = with_elevator(samples.example("v-tail"), Elevator { chord_percent: 30.0 }, -12.0, 12.0)
   expect hands_off_of(glider) == """
     No hands-off glide: wing past its cl_max.
     Hands-off glide: 14.56 m/s, sinking 1.13 m/s.
@@ -571,10 +565,8 @@ test "an unstable glider gets no hands-off glide until its nose weight is in" {
   expect hands_off_of(glider) == "Hands-off glide: 6.16 m/s, sinking 0.33 m/s."
 }
 
-const elevator_file: [u8] = embed "../examples/elevator.json"
-
 test "the trainer with an elevator gets the report that README.md shows" {
-  glider = design.parse(elevator_file.utf8() else panic("the example is UTF-8"))
+  glider = samples.example("elevator")
   expect advice_for(glider).contains("""
          6.00    4.54       -0.88      -0.5  0.772      0.32         18.6
          7.00    2.25        0.33       0.2  0.567      0.40         17.5
@@ -602,7 +594,7 @@ test "a stabilizer that's set too high dives, narrows the safe range, and is shi
 
 test "a canard that glides hands off still gets no angle for a cruise below its stall" {
   elevator = Elevator { chord_percent: 30.0, stabilizer_angle: 1.0, cruise_speed: 2.5 }
-  expect hands_off_of(with_elevator(samples.canard(), elevator, -10.0, 10.0)) == """
+  expect hands_off_of(with_elevator(samples.example("canard"), elevator, -10.0, 10.0)) == """
     No hands-off glide: wing past its cl_max.
     No stabilizer angle cruises at 2.50 m/s: wing past its cl_max.
     Hands-off glide: 4.15 m/s, sinking 0.56 m/s.
@@ -623,8 +615,7 @@ test "a barely stable glider's angle has more places, and a shim of 0.0 mm is le
 // Returns the canard with a small elevator, and all of its weight at x = 211, where it's SAFE.
 fn hinged_canard(stabilizer_angle: design.Angle, cruise_speed: design.Speed? = none) -> Design {
   elevator = Elevator { chord_percent: 20.0, stabilizer_angle, cruise_speed }
-  masses: List<Mass> = [Mass { name: "all", grams: 10.5, x: 211 }]
-  Design { ..with_elevator(samples.canard(), elevator), masses }
+  Design { ..with_elevator(samples.example("canard"), elevator), masses: lone_mass(10.5, 211) }
 }
 
 fn throws_in(text: Str) -> Text { trim_rows(text).map(row => row[3]).join(" ") }
@@ -645,8 +636,7 @@ test "a throw isn't rounded to one that dives, or glides at another speed" {
 }
 
 test "a tail angle isn't rounded to one that glides at another speed" {
-  masses: List<Mass> = [Mass { name: "all", grams: 700, x: 372 }]
-  expect as_built(Design { ..trainer(), masses, speeds: [6.0, 10.0, 14.0, 20.0] })
+  expect as_built(Design { ..trainer_at(372, grams: 700), speeds: [6.0, 10.0, 14.0, 20.0] })
     .contains("\n    20.00  -3.389   2.333  0.065      6.41          3.0\n")
 }
 
@@ -656,9 +646,12 @@ test "a shim isn't rounded to one that glides at another speed" {
 }
 
 test "a wing with 5 strips gets no setting past its cl_min" {
-  masses: List<Mass> = [Mass { name: "all", grams: 700, x: 347 }]
-  var glider = Design { ..trainer(), masses, speeds: [20.0, 21.0, 22.0, 23.0, 24.0, 25.0] }
-  edit wing = glider.wing.surface.value
+  var glider = Design {
+    ..trainer_at(347, grams: 700),
+    speeds: [20.0, 21.0, 22.0, 23.0, 24.0, 25.0],
+  }
+
+  edit wing = glider.surface(:wing)
   wing.strips = 5
   wing.section.cl_min = -0.05
   wing.panels[1].twist = -4.0
@@ -670,11 +663,10 @@ test "a wing with 5 strips gets no setting past its cl_min" {
 }
 
 test "a tail with 2 strips gets no setting below its stall" {
-  masses: List<Mass> = [Mass { name: "all", grams: 700, x: 270 }]
-  var glider = Design { ..trainer(), masses, speeds: [5.9, 6.0, 6.2, 6.3] }
+  var glider = Design { ..trainer_at(270, grams: 700), speeds: [5.9, 6.0, 6.2, 6.3] }
   glider.tail.travel = design.Travel { min: -20.0, max: 20.0 }
-  glider.tail.surface.value.strips = 2
-  glider.tail.surface.value.panels = [Panel { span: 270.0, tip_chord: 30.0, sweep: 70.0 }]
+  glider.surface(:tail).strips = 2
+  glider.surface(:tail).panels = [Panel { span: 270.0, tip_chord: 30.0, sweep: 70.0 }]
 
   text = as_built(glider)
   expect text.count("no trim: tail past its cl_min\n") == 3
@@ -695,7 +687,7 @@ fn plank(tail_x: design.Offset) -> Design {
       surface: format.Flat(tail),
       travel: design.Travel { min: -20.0, max: 20.0 },
     },
-    masses: [Mass { name: "all", grams: 400, x: 40 }],
+    masses: lone_mass(400, 40),
     nose_weight_x: -80,
     speeds: [6.0, 8.0],
   }
@@ -708,9 +700,9 @@ test "a tail that begins where the wing ends gets a report" {
 }
 
 test "a canard that ends where the wing begins is still warned of a stall on its wing" {
-  var glider = Design { ..plank(-49.9), masses: [Mass { name: "all", grams: 400, x: 25 }] }
-  glider.wing.surface.value.x = 0.1
-  glider.tail.surface.value.section.cl_max = 5.0
+  var glider = Design { ..plank(-49.9), masses: lone_mass(400, 25) }
+  glider.surface(:wing).x = 0.1
+  glider.surface(:tail).section.cl_max = 5.0
   expect as_built(glider).contains("\nWARNING: the wing stalls before the canard")
 }
 

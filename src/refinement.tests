@@ -1,4 +1,3 @@
-import format
 import ./samples { airframe, coarse_trainer, trainer }
 
 test "the trainer keeps the usual lattice" {
@@ -8,8 +7,8 @@ test "the trainer keeps the usual lattice" {
 test "the trainer keeps 8 strips on either surface, and gets the fine lattice for 7" {
   (wing, tail, is_kept) = each((8, 8, true), (7, 16, false), (16, 7, false))
   var glider = trainer()
-  glider.wing.surface.value.strips = wing
-  glider.tail.surface.value.strips = tail
+  glider.surface(:wing).strips = wing
+  glider.surface(:tail).strips = tail
   expect fine_enough(glider).glider == if is_kept { glider } else { refined(glider) }
   expect fine_enough(glider).is_refined == not is_kept
 }
@@ -21,9 +20,10 @@ test "a lattice that's already fine isn't said to be refined" {
 
 test "refining adds a strip for each panel, and keeps whatever is already finer" {
   var glider = coarse_trainer()
-  glider.tail.surface = format.Flat(Surface { ..glider.tail.surface.value, strips: 99, rows: 7 })
+  glider.surface(:tail).strips = 99
+  glider.surface(:tail).rows = 7
   finer = refined(glider)
-  expect (finer.wing.surface.value.strips, finer.wing.surface.value.rows) == (66, 6)
+  expect (finer.surface(:wing).strips, finer.surface(:wing).rows) == (66, 6)
   expect finer.tail == glider.tail
 }
 

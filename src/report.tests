@@ -6,7 +6,9 @@ import ./design { Length, Mass, Offset, Panel, Position, Section, Surface, Tail,
 import ./gliders { for_many_elevators, for_many_gliders, newtons_per_gram }
 import ./setting { Setting }
 import ./trim { Airframe }
-import ./samples { coarse_trainer, keeps_limits, number, number_after, trainer, trim_rows }
+import ./samples {
+  coarse_trainer, keeps_limits, lone_mass, number, number_after, trainer, trim_rows,
+}
 
 // Any surface that a file may hold, on a lattice that's quick to solve.
 data Shape {
@@ -63,7 +65,7 @@ type Stop = Int where -6 <= it <= 6
 
 test "what's printed keeps the rules, wherever the glider balances" (x: Place, a: Stop, b: Stop) {
   var glider = coarse_trainer()
-  glider.masses = [Mass { name: "all", grams: 660, x: design.Millimeters.units(x * 1000) }]
+  glider.masses = lone_mass(660, design.Millimeters.units(x * 1000))
   glider.tail.travel = Travel { min: F64(min(a, b)), max: F64(max(a, b)) }
   text = render(glider, analysis.analyze(glider))
   expect text.contains("UNSTABLE") == (F64(x) >= number_after(text, "Neutral point: x = "))
@@ -169,7 +171,7 @@ fn expect_fewest_places(glider: Design, flight: Flight, found: Analysis) -> List
     expect row[2] == fixed(glide.attitude.tail, places) and places >= 2
 
     if glider.tail.elevator is some(elevator) {
-      chord = glider.tail.surface.value.root_chord * elevator.chord_percent / 100.0
+      chord = glider.surface(:tail).root_chord * elevator.chord_percent / 100.0
       exact = chord * number(row[2]).to_radians().sin()
       places = fewest_places(exact, 1, throw => {
         tail = (throw / chord).asin().to_degrees()
@@ -222,7 +224,7 @@ fn flies_speed(glider: Design, flow: Airflow, load: Balance, tail: F64, speed: F
 fn shim_flies(glider: Design, load: Balance, shim: F64) -> Bool {
   elevator = glider.tail.elevator else panic("only a stabilizer is shimmed")
   speed = elevator.cruise_speed else panic("a shim is for a cruise")
-  raised = (shim / glider.tail.surface.value.root_chord).asin().to_degrees()
+  raised = (shim / glider.surface(:tail).root_chord).asin().to_degrees()
   shimmed = design.Elevator { ..elevator, stabilizer_angle: elevator.stabilizer_angle + raised }
   rebuilt = samples.with_elevator(glider, shimmed)
   flies_speed(rebuilt, samples.airframe(rebuilt).flow, load, 0.0, speed)
@@ -245,7 +247,7 @@ fn expect_each_flies(glider: Design, edit flown: Map<Text, Int>) {
       flown.increment("angle")
 
       elevator = glider.tail.elevator else continue
-      chord = glider.tail.surface.value.root_chord * elevator.chord_percent / 100.0
+      chord = glider.surface(:tail).root_chord * elevator.chord_percent / 100.0
       thrown = (number(row[3]) / chord).asin().to_degrees()
       expect flies_speed(glider, found.frame.flow, flight.balance, thrown, number(row[0]))
       flown.increment("throw")
@@ -380,19 +382,14 @@ test "each stall in the last 1% of its surface says so, below all but a canard's
   for_many_gliders(drawn => {
     for pointed in design.Part.all {
       var glider = copy drawn
-      edit surface = if pointed is :wing {
-        glider.wing.surface.value
-      } else {
-        glider.tail.surface.value
-      }
-
+      edit surface = glider.surface(pointed)
       surface.panels[surface.panels.size - 1].tip_chord = 0.5
       surface.strips = 4 + surface.panels.size
       found = analysis.analyze(glider)
       printed = samples.stalls(render(glider, found))
       for i, stall in flights_of(found).filter_map(flight => flight.stall) {
         part = stall.load.part
-        stalled = if part is :wing { glider.wing.surface.value } else { glider.tail.surface.value }
+        stalled = glider.surface(part)
         percent = 100.0 * stall.load.strip.middle.along / stalled.panels.sum(panel => panel.span)
         text = printed[i].cut_text("\nWARNING").0
         if percent > 99.0 {
@@ -424,7 +421,7 @@ test "the printed stall is the slowest unstalled speed, at the strip that reache
       is :refused(:above_cl_max(_) | :below_cl_min(_))
 
     part = stall.load.part
-    surface = if part is :wing { glider.wing.surface.value } else { glider.tail.surface.value }
+    surface = glider.surface(part)
     cl = stall.load.cl.at(stall.glide.attitude)
     expect cl.is_near(surface.section.cl_max, 1e-9) or cl.is_near(surface.section.cl_min, 1e-9)
 
@@ -447,8 +444,8 @@ test "each stall on a canard's wing ends with a warning, whatever the label, and
   var warned = Set<Verdict>()
   for_many_gliders(drawn => {
     var glider = copy drawn
-    glider.tail.surface.value.section.cl_max *= 1.5
-    is_canard = glider.tail.surface.value.x < glider.wing.surface.value.x
+    glider.surface(:tail).section.cl_max *= 1.5
+    is_canard = glider.surface(:tail).x < glider.surface(:wing).x
     found = analysis.analyze(glider)
     for i, stall in samples.stalls(render(glider, found)) {
       if is_canard and stall.contains(" on the wing, ") {
@@ -528,10 +525,8 @@ test "a label follows from the printed numbers alone, however close the glider i
   place = limit + each(-100, -51, -50, -49, -1, 0, 1, 49, 50, 51, 100)
 
   // The speck moves the balance point by far less than a micrometer.
-  glider.masses = [
-    Mass { name: "all", grams: 660, x: design.Millimeters.units(place) },
-    Mass { name: "speck", grams: 0.001, x: design.Millimeters.units(place + each(-1, 0, 1)) },
-  ]
+  speck = Mass { name: "speck", grams: 0.001, x: design.Millimeters.units(place + each(-1, 0, 1)) }
+  glider.masses = lone_mass(660, design.Millimeters.units(place)) + [speck]
 
   text = render(glider, analysis.analyze(glider))
   center = number_after(text, "balancing at x = ")
@@ -694,9 +689,9 @@ test "a glider is stalled at every speed, at each margin where the report says s
   var stalled = 0, flies_further_forward = 0
   for_many_gliders(drawn => {
     var glider = copy drawn
-    glider.wing.surface.value.section.cl_min = 0.0
-    glider.wing.surface.value.section.cm += 0.1
-    glider.tail.surface.value.section.cl_max *= 0.15
+    glider.surface(:wing).section.cl_min = 0.0
+    glider.surface(:wing).section.cm += 0.1
+    glider.surface(:tail).section.cl_max *= 0.15
     glider.static_margin = design.Margins { min: 1.0, max: 40.0 }
     found = analysis.analyze(glider)
     reason = range_text(found)

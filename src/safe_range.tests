@@ -1,6 +1,5 @@
-import format
 import ./analysis { Analysis }
-import ./design { Angle, Design, Section, Surface, Travel }
+import ./design { Angle, Design, Section, Travel }
 import ./gliders { for_many_gliders }
 import ./samples { airframe, coarse_trainer, keeps_limits }
 
@@ -34,8 +33,7 @@ test "a short travel cuts the range just where an approach can't be held" {
 
 test "a tail that stalls sets the forward limit" {
   var glider = coarse_trainer()
-  section = Section { cl_max: 0.7, cl_min: -0.15 }
-  glider.tail.surface = format.Flat(Surface { ..glider.tail.surface.value, section })
+  glider.surface(:tail).section = Section { cl_max: 0.7, cl_min: -0.15 }
   frame = airframe(glider)
   :found(range) = range_of(frame, Margins { max: 40.0 }) else panic("some should be left")
   expect approach_obstacle(frame, range.forward, 0.0) is none

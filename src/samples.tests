@@ -1,13 +1,23 @@
 // Designs, and readers of a report, that the tests of several modules share.
-import format
 import ./airflow { Airflow, Attitude }
 import ./balance { Balance }
-import ./design { Angle, Design, Elevator, Length, Offset, Panel, Section, Surface, Tail, Travel }
+import ./design { Angle, Design, Elevator, Length, Mass, Offset, Panel, Position, Section }
+import ./design { Surface, Tail, Travel, Weight }
 import ./trim { Airframe }
 
-pub const trainer_file: [u8] = embed "../examples/trainer.json"
+const examples = embed "../examples/"
 
-pub fn trainer_text() -> Text { trainer_file.utf8() else panic("the example is UTF-8") }
+fn example_text(name: Str) -> Text {
+  (_, contents) = examples.first_where(((file, _)) => file == "{name}.json")
+    else panic("there's no example named {name}")
+  contents.utf8() else panic("the example is UTF-8")
+}
+
+pub fn example(name: Str) -> Design { design.parse(example_text(name)) }
+
+pub fn trainer() -> Design { example("trainer") }
+
+pub fn trainer_text() -> Text { example_text("trainer") }
 
 // Returns the trainer's file with one piece of it replaced.
 pub fn trainer_with(piece: Str, replacement: Str) -> Text {
@@ -15,18 +25,11 @@ pub fn trainer_with(piece: Str, replacement: Str) -> Text {
   trainer_text().replace(piece, replacement)
 }
 
-pub fn trainer() -> Design { design.parse(trainer_text()) }
+pub fn lone_mass(grams: Weight, x: Position) -> List<Mass> { [Mass { name: "all", grams, x }] }
 
-const canard_file: [u8] = embed "../examples/canard.json"
-
-pub fn canard() -> Design {
-  design.parse(canard_file.utf8() else panic("the example is UTF-8"))
-}
-
-const v_tail_file: [u8] = embed "../examples/v-tail.json"
-
-pub fn v_tail() -> Design {
-  design.parse(v_tail_file.utf8() else panic("the example is UTF-8"))
+// Returns the trainer with all of its weight at x.
+pub fn trainer_at(x: Position, grams: Weight = 660) -> Design {
+  Design { ..trainer(), masses: lone_mass(grams, x) }
 }
 
 // `min` and `max` are the elevator's travel.
@@ -60,8 +63,10 @@ pub fn rectangle(half_span: Length, chord: Length) -> Surface {
 // The trainer on a lattice that's quick to solve.
 pub fn coarse_trainer() -> Design {
   var glider = trainer()
-  glider.wing.surface = format.Flat(Surface { ..glider.wing.surface.value, strips: 8, rows: 2 })
-  glider.tail.surface = format.Flat(Surface { ..glider.tail.surface.value, strips: 4, rows: 2 })
+  glider.surface(:wing).strips = 8
+  glider.surface(:wing).rows = 2
+  glider.surface(:tail).strips = 4
+  glider.surface(:tail).rows = 2
   glider
 }
 
@@ -74,8 +79,8 @@ pub fn balanced(grams: Int, x: Int) -> Balance {
 // Whether these angles are within the travel and the lift limits that the design itself gives.
 pub fn keeps_limits(glider: Design, flow: Airflow, attitude: Attitude) -> Bool {
   glider.tail.travel.min <= attitude.tail <= glider.tail.travel.max and flow.loads.all(load => {
-    surface = if load.part is :wing { glider.wing.surface } else { glider.tail.surface }
-    surface.value.section.cl_min <= load.cl.at(attitude) <= surface.value.section.cl_max
+    section = glider.surface(load.part).section
+    section.cl_min <= load.cl.at(attitude) <= section.cl_max
   })
 }
 

@@ -56,7 +56,7 @@ test "a throw isn't rounded to one that stalls the tail" {
 
   tail_loads = airframe(glider).flow.loads.filter(strip => strip.part is :tail)
   lifts = tail_loads.map(strip => strip.cl.at(Attitude { body: 2.0, tail: 2.99 }))
-  glider.tail.surface.value.section.cl_max = lifts.max_by(cl => cl) else panic("it has strips")
+  glider.surface(:tail).section.cl_max = lifts.max_by(cl => cl) else panic("it has strips")
   expect throw_for(airframe(glider), 2.98) == "1.69"
 }
 

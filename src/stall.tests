@@ -1,10 +1,9 @@
-import format
 import ./design { Design, Section, Surface, Travel }
 import ./samples { airframe, balanced, coarse_trainer, rectangle, tapered }
 
 fn with_wing(wing: Surface) -> Design {
   var glider = coarse_trainer()
-  glider.wing.surface = format.Flat(Surface { ..wing, x: 260.0, rows: 2 })
+  glider.surface(:wing) = Surface { ..wing, x: 260.0, rows: 2 }
   glider
 }
 
@@ -38,7 +37,7 @@ test "a sharply tapered wing stalls near its tip, until it's given washout" {
 
 test "a canard stalls before its wing" {
   var glider = coarse_trainer()
-  glider.tail.surface = format.Flat(Surface { ..glider.tail.surface.value, x: -300.0 })
+  glider.surface(:tail).x = -300.0
   expect first_to_stall(glider).part == :tail
 }
 

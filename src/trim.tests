@@ -1,5 +1,4 @@
-import format
-import ./design { Section, Surface }
+import ./design { Section }
 import ./gliders { for_many_gliders, newtons_per_gram }
 import ./samples { airframe, balanced, coarse_trainer, keeps_limits }
 
@@ -51,8 +50,7 @@ test "a speed that stalls the wing gets no setting" {
 
 test "a speed that stalls only the tail gets no setting" {
   var glider = free_tailed()
-  section = Section { cl_max: 0.7, cl_min: -0.05 }
-  glider.tail.surface = format.Flat(Surface { ..glider.tail.surface.value, section })
+  glider.surface(:tail).section = Section { cl_max: 0.7, cl_min: -0.05 }
   expect airframe(glider).trim(balanced(660, 350), 14.0) == :refused(:below_cl_min(:tail))
 }
 
