@@ -15,18 +15,23 @@ test "a glider with no safe range is still labeled unstable" {
   expect judge(balanced(500, 350), 370.0, :lacking(:always_stalled)) == :no_safe_range
 }
 
-// A flight, with the weight and the balance point that the design and the advice give it.
-data Loaded { flight: Flight, grams: F64, center: F64 }
-
-fn loaded_flights(glider: Design, found: Analysis) -> List<Loaded> {
-  grams = glider.masses.sum(mass => F64(mass.grams))
+// Where the design's masses balance, with this many more grams at the nose.
+pub fn center_with(glider: Design, added: F64) -> F64 {
   moment = glider.masses.sum(mass => F64(mass.grams) * F64(mass.x))
-  built = Loaded { flight: found.as_built, grams, center: moment / grams }
+  (moment + added * F64(glider.nose_weight_x))
+    / (glider.masses.sum(mass => F64(mass.grams)) + added)
+}
+
+// A flight, with the weight and the balance point that the design and the advice give it.
+pub data Loaded { flight: Flight, grams: F64, center: F64 }
+
+pub fn loaded_flights(glider: Design, found: Analysis) -> List<Loaded> {
+  grams = glider.masses.sum(mass => F64(mass.grams))
+  built = Loaded { flight: found.as_built, grams, center: center_with(glider, 0.0) }
   :change(correction) = found.nose_weight else return [built]
-  added = F64(correction.advised.grams)
-  center = (moment + added * F64(glider.nose_weight_x)) / (grams + added)
   corrected = found.corrected else panic("a change has its flight")
-  [built, Loaded { flight: corrected, grams: grams + added, center }]
+  added = F64(correction.advised.grams)
+  [built, Loaded { flight: corrected, grams: grams + added, center: center_with(glider, added) }]
 }
 
 fn expect_steady(glider: Design, found: Analysis, loaded: Loaded, glide: Glide) {

@@ -6,8 +6,12 @@ import ./airflow { Attitude }
 import ./design { Design, Elevator, Mass, Panel, Position, Surface }
 import ./gliders { newtons_per_gram }
 import ./planform { Planform }
-import ./samples { airframe, number, number_after, trainer, trainer_text, trainer_with, trim_rows }
-import ./samples { lone_mass, trainer_at, with_elevator }
+import ./reading { advice_in, as_built_in, number, number_after, stalls, trim_rows, under_advice }
+import ./samples { airframe, lone_mass, trainer, trainer_at, trainer_text, trainer_with }
+import ./samples { with_elevator }
+
+// Returns the report that the command prints for a design.
+pub fn report_for(glider: Design) -> Text { report_on(json.encode(glider)) }
 
 fn with_tool(scene: fn()) {
   scenarios.run(main, autostart: false, files: [("trainer.json", trainer_text())], scene)
@@ -63,8 +67,7 @@ test "a glider that balances behind its neutral point is labeled unstable" with 
   with_tool(() => {
     expect not run_command("trainer.json").stdout.contains("UNSTABLE")
     write_file("heavy.json", trainer_with(`"grams": 48`, `"grams": 90`))
-    printed = run_command("heavy.json").stdout
-    as_built = printed.cut_text("Nose weight: ").0
+    as_built = as_built_in(run_command("heavy.json").stdout)
     expect as_built.contains("\nUNSTABLE: ")
     expect not as_built.contains("Tail °")
   })
@@ -153,7 +156,7 @@ test "a range that no milligram lands in isn't blamed on the nose's place" with 
 test "a speed just above the stall isn't printed as one below it" with scenarios {
   with_tool(() => {
     write_file("slow.json", trainer_with("[4,", "[4.85, 4.854,"))
-    lines = run_command("slow.json").stdout.cut_text("Nose weight").0.lines()
+    lines = as_built_in(run_command("slow.json").stdout).lines()
     expect lines.any(line => line.starts_with("     4.85       -") and line.ends_with("cl_max"))
     expect lines.any(line => line.starts_with("    4.854   7.853   1.573"))
   })
@@ -175,14 +178,11 @@ test "a canard that overlaps the wing is refused, and so is more than a tonne" w
   })
 }
 
-// Returns the report as far as the end of the glider as built.
-fn as_built(glider: Design) -> Text { report_on(json.encode(glider)).cut_text("Nose weight: ").0 }
-
 test "a glider behind its neutral point is unstable, however few strips it asks for" {
   var glider = trainer_at(432)
   glider.surface(:wing).panels = [Panel { span: 1000.0, tip_chord: 140.0, sweep: 150.0 }]
   glider.surface(:wing).strips = each(1, 2, 16, 100)
-  expect as_built(glider).contains("\nUNSTABLE: ")
+  expect as_built_in(report_for(glider)).contains("\nUNSTABLE: ")
 }
 
 test "a glider behind its neutral point is unstable, though its tip takes up the usual strips" {
@@ -195,7 +195,7 @@ test "a glider behind its neutral point is unstable, though its tip takes up the
   var glider = trainer_at(444)
   glider.surface(:wing).strips = strips
   glider.surface(:wing).panels = panels
-  text = as_built(glider)
+  text = as_built_in(report_for(glider))
   expect text.contains("\nUNSTABLE: ")
   expect text.contains("too few for this shape, so a finer lattice was solved") == (strips == 16)
 }
@@ -228,7 +228,7 @@ test "whatever lattice a design asks for, its report is true of a fine one" {
     }
 
     for asked in [glider, keepable] {
-      text = as_built(asked)
+      text = as_built_in(report_for(asked))
       if not text.contains("a finer lattice was solved") { kept += 1 }
       expect number_after(text, "Neutral point: x = ").is_near(flow.neutral_point(), 0.01 * chord)
       for row in trim_rows(text).filter(row => row[1] != "-") {
@@ -252,7 +252,7 @@ test "a wing that only lifts enough when it's flown backward gets no setting, an
   glider.tail.travel = design.Travel { min: -45.0, max: 45.0 }
   glider.speeds = [5.0, 6.0]
 
-  text = as_built(glider)
+  text = as_built_in(report_for(glider))
   expect trim_rows(text).map(row => row[1]) == ["-", "-"]
   expect text.contains("\nNOT SAFE: ")
   expect text.contains("a landing approach can't be trimmed: body steeper than 45°")
@@ -260,7 +260,7 @@ test "a wing that only lifts enough when it's flown backward gets no setting, an
 }
 
 test "a glider that's called stable isn't said to balance on its neutral point" {
-  text = as_built(trainer_at(373.06))
+  text = as_built_in(report_for(trainer_at(373.06)))
   expect text.contains("Neutral point: x = 373.1 mm") and text.contains("it's stable")
   expect number_after(text, "balancing at x = ") < 373.1
 }
@@ -272,7 +272,7 @@ test "a glider that gets a setting within its margins isn't said to be stalled a
   glider.surface(:wing).panels[1].twist = -4.0
   glider.surface(:tail).section.cl_max = 0.2
 
-  text = as_built(glider)
+  text = as_built_in(report_for(glider))
   expect text.contains("static margin 18.3%") and text.contains("\n     8.00    0.42    3.60 ")
   expect not text.contains("since part of the wing or the tail is stalled at every speed")
 }
@@ -280,13 +280,9 @@ test "a glider that gets a setting within its margins isn't said to be stalled a
 test "the report doesn't deny that a weight would reach the safe range, where one would" {
   glider = Design { ..trainer_at(320), nose_weight_x: 900 }
   lead = Mass { name: "lead", grams: 30, x: 900 }
-  expect as_built(Design { ..glider, masses: glider.masses + [lead] }).contains("\nSAFE: ")
-  expect not report_on(json.encode(glider)).contains("too far aft for a weight to reach")
-}
-
-// Returns the report from its line on nose weight to its end.
-fn advice_for(glider: Design) -> Text {
-  report_on(json.encode(glider)).cut_text("Nose weight: ").1 else panic("it's always there")
+  expect as_built_in(report_for(Design { ..glider, masses: glider.masses + [lead] }))
+    .contains("\nSAFE: ")
+  expect not report_for(glider).contains("too far aft for a weight to reach")
 }
 
 fn lead_at(x: Position, grams: design.Weight) -> Mass { Mass { name: "lead", grams, x } }
@@ -298,7 +294,7 @@ fn trainer_carrying(battery: design.Weight, lead: [Mass]) -> Design {
 }
 
 test "a glider with nothing at its nose is told to move its balance, and is charted as built" {
-  lines = advice_for(trainer_carrying(200, [])).lines()
+  lines = advice_in(report_for(trainer_carrying(200, []))).lines()
   expect lines[..3].join("\n") == """
     only 0 g is listed at x = 35 mm, and 39.6 g would have to come out. Or move the balance point 14.7 mm aft.
 
@@ -308,7 +304,7 @@ test "a glider with nothing at its nose is told to move its balance, and is char
 }
 
 test "the masses at the nose count together toward what can come out" {
-  advice = advice_for(trainer_carrying(62, [lead_at(35, 60), lead_at(35, 60)]))
+  advice = advice_in(report_for(trainer_carrying(62, [lead_at(35, 60), lead_at(35, 60)])))
   expect advice.starts_with("""
     take out 75 g at x = 35 mm. The least that reaches the safe range is 37.9 g.
 
@@ -318,7 +314,7 @@ test "the masses at the nose count together toward what can come out" {
 }
 
 test "if what's at exactly the nose only just reaches the safe range, all of it comes out" {
-  advice = advice_for(trainer_carrying(120, [lead_at(35, 45.25), lead_at(36, 30)]))
+  advice = advice_in(report_for(trainer_carrying(120, [lead_at(35, 45.25), lead_at(36, 30)])))
   expect advice.starts_with("""
     take out 45.25 g at x = 35 mm. The least that reaches the safe range is 44.2 g.
 
@@ -332,7 +328,7 @@ test "if what's at exactly the nose only just reaches the safe range, all of it 
 // nose, 300 mm ahead. It has to lose 21.966 g to be safe, and 49.542 g to reach the middle.
 fn advice_with_lead(grams: design.Weight) -> Text {
   masses: List<Mass> = [lead_at(20, grams), lead_at(620, grams), lead_at(320, 600 - grams * 2)]
-  advice_for(Design { ..trainer(), masses, nose_weight_x: 20 }).lines()[0]
+  advice_in(report_for(Design { ..trainer(), masses, nose_weight_x: 20 })).lines()[0]
 }
 
 test advice_with_lead {
@@ -344,7 +340,7 @@ test advice_with_lead {
 }
 
 test "a glider that would need more than its own weight to reach the middle is told the least" {
-  advice = advice_for(Design { ..trainer(), nose_weight_x: 346 })
+  advice = advice_in(report_for(Design { ..trainer(), nose_weight_x: 346 }))
   expect advice.lines()[..3].join("\n") == """
     add 226.8 g at x = 346 mm. The least that reaches the safe range is 226.8 g.
 
@@ -355,7 +351,7 @@ test "a glider that would need more than its own weight to reach the middle is t
 }
 
 fn advice_with_nose(center: Position, nose_weight_x: Position) -> Text {
-  advice_for(Design { ..trainer_at(center), nose_weight_x }).lines()[0]
+  advice_in(report_for(Design { ..trainer_at(center), nose_weight_x })).lines()[0]
 }
 
 // The glider weighs 660 g, and the middle of its range is at 347 mm.
@@ -367,7 +363,7 @@ test advice_with_nose {
 
 // Returns the line on nose weight, and the one that begins the second flight.
 fn advice_in_pieces(glider: Design, piece: design.Weight) -> Text {
-  lines = advice_for(Design { ..glider, nose_weight_piece: piece }).lines()
+  lines = advice_in(report_for(Design { ..glider, nose_weight_piece: piece })).lines()
   "{lines[0]}\n{lines[2]}"
 }
 
@@ -413,47 +409,42 @@ test "the nearest count gives way if it misses the safe range, or takes out more
     .starts_with("take out 70 g (10 pieces of 7 g) at x = 35 mm.")
 }
 
-fn is_unchanged_by(piece: design.Weight, glider: Design) -> Bool {
-  report_on(json.encode(Design { ..glider, nose_weight_piece: piece }))
-    == report_on(json.encode(glider))
-}
-
-// Whether the report is the one without pieces, but for this line under the nose weight.
-fn only_adds(line: Str, piece: design.Weight, glider: Design) -> Bool {
-  report_on(json.encode(Design { ..glider, nose_weight_piece: piece }))
-    == report_on(json.encode(glider))
-      .replace("\n\nWith that change", "\n{line}\n\nWith that change")
+// Whether the report with pieces is the one without them, but for any lines under the nose weight.
+fn pieces_only_add(lines: Str, piece: design.Weight, glider: Design) -> Bool {
+  report_for(Design { ..glider, nose_weight_piece: piece })
+    == under_advice(report_for(glider), lines)
 }
 
 test "if no number of pieces will do, the advice stays in grams, and says so" {
-  expect advice_for(Design { ..trainer(), nose_weight_piece: 100 }).starts_with("""
+  expect advice_in(report_for(Design { ..trainer(), nose_weight_piece: 100 })).starts_with("""
     add 45.1 g at x = 35 mm. The least that reaches the safe range is 11.5 g.
     No whole number of 100 g pieces will do.
 
     With that change: 705.1 g,
     """)
   expect advice_in_pieces(trainer(), 82.172).starts_with("add 82.172 g (1 piece of 82.172 g) at")
-  expect only_adds("No whole number of 82.173 g pieces will do.", 82.173, trainer())
-  expect only_adds("No whole number of 1000000 g pieces will do.", 1_000_000, trainer())
+  expect pieces_only_add("No whole number of 82.173 g pieces will do.\n", 82.173, trainer())
+  expect pieces_only_add("No whole number of 1000000 g pieces will do.\n", 1_000_000, trainer())
 
   nose_heavy = trainer_carrying(120, [lead_at(35, 45.25), lead_at(36, 30)])
-  expect only_adds("No whole number of 7 g pieces will do.", 7, nose_heavy)
+  expect pieces_only_add("No whole number of 7 g pieces will do.\n", 7, nose_heavy)
 }
 
 test "pieces don't alter a report that advises no change of weight" {
   too_little = Design { ..trainer(), masses: [lead_at(320, 650), lead_at(35, 14)] }
-  expect advice_for(too_little).starts_with("only 14 g is listed at x = 35 mm, and 39 g would")
-  expect is_unchanged_by(7, too_little)
-  expect is_unchanged_by(7, trainer_at(347))
-  expect is_unchanged_by(7, Design { ..trainer(), nose_weight_x: 365 })
+  expect advice_in(report_for(too_little))
+    .starts_with("only 14 g is listed at x = 35 mm, and 39 g would")
+  expect pieces_only_add("", 7, too_little)
+  expect pieces_only_add("", 7, trainer_at(347))
+  expect pieces_only_add("", 7, Design { ..trainer(), nose_weight_x: 365 })
 }
 
-fn stalls_of(glider: Design) -> Text { samples.stalls(report_on(json.encode(glider))).join("\n") }
+fn stalls_of(glider: Design) -> Text { stalls(report_for(glider)).join("\n") }
 
 test "a canard whose wing stalls first is warned, even once it's SAFE" {
   var glider = samples.example("canard")
   glider.surface(:tail).section.cl_max = 1.1
-  expect advice_for(glider).contains("\nSAFE: ")
+  expect advice_in(report_for(glider)).contains("\nSAFE: ")
   expect stalls_of(glider) == """
     Stall begins at 2.94 m/s on the wing, 103 mm from the root (51% of the half span).
     WARNING: the wing stalls before the canard, so the nose will rise into a deeper stall.
@@ -514,31 +505,32 @@ test "a canard with a pointed wing gets both warnings, with the canard's last" {
 const quarter_chord = Elevator { chord_percent: 25.0 }
 
 test "where an elevator does the trimming, it's the elevator that's said to run out of travel" {
-  text = as_built(with_elevator(trainer(), quarter_chord, 0.0, 0.0))
+  text = as_built_in(report_for(with_elevator(trainer(), quarter_chord, 0.0, 0.0)))
   expect text.contains("Body °  Elevator °") and not text.contains("Tail °")
   expect text.contains("  no trim: elevator out of travel\n")
   expect text.contains("\nThe elevator's travel doesn't reach the angle that holds that speed.\n")
 
   askew = Elevator { ..quarter_chord, stabilizer_angle: 20.0 }
-  expect as_built(with_elevator(trainer(), askew))
+  expect as_built_in(report_for(with_elevator(trainer(), askew)))
     .contains("a landing approach can't be trimmed: elevator out of travel\n")
 }
 
 test "a throw gets another place where one would take the elevator past its stop" {
   glider = with_elevator(trainer_at(380), quarter_chord, -2.0, 2.99)
-  expect advice_for(Design { ..glider, speeds: [5.2, 5.5, 7.0, 14.0, 20.0] }).contains("""
-    Speed m/s  Body °  Elevator °  Throw mm     CL  Sink m/s  Glide ratio
-         5.20    7.55       -1.48      -0.8  1.049      0.29         18.0
-         5.50    6.32       -0.93      -0.5  0.938      0.30         18.4
-         7.00    2.34        0.84       0.5  0.579      0.40         17.6
-        14.00   -2.49        2.98      1.69  0.143      2.19          6.3
-        20.00       -           -         -      -         -            -  no trim: elevator out of travel
-    """)
+  expect advice_in(report_for(Design { ..glider, speeds: [5.2, 5.5, 7.0, 14.0, 20.0] }))
+    .contains("""
+      Speed m/s  Body °  Elevator °  Throw mm     CL  Sink m/s  Glide ratio
+           5.20    7.55       -1.48      -0.8  1.049      0.29         18.0
+           5.50    6.32       -0.93      -0.5  0.938      0.30         18.4
+           7.00    2.34        0.84       0.5  0.579      0.40         17.6
+          14.00   -2.49        2.98      1.69  0.143      2.19          6.3
+          20.00       -           -         -      -         -            -  no trim: elevator out of travel
+      """)
 }
 
 // Returns the paragraphs that stand between the trim tables and their stalls.
 fn hands_off_of(glider: Design) -> Text {
-  parts = report_on(json.encode(glider)).split_text("\n\n").map(part => Text(part))
+  parts = report_for(glider).split_text("\n\n").map(part => Text(part))
   var between = List<Text>()
   for i, part in parts {
     if part.starts_with("Speed m/s") and not parts[i + 1].starts_with("Stall begins") {
@@ -561,13 +553,13 @@ test "each trim table is followed by a hands-off glide, but only if there's an e
 
 test "an unstable glider gets no hands-off glide until its nose weight is in" {
   glider = with_elevator(trainer_at(380), quarter_chord, -2.0, 2.99)
-  expect as_built(glider).ends_with("Don't fly it like this.\n\n")
+  expect as_built_in(report_for(glider)).ends_with("Don't fly it like this.\n\n")
   expect hands_off_of(glider) == "Hands-off glide: 6.16 m/s, sinking 0.33 m/s."
 }
 
 test "the trainer with an elevator gets the report that README.md shows" {
   glider = samples.example("elevator")
-  expect advice_for(glider).contains("""
+  expect advice_in(report_for(glider)).contains("""
          6.00    4.54       -0.88      -0.5  0.772      0.32         18.6
          7.00    2.25        0.33       0.2  0.567      0.40         17.5
     """)
@@ -582,8 +574,8 @@ test "the trainer with an elevator gets the report that README.md shows" {
 test "a stabilizer that's set too high dives, narrows the safe range, and is shimmed at the back" {
   elevator = Elevator { ..quarter_chord, stabilizer_angle: 2.5, cruise_speed: 6.0 }
   glider = with_elevator(trainer(), elevator, -6.0, 6.0)
-  expect as_built(glider).contains("Safe balance range: x = 339.8 to 362.6 mm")
-  expect advice_for(glider).starts_with("add 35.7 g at x = 35 mm.")
+  expect as_built_in(report_for(glider)).contains("Safe balance range: x = 339.8 to 362.6 mm")
+  expect advice_in(report_for(glider)).starts_with("add 35.7 g at x = 35 mm.")
   expect hands_off_of(glider) == """
     No hands-off glide: it dives.
     To cruise at 6.00 m/s, set the stabilizer at 1.84°, by raising its trailing edge about 1.5 mm.
@@ -621,7 +613,7 @@ fn hinged_canard(stabilizer_angle: design.Angle, cruise_speed: design.Speed? = n
 fn throws_in(text: Str) -> Text { trim_rows(text).map(row => row[3]).join(" ") }
 
 test "a throw isn't rounded to one that stalls the glider" {
-  expect as_built(Design { ..hinged_canard(3.0), speeds: [2.95, 3.2] }).contains("""
+  expect as_built_in(report_for(Design { ..hinged_canard(3.0), speeds: [2.95, 3.2] })).contains("""
          2.95    8.92       -4.11    -0.602  0.776      0.30          9.9
          3.20    7.58       -4.37     -0.64  0.660      0.33          9.5
     """)
@@ -629,15 +621,19 @@ test "a throw isn't rounded to one that stalls the glider" {
 
 test "a throw isn't rounded to one that dives, or glides at another speed" {
   glider = with_elevator(trainer(), quarter_chord)
-  expect throws_in(as_built(glider)) == "- 1.6 1.6 1.76 1.84 1.93 2.0 2.05"
-  expect throws_in(advice_for(glider)).ends_with(" 1.87")
-  expect throws_in(as_built(Design { ..hinged_canard(0.0), speeds: [4.0, 8.0, 9.0] }))
-    == "0.13 0.03 0.02"
+  expect throws_in(as_built_in(report_for(glider))) == "- 1.6 1.6 1.76 1.84 1.93 2.0 2.05"
+  expect throws_in(advice_in(report_for(glider))).ends_with(" 1.87")
+  expect throws_in(as_built_in(report_for(Design {
+    ..hinged_canard(0.0),
+    speeds: [4.0, 8.0, 9.0],
+  }))) == "0.13 0.03 0.02"
 }
 
 test "a tail angle isn't rounded to one that glides at another speed" {
-  expect as_built(Design { ..trainer_at(372, grams: 700), speeds: [6.0, 10.0, 14.0, 20.0] })
-    .contains("\n    20.00  -3.389   2.333  0.065      6.41          3.0\n")
+  expect as_built_in(report_for(Design {
+    ..trainer_at(372, grams: 700),
+    speeds: [6.0, 10.0, 14.0, 20.0],
+  })).contains("\n    20.00  -3.389   2.333  0.065      6.41          3.0\n")
 }
 
 test "a shim isn't rounded to one that glides at another speed" {
@@ -656,7 +652,7 @@ test "a wing with 5 strips gets no setting past its cl_min" {
   wing.section.cl_min = -0.05
   wing.panels[1].twist = -4.0
 
-  text = as_built(glider)
+  text = as_built_in(report_for(glider))
   expect text.contains("\n    20.00   -3.05    1.98  0.065      6.47          2.9\n")
   expect text.count("no trim: wing past its cl_min\n") == 5
   expect text.contains("too few for this shape, so a finer lattice was solved")
@@ -668,7 +664,7 @@ test "a tail with 2 strips gets no setting below its stall" {
   glider.surface(:tail).strips = 2
   glider.surface(:tail).panels = [Panel { span: 270.0, tip_chord: 30.0, sweep: 70.0 }]
 
-  text = as_built(glider)
+  text = as_built_in(report_for(glider))
   expect text.count("no trim: tail past its cl_min\n") == 3
   expect text.contains("\n     6.30    4.57   -9.25  0.695      0.36         17.7\n")
   expect text.contains("\nStall begins at 6.27 m/s on the tail, 204 mm from the root")
@@ -694,7 +690,7 @@ fn plank(tail_x: design.Offset) -> Design {
 }
 
 test "a tail that begins where the wing ends gets a report" {
-  text = as_built(plank(200.0))
+  text = as_built_in(report_for(plank(200.0)))
   expect text.contains("\nNeutral point: x = 51.8 mm\n") and text.contains("\nSAFE: ")
   expect text.contains("\n     6.00    8.43   -8.10  0.592      0.33         18.1\n")
 }
@@ -703,11 +699,11 @@ test "a canard that ends where the wing begins is still warned of a stall on its
   var glider = Design { ..plank(-49.9), masses: lone_mass(400, 25) }
   glider.surface(:wing).x = 0.1
   glider.surface(:tail).section.cl_max = 5.0
-  expect as_built(glider).contains("\nWARNING: the wing stalls before the canard")
+  expect as_built_in(report_for(glider)).contains("\nWARNING: the wing stalls before the canard")
 }
 
 test "a tail or a canard that overlaps the wing by 0.001 mm is refused" {
-  expect as_built(plank(each(199.999, -49.999))) fails design.Refusal {
+  expect report_for(plank(each(199.999, -49.999))) fails design.Refusal {
     message: "the wing and the tail overlap, as seen from above",
   }
 }

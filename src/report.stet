@@ -38,7 +38,7 @@ spec fn drops_pieces(glider: Design, found: Analysis) -> Bool {
 }
 
 // `is_refined` says that a finer lattice was solved than the builder asked for.
-pub fn render(glider: Design, found: Analysis, is_refined: Bool = false) -> Text {
+pub fn render(glider: Design, found: Analysis, is_refined: Bool) -> Text {
   claim if found.as_built.verdict is :unstable { result.contains("UNSTABLE") }
 
   claim if rears_up(found.as_built, found)

@@ -3,12 +3,13 @@ import format
 import ./airflow { Airflow, Attitude }
 import ./balance { Balance }
 import ./design { Length, Mass, Offset, Panel, Position, Section, Surface, Tail, Travel, Wing }
+import ./flight { center_with, loaded_flights }
 import ./gliders { for_many_elevators, for_many_gliders, newtons_per_gram }
 import ./setting { Setting }
 import ./trim { Airframe }
-import ./samples {
-  coarse_trainer, keeps_limits, lone_mass, number, number_after, trainer, trim_rows,
-}
+import ./reading { advice_in, as_built_in, number, number_after, stalls, trim_rows, under_advice }
+import ./reading { unrefined_report }
+import ./samples { coarse_trainer, keeps_limits, lone_mass, trainer }
 
 // Any surface that a file may hold, on a lattice that's quick to solve.
 data Shape {
@@ -55,7 +56,7 @@ test "any shape gets a report of finite numbers, or a refusal" (
   hinged = samples.with_elevator(all_moving, elevator, min(travel.min, 0.0), max(travel.max, 0.0))
   for glider in [all_moving, hinged] {
     found = analysis.analyze(glider) catch _ { continue }
-    text = render(glider, found)
+    text = render(glider, found, is_refined: false)
     expect not text.contains("NaN") and not text.contains("Infinity")
   }
 }
@@ -67,7 +68,7 @@ test "what's printed keeps the rules, wherever the glider balances" (x: Place, a
   var glider = coarse_trainer()
   glider.masses = lone_mass(660, design.Millimeters.units(x * 1000))
   glider.tail.travel = Travel { min: F64(min(a, b)), max: F64(max(a, b)) }
-  text = render(glider, analysis.analyze(glider))
+  text = unrefined_report(glider)
   expect text.contains("UNSTABLE") == (F64(x) >= number_after(text, "Neutral point: x = "))
 
   for line in text.cut_text("Lift along").0.lines() {
@@ -80,7 +81,7 @@ test "what's printed keeps the rules, wherever the glider balances" (x: Place, a
 
 test "a name can't forge a line of the report" {
   glider = Design { ..coarse_trainer(), name: "a\nSAFE" }
-  expect render(glider, analysis.analyze(glider)).lines()[0] == "a\u{fffd}SAFE"
+  expect unrefined_report(glider).lines()[0] == "a\u{fffd}SAFE"
 }
 
 // Returns the glider with a speed just above its stall, and the tail's stops just beyond the
@@ -100,18 +101,15 @@ fn at_its_limits(take glider: Design) -> Design {
   glider
 }
 
-fn flights_of(found: Analysis) -> List<Flight> {
-  corrected = found.corrected else return [found.as_built]
-  [found.as_built, corrected]
-}
+fn rounded(exact: F64, places: Int) -> F64 { number(fixed(exact, places)) }
 
-// Returns the fewest places, from `least` up, to which a number can be rounded and pass the check.
-fn fewest_places(exact: F64, least: Int, passes: fn(F64) -> Bool) -> Int {
+// Returns the fewest places, from `least` up, that pass the check.
+fn fewest_places(least: Int, passes: fn(Int) -> Bool) -> Int {
   for places in least..=15 {
-    if passes(number(fixed(exact, places))) { return places }
+    if passes(places) { return places }
   }
 
-  panic("no rounding of {exact} passes")
+  panic("no number of places passes")
 }
 
 test "each printed setting is its glide's, rounded to angles that keep the design's limits" {
@@ -119,10 +117,8 @@ test "each printed setting is its glide's, rounded to angles that keep the desig
   for_many_gliders(drawn => {
     for glider in [drawn, at_its_limits(drawn)] {
       found = analysis.analyze(glider)
-      var trims = copy found.as_built.trims
-      if found.corrected is some(corrected) { trims += corrected.trims }
-
-      rows = trim_rows(render(glider, found))
+      trims = loaded_flights(glider, found).flat_map(loaded => loaded.flight.trims)
+      rows = trim_rows(render(glider, found, is_refined: false))
       expect rows.size == trims.size
       for i, row in rows {
         expect number(row[0]) == glider.speeds[i % glider.speeds.size]
@@ -158,23 +154,21 @@ fn expect_fewest_places(glider: Design, flight: Flight, found: Analysis) -> List
       continue
     }
 
-    var places = row[2].size - row[2].cut('.').0.size - 1
-    for tried in 2..=places {
-      body = number(fixed(glide.attitude.body, tried))
-      tail = number(fixed(glide.attitude.tail, tried))
-      expect (tried == places)
-        == (keeps_limits(glider, flow, Attitude { body, tail })
-          and flies_speed(glider, flow, flight.balance, tail, glide.speed))
-    }
+    var places = fewest_places(2, tried => {
+      body = rounded(glide.attitude.body, tried)
+      tail = rounded(glide.attitude.tail, tried)
+      keeps_limits(glider, flow, Attitude { body, tail })
+        and flies_speed(glider, flow, flight.balance, tail, glide.speed)
+    })
 
     expect row[1] == fixed(glide.attitude.body, places)
-    expect row[2] == fixed(glide.attitude.tail, places) and places >= 2
+    expect row[2] == fixed(glide.attitude.tail, places)
 
     if glider.tail.elevator is some(elevator) {
       chord = glider.surface(:tail).root_chord * elevator.chord_percent / 100.0
       exact = chord * number(row[2]).to_radians().sin()
-      places = fewest_places(exact, 1, throw => {
-        tail = (throw / chord).asin().to_degrees()
+      places = fewest_places(1, tried => {
+        tail = (rounded(exact, tried) / chord).asin().to_degrees()
         keeps_limits(glider, flow, Attitude { body: number(row[1]), tail })
           and flies_speed(glider, flow, flight.balance, tail, glide.speed)
       })
@@ -191,7 +185,8 @@ fn expect_fewest_places(glider: Design, flight: Flight, found: Analysis) -> List
 fn places_in_tables(drawn: Design) -> List<Int> {
   [drawn, at_its_limits(drawn)].flat_map(glider => {
     found = analysis.analyze(glider)
-    flights_of(found).flat_map(flight => expect_fewest_places(glider, flight, found))
+    loaded_flights(glider, found)
+      .flat_map(loaded => expect_fewest_places(glider, loaded.flight, found))
   })
 }
 
@@ -240,7 +235,8 @@ fn shim_in(text: Str) -> F64? {
 // Flies each number that the report gives to set, and counts them by kind.
 fn expect_each_flies(glider: Design, edit flown: Map<Text, Int>) {
   found = analysis.analyze(glider)
-  for flight in flights_of(found) {
+  for loaded in loaded_flights(glider, found) {
+    flight = loaded.flight
     text = flight_text("It", flight, found)
     for row in trim_rows(text).filter(row => row[1] != "-") {
       expect flies_speed(glider, found.frame.flow, flight.balance, number(row[2]), number(row[0]))
@@ -261,7 +257,8 @@ fn expect_each_flies(glider: Design, edit flown: Map<Text, Int>) {
 
 // Returns the glider with its stabilizer built a little way from the angle for its cruise.
 fn nearly_shimmed(take glider: Design, elevator: design.Elevator) -> Design {
-  angle = as_built_text(glider).cut_text("set the stabilizer at ").1 else return glider
+  angle =
+    as_built_in(unrefined_report(glider)).cut_text("set the stabilizer at ").1 else return glider
   stabilizer_angle = number(angle.cut_text("°").0) + 0.02
   glider.tail.elevator = design.Elevator { ..elevator, stabilizer_angle }
   glider
@@ -297,7 +294,7 @@ test "the table of surfaces has each one's sizes, and the elements that were sol
     """
 
   // The trainer's own design asks for a finer lattice, which isn't what this analysis solved.
-  expect render(trainer(), found).contains(expected)
+  expect render(trainer(), found, is_refined: false).contains(expected)
 }
 
 test "the chart carries the weight with the nose weight in, at the best glide's speed" {
@@ -305,7 +302,7 @@ test "the chart carries the weight with the nose weight in, at the best glide's 
   for_many_gliders(glider => {
     found = analysis.analyze(glider)
     last = found.corrected else found.as_built
-    (_, after) = render(glider, found).cut_text("Lift along the span ")
+    (_, after) = render(glider, found, is_refined: false).cut_text("Lift along the span ")
     expect (after is none) == (last.stall is none)
     chart = after else {
       left_out += 1
@@ -386,8 +383,8 @@ test "each stall in the last 1% of its surface says so, below all but a canard's
       surface.panels[surface.panels.size - 1].tip_chord = 0.5
       surface.strips = 4 + surface.panels.size
       found = analysis.analyze(glider)
-      printed = samples.stalls(render(glider, found))
-      for i, stall in flights_of(found).filter_map(flight => flight.stall) {
+      printed = stalls(render(glider, found, is_refined: false))
+      for i, stall in loaded_flights(glider, found).filter_map(loaded => loaded.flight.stall) {
         part = stall.load.part
         stalled = glider.surface(part)
         percent = 100.0 * stall.load.strip.middle.along / stalled.panels.sum(panel => panel.span)
@@ -411,7 +408,7 @@ test "the printed stall is the slowest unstalled speed, at the strip that reache
   for_many_gliders(glider => {
     found = analysis.analyze(glider)
     stall = found.as_built.stall else return
-    text = render(glider, found).cut_text("Nose weight: ").0
+    text = as_built_in(render(glider, found, is_refined: false))
 
     speed = number_after(text, "Stall begins at ")
     frame = Airframe { ..found.frame, travel: Travel { min: -45.0, max: 45.0 } }
@@ -447,7 +444,7 @@ test "each stall on a canard's wing ends with a warning, whatever the label, and
     glider.surface(:tail).section.cl_max *= 1.5
     is_canard = glider.surface(:tail).x < glider.surface(:wing).x
     found = analysis.analyze(glider)
-    for i, stall in samples.stalls(render(glider, found)) {
+    for i, stall in stalls(render(glider, found, is_refined: false)) {
       if is_canard and stall.contains(" on the wing, ") {
         expect stall.ends_with("so the nose will rise into a deeper stall.")
         if i == 0 { warned.add(found.as_built.verdict) }
@@ -461,13 +458,6 @@ test "each stall on a canard's wing ends with a warning, whatever the label, and
   expect warned == Set.of(Verdict.all)
 }
 
-// Where the design's masses balance, with this many more grams at the nose.
-fn center_with(glider: Design, added: F64) -> F64 {
-  moment = glider.masses.sum(mass => F64(mass.grams) * F64(mass.x))
-  (moment + added * F64(glider.nose_weight_x))
-    / (glider.masses.sum(mass => F64(mass.grams)) + added)
-}
-
 // Returns the label of the first flight in this part of a report.
 fn first_label(text: Str) -> Text {
   rest = text.cut_text("balancing at").1 else panic("it has a flight")
@@ -477,8 +467,9 @@ fn first_label(text: Str) -> Text {
 test "the label and the nose weights agree with the range that's printed" {
   var labels = Set<Text>(), too_little = 0, all_out = 0, part_out = 0
   for_many_gliders(glider => {
-    text = render(glider, analysis.analyze(glider))
-    (as_built, some(advice)) = text.cut_text("Nose weight: ") else panic("it's always there")
+    text = unrefined_report(glider)
+    as_built = as_built_in(text)
+    advice = advice_in(text)
     center = center_with(glider, 0.0)
     is_unstable = center >= number_after(text, "Neutral point: x = ")
     expect number_after(as_built, "balancing at x = ").is_near(center, 0.05)
@@ -528,7 +519,7 @@ test "a label follows from the printed numbers alone, however close the glider i
   speck = Mass { name: "speck", grams: 0.001, x: design.Millimeters.units(place + each(-1, 0, 1)) }
   glider.masses = lone_mass(660, design.Millimeters.units(place)) + [speck]
 
-  text = render(glider, analysis.analyze(glider))
+  text = unrefined_report(glider)
   center = number_after(text, "balancing at x = ")
   expect center.is_near(center_with(glider, 0.0), 0.0501)
   expect first_label(text)
@@ -624,16 +615,15 @@ fn best_count(glider: Design, range: balance.Range, ideal: Grams, piece: Grams) 
 // Returns how many pieces it is from the nearest, or none if it isn't given a count.
 fn expect_pieces(drawn: Design, fraction: F64) -> Int? {
   found = analysis.analyze(drawn)
-  plain = render(drawn, found)
+  plain = render(drawn, found, is_refined: false)
   :change(correction) = found.nose_weight else return none
   :found(range) = found.safe else panic("a change has one")
   ideal = correction.advised.grams
   piece = Grams.units((F64(ideal.abs().units) * fraction).ceil().to_int() else panic("it's finite"))
   glider = Design { ..drawn, nose_weight_piece: piece }
-  text = render(glider, analysis.analyze(glider))
+  text = unrefined_report(glider)
   count = best_count(glider, range, ideal, piece) else {
-    line = "No whole number of {F64(piece)} g pieces will do."
-    expect text == plain.replace("\n\nWith that change", "\n{line}\n\nWith that change")
+    expect text == under_advice(plain, "No whole number of {F64(piece)} g pieces will do.\n")
     return none
   }
 
@@ -645,7 +635,7 @@ fn expect_pieces(drawn: Design, fraction: F64) -> Int? {
   expect grams_after(text, "safe range is ") == grams_after(plain, "safe range is ")
 
   rebuilt = rebuilt_with(glider, piece * count * sign)
-  again = render(rebuilt, analysis.analyze(rebuilt))
+  again = unrefined_report(rebuilt)
   expect first_label(again) == "SAFE"
   expect text.cut_text("With that change").1
     == again.replace("Nose weight: none is needed.\n\n", "").cut_text("As built").1
@@ -718,8 +708,7 @@ test "a weight that would reach the range is only withheld by a rule that the re
     for place in [-5.0, -0.1, 0.1, 5.0].map(chords => center + chords * found.wing.mean_chord()) {
       nose_weight_x = design.Millimeters.from_float(place, :half_even) else panic("it's finite")
       glider = Design { ..drawn, nose_weight_x }
-      text = render(glider, analysis.analyze(glider))
-      advice = text.cut_text("Nose weight: ").1 else panic("it's always there")
+      advice = advice_in(unrefined_report(glider))
       is_curable = List.filled_by(400, i => grams * (1.01.powi(i - 200) - 1.0)).any(added => {
         F64(range.forward) <= center_with(glider, added) <= F64(range.aft)
       })
@@ -760,18 +749,17 @@ test "a cruise is printed unrounded, and isn't blamed on the elevator's travel" 
     == "No stabilizer angle cruises at 7.125 m/s: tail out of travel."
 }
 
-fn as_built_text(glider: Design) -> Text {
-  found = analysis.analyze(glider)
-  flight_text("As built", found.as_built, found)
-}
-
 test "a cruise gets an all-moving tail's answer, and a glider that's rebuilt to it glides within 1%" {
   var given = 0, longer = 0, refused = 0
   for_many_elevators((glider, elevator) => {
-    text = as_built_text(glider)
+    text = as_built_in(unrefined_report(glider))
     speed = elevator.cruise_speed else panic("each has one")
     tail = Tail { surface: glider.tail.surface, travel: Travel { min: -45.0, max: 45.0 } }
-    [row] = trim_rows(as_built_text(Design { ..glider, tail, speeds: [speed] })) else {
+    [row] = trim_rows(as_built_in(unrefined_report(Design {
+      ..glider,
+      tail,
+      speeds: [speed],
+    }))) else {
       expect text.contains("UNSTABLE")
         and not text.contains("cruise")
         and not text.contains("glide")
@@ -790,7 +778,7 @@ test "a cruise gets an all-moving tail's answer, and a glider that's rebuilt to 
     expect angle.is_near(number(row[2]), 0.00501)
     shim = tail.surface.value.root_chord * (angle - elevator.stabilizer_angle).to_radians().sin()
     load = Balance.of(glider.masses) else panic("it's light enough")
-    fewest = fewest_places(shim, 1, tried => shim_flies(glider, load, tried))
+    fewest = fewest_places(1, tried => shim_flies(glider, load, rounded(shim, tried)))
     edge = if shim > 0.0 { "leading" } else { "trailing" }
     digits = fixed(shim.abs(), fewest)
     ending = if digits == "0.0" { "°." } else { "°, by raising its {edge} edge about {digits} mm." }
@@ -801,7 +789,7 @@ test "a cruise gets an all-moving tail's answer, and a glider that's rebuilt to 
       analysis.analyze(rebuilt).as_built.hands_off else panic("it should glide")
     expect glide.speed.is_near(speed, 0.01 * speed)
     expect glide.speed
-      <= number_after(as_built_text(rebuilt), "Hands-off glide: ")
+      <= number_after(as_built_in(unrefined_report(rebuilt)), "Hands-off glide: ")
       < glide.speed + 0.01
     given += 1
     if angle != angle.round_to(2) { longer += 1 }

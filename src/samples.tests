@@ -1,4 +1,4 @@
-// Designs, and readers of a report, that the tests of several modules share.
+// Designs that the tests of several modules share.
 import ./airflow { Airflow, Attitude }
 import ./balance { Balance }
 import ./design { Angle, Design, Elevator, Length, Mass, Offset, Panel, Position, Section }
@@ -83,26 +83,3 @@ pub fn keeps_limits(glider: Design, flow: Airflow, attitude: Attitude) -> Bool {
     section.cl_min <= load.cl.at(attitude) <= section.cl_max
   })
 }
-
-pub fn number_after(text: Str, words: Str) -> F64 {
-  rest = text.cut_text(words).1 else panic("the report has no {words}")
-  rest.cut(' ').0.to_float() else panic("a number follows")
-}
-
-// Returns the words of each row of the trim tables.
-pub fn trim_rows(text: Str) -> List<List<Text>> {
-  var rows = List<List<Text>>()
-  for line in text.cut_text("Lift along").0.lines() {
-    words = line.words().map(word => Text(word))
-    if words.first()?.to_float() is not none { rows.push(words) }
-  }
-
-  rows
-}
-
-// Returns each stall of a report, with the lines that are under it.
-pub fn stalls(text: Str) -> List<Text> {
-  text.split_text("\n\n").filter(part => part.starts_with("Stall begins")).map(part => Text(part))
-}
-
-pub fn number(text: Str) -> F64 { text.to_float() else panic("{text} should be a number") }
