@@ -265,7 +265,7 @@ test "a glider that's called stable isn't said to balance on its neutral point" 
   expect number_after(text, "balancing at x = ") < 373.1
 }
 
-test "a glider that gets a setting within its margins isn't said to be stalled at all of them" {
+test "a glider that gets a setting within its margins is only said to be stalled at the smallest" {
   var glider = trainer_at(335)
   glider.surface(:wing).section.cl_min = 0.0
   glider.surface(:wing).section.cm = 0.05
@@ -274,15 +274,18 @@ test "a glider that gets a setting within its margins isn't said to be stalled a
 
   text = as_built_in(report_for(glider))
   expect text.contains("static margin 18.3%") and text.contains("\n     8.00    0.42    3.60 ")
-  expect not text.contains("since part of the wing or the tail is stalled at every speed")
+  expect text.lines().has(
+    "Safe balance range: none, since at the smallest margin, part of the wing or the tail is stalled at every speed"
+  )
 }
 
-test "the report doesn't deny that a weight would reach the safe range, where one would" {
+test "where a weight at the tail would reach the safe range, the report gives the rule against it" {
   glider = Design { ..trainer_at(320), nose_weight_x: 900 }
   lead = Mass { name: "lead", grams: 30, x: 900 }
   expect as_built_in(report_for(Design { ..glider, masses: glider.masses + [lead] }))
     .contains("\nSAFE: ")
-  expect not report_for(glider).contains("too far aft for a weight to reach")
+  expect advice_in(report_for(glider)).lines()[0]
+    == "x = 900 mm is too far aft. It has to be ahead of the balance point and the safe range's aft end."
 }
 
 fn lead_at(x: Position, grams: design.Weight) -> Mass { Mass { name: "lead", grams, x } }
