@@ -2,8 +2,8 @@
 // mostly absurd, so few of them get as far as a trim setting.
 import format
 import random { Rng }
-import ./design { Design, Grams, Margins, Mass, Millimeters, Panel, Section, Surface }
-import ./design { Elevator, Tail, Travel, Wing }
+import ./design { Design, Elevator, Grams, Margins, Mass, Millimeters, Panel, Section, Surface }
+import ./design { Tail, Travel, Wing }
 import ./planform { Planform }
 import ./samples { airframe }
 
@@ -141,59 +141,3 @@ fn millimeters(x: F64) -> Millimeters {
 }
 
 fn between(edit rng: Rng, low: F64, high: F64) -> F64 { low + (high - low) * rng.float() }
-
-// A straight step along an edge, in micrometers.
-data Step { span: Int, sweep: Int, dihedral: F64 }
-
-// Returns two surfaces that touch along the whole span that they share, by their decimal numbers,
-// and then moves the second forward by `overlap` micrometers. Each has its own joints and tip.
-pub fn touching(seed: Int, overlap: Int) -> (Surface, Surface) {
-  var rng = random.new(seed + 3000)
-  reach = [2_000, 300_000, 5_000_000][rng.below(3)]
-  var edge = List<Step>()
-  for _ in 0..rng.between(1, 4) {
-    step = Step {
-      span: if rng.chance(0.2) { 100 } else { rng.between(100, reach) },
-      sweep: if rng.chance(0.3) { 0 } else { rng.between(-reach, reach) / 4 },
-      dihedral: if rng.chance(0.5) { 0.0 } else { F64(rng.between(-89, 89)) },
-    }
-
-    edge.grow_by(rng.between(1, 4), step)
-  }
-
-  x = rng.between(-10 * reach, 10 * reach)
-  front = along(edit rng, edge, x, reach, is_in_front: true)
-  (front, along(edit rng, edge, x - overlap, reach, is_in_front: false))
-}
-
-// Returns a surface on one side of an edge that begins at x.
-fn along(edit rng: Rng, edge: [Step], x: Int, reach: Int, is_in_front: Bool) -> Surface {
-  root_chord = rng.between(100, reach)
-  count = rng.between(1, edge.size)
-  var panels = List<Panel>(), chord = root_chord, length = 0
-  for i, step in edge[..count] {
-    length += 1
-    if i + 1 < count and edge[i + 1] == step and rng.chance(0.7) { continue }
-
-    tip_chord = rng.between(100, reach)
-    sweep = length * step.sweep + if is_in_front { chord - tip_chord } else { 0 }
-    panels.push(Panel {
-      span: F64(length * step.span) / 1000.0,
-      tip_chord: F64(tip_chord) / 1000.0,
-      sweep: F64(sweep) / 1000.0,
-      dihedral: step.dihedral,
-    })
-
-    chord = tip_chord
-    length = 0
-  }
-
-  Surface {
-    x: F64(if is_in_front { x - root_chord } else { x }) / 1000.0,
-    root_chord: F64(root_chord) / 1000.0,
-    section: samples.plain_section,
-    panels,
-    strips: panels.size,
-    rows: 1,
-  }
-}

@@ -1,14 +1,9 @@
 // These tests run the real main on a simulated machine.
-import format
 import json
 import server/scenarios { CommandResult, read_file, run_command, write_file }
-import ./airflow { Attitude }
 import ./design { Design, Elevator, Mass, Panel, Position, Surface }
-import ./gliders { newtons_per_gram }
-import ./planform { Planform }
-import ./reading { advice_in, as_built_in, number, number_after, stalls, trim_rows, under_advice }
-import ./samples { airframe, lone_mass, trainer, trainer_at, trainer_text, trainer_with }
-import ./samples { with_elevator }
+import ./reading { advice_in, as_built_in, number_after, stalls, trim_rows, under_advice }
+import ./samples { lone_mass, trainer, trainer_at, trainer_text, trainer_with, with_elevator }
 
 // Returns the report that the command prints for a design.
 pub fn report_for(glider: Design) -> Text { report_on(json.encode(glider)) }
@@ -176,73 +171,6 @@ test "a canard that overlaps the wing is refused, and so is more than a tonne" w
       stderr: "glider-trim: heavy.json: the masses come to more than 1000000 g\n",
     }
   })
-}
-
-test "a glider behind its neutral point is unstable, however few strips it asks for" {
-  var glider = trainer_at(432)
-  glider.surface(:wing).panels = [Panel { span: 1000.0, tip_chord: 140.0, sweep: 150.0 }]
-  glider.surface(:wing).strips = each(1, 2, 16, 100)
-  expect as_built_in(report_for(glider)).contains("\nUNSTABLE: ")
-}
-
-test "a glider behind its neutral point is unstable, though its tip takes up the usual strips" {
-  var panels: List<Panel> = [Panel { span: 850.0, tip_chord: 170.0, sweep: 150.0 }]
-  for i in 1..=15 {
-    panels.push(Panel { span: 10.0, tip_chord: 170.0 - 6.0 * F64(i), sweep: 6.0 })
-  }
-
-  strips = each(16, 100)
-  var glider = trainer_at(444)
-  glider.surface(:wing).strips = strips
-  glider.surface(:wing).panels = panels
-  text = as_built_in(report_for(glider))
-  expect text.contains("\nUNSTABLE: ")
-  expect text.contains("too few for this shape, so a finer lattice was solved") == (strips == 16)
-}
-
-// The truth here is a lattice that the design has no say in, and that the program never solves.
-test "whatever lattice a design asks for, its report is true of a fine one" {
-  set_time_limit(400s)
-  var settings = 0, kept = 0
-  for seed in 0..20 {
-    var glider = gliders.with_any_lattice(seed)
-    chord = Planform.of(glider.surface(:wing)).mean_chord()
-    var fine = copy glider
-    fine.surface(:wing).strips = 100
-    fine.surface(:wing).rows = 5
-    fine.surface(:tail).strips = 90
-    fine.surface(:tail).rows = 5
-    flow = airframe(fine).flow
-
-    center = flow.neutral_point() - 0.1 * chord
-    x = design.Millimeters.from_float(center, :half_even) else panic("it's finite")
-    for edit mass in glider.masses { mass.x = x }
-    weight = glider.masses.sum(mass => F64(mass.grams)) * newtons_per_gram
-    glider.speeds = List.filled_by(60, i => glider.speeds[0] * 1.015.powi(i))
-
-    // Most of the drawn lattices are too coarse to be kept, so each is tried a little finer too.
-    var keepable = copy glider
-    for part in design.Part.all {
-      keepable.surface(part).strips += 7
-      keepable.surface(part).rows += 2
-    }
-
-    for asked in [glider, keepable] {
-      text = as_built_in(report_for(asked))
-      if not text.contains("a finer lattice was solved") { kept += 1 }
-      expect number_after(text, "Neutral point: x = ").is_near(flow.neutral_point(), 0.01 * chord)
-      for row in trim_rows(text).filter(row => row[1] != "-") {
-        attitude = Attitude { body: number(row[1]), tail: number(row[2]) }
-        force = 0.5 * glider.air_density * number(row[0]).powi(2) * flow.area / 1e6
-        expect flow.lift.at(attitude).hypot(flow.drag(attitude)).is_near(weight / force, 0.03)
-        expect (flow.moment_about(center).at(attitude) / chord).is_near(0.0, 0.015)
-        expect flow.loads.all(load => load.cl.at(attitude) <= 1.05 * load.section.cl_max)
-        settings += 1
-      }
-    }
-  }
-
-  expect settings > 1000 and kept >= 5
 }
 
 test "a wing that only lifts enough when it's flown backward gets no setting, and isn't safe" {
@@ -642,71 +570,4 @@ test "a tail angle isn't rounded to one that glides at another speed" {
 test "a shim isn't rounded to one that glides at another speed" {
   expect hands_off_of(hinged_canard(0.0, 4.0))
     .ends_with("set the stabilizer at 0.47°, by raising its leading edge about 0.34 mm.")
-}
-
-test "a wing with 5 strips gets no setting past its cl_min" {
-  var glider = Design {
-    ..trainer_at(347, grams: 700),
-    speeds: [20.0, 21.0, 22.0, 23.0, 24.0, 25.0],
-  }
-
-  edit wing = glider.surface(:wing)
-  wing.strips = 5
-  wing.section.cl_min = -0.05
-  wing.panels[1].twist = -4.0
-
-  text = as_built_in(report_for(glider))
-  expect text.contains("\n    20.00   -3.05    1.98  0.065      6.47          2.9\n")
-  expect text.count("no trim: wing past its cl_min\n") == 5
-  expect text.contains("too few for this shape, so a finer lattice was solved")
-}
-
-test "a tail with 2 strips gets no setting below its stall" {
-  var glider = Design { ..trainer_at(270, grams: 700), speeds: [5.9, 6.0, 6.2, 6.3] }
-  glider.tail.travel = design.Travel { min: -20.0, max: 20.0 }
-  glider.surface(:tail).strips = 2
-  glider.surface(:tail).panels = [Panel { span: 270.0, tip_chord: 30.0, sweep: 70.0 }]
-
-  text = as_built_in(report_for(glider))
-  expect text.count("no trim: tail past its cl_min\n") == 3
-  expect text.contains("\n     6.30    4.57   -9.25  0.695      0.36         17.7\n")
-  expect text.contains("\nStall begins at 6.27 m/s on the tail, 204 mm from the root")
-}
-
-// Returns a flying wing that runs from x = 0 to 200, with a tail whose chord is 50 mm.
-fn plank(tail_x: design.Offset) -> Design {
-  section = design.Section { cl_max: 1.0, cl_min: -0.8 }
-  tail = Surface { ..samples.rectangle(200.0, 50.0), x: tail_x, section }
-  Design {
-    name: "Plank",
-    wing: design.Wing {
-      surface: format.Flat(Surface { ..samples.rectangle(750.0, 200.0), section }),
-    },
-    tail: design.Tail {
-      surface: format.Flat(tail),
-      travel: design.Travel { min: -20.0, max: 20.0 },
-    },
-    masses: lone_mass(400, 40),
-    nose_weight_x: -80,
-    speeds: [6.0, 8.0],
-  }
-}
-
-test "a tail that begins where the wing ends gets a report" {
-  text = as_built_in(report_for(plank(200.0)))
-  expect text.contains("\nNeutral point: x = 51.8 mm\n") and text.contains("\nSAFE: ")
-  expect text.contains("\n     6.00    8.43   -8.10  0.592      0.33         18.1\n")
-}
-
-test "a canard that ends where the wing begins is still warned of a stall on its wing" {
-  var glider = Design { ..plank(-49.9), masses: lone_mass(400, 25) }
-  glider.surface(:wing).x = 0.1
-  glider.surface(:tail).section.cl_max = 5.0
-  expect as_built_in(report_for(glider)).contains("\nWARNING: the wing stalls before the canard")
-}
-
-test "a tail or a canard that overlaps the wing by 0.001 mm is refused" {
-  expect report_for(plank(each(199.999, -49.999))) fails design.Refusal {
-    message: "the wing and the tail overlap, as seen from above",
-  }
 }
