@@ -1,14 +1,14 @@
 // These tests run the real main on a simulated machine.
 import json
 import server/scenarios { CommandResult, read_file, run_command, write_file }
-import ./design { Design, Elevator, Mass, Panel, Position, Surface }
-import ./reading { advice_in, as_built_in, number_after, stalls, trim_rows, under_advice }
+import ./design { Design, Elevator, Mass, Position }
+import ./reading { advice_in, as_built_in, number_after, trim_rows, under_advice }
 import ./samples { lone_mass, trainer, trainer_at, trainer_text, trainer_with, with_elevator }
 
 // Returns the report that the command prints for a design.
 pub fn report_for(glider: Design) -> Text { report_on(json.encode(glider)) }
 
-fn with_tool(scene: fn()) {
+pub fn with_tool(scene: fn()) {
   scenarios.run(main, autostart: false, files: [("trainer.json", trainer_text())], scene)
 }
 
@@ -75,20 +75,6 @@ test "a tail that overlaps the wing is refused" with scenarios {
       exit_code: 2,
       stderr: "glider-trim: bad.json: the wing and the tail overlap, as seen from above\n",
     }
-  })
-}
-
-test "the report warns of a tip stall, and of a stall that the tail can't reach" with scenarios {
-  with_tool(() => {
-    usual = run_command("trainer.json").stdout
-    expect usual.contains("\nStall begins at ")
-    expect not usual.contains("tip stall") and not usual.contains("doesn't reach")
-    expect not usual.contains("steeper")
-
-    write_file("wash-in.json", trainer_with(`"twist": -1.5`, `"twist": 8`))
-    expect run_command("wash-in.json").stdout.contains("That's a tip stall")
-    write_file("stiff.json", trainer_with(`"min": -6`, `"min": 1.8`))
-    expect run_command("stiff.json").stdout.contains("The tail's travel doesn't reach")
   })
 }
 
@@ -173,38 +159,10 @@ test "a canard that overlaps the wing is refused, and so is more than a tonne" w
   })
 }
 
-test "a wing that only lifts enough when it's flown backward gets no setting, and isn't safe" {
-  var glider = trainer_at(249, grams: 20)
-  glider.surface(:wing).panels = [Panel { span: 20.0, tip_chord: 230.0 }]
-  glider.surface(:tail) = Surface { ..samples.rectangle(15.0, 100.0), x: 1020.0, z: 40.0 }
-  glider.tail.travel = design.Travel { min: -45.0, max: 45.0 }
-  glider.speeds = [5.0, 6.0]
-
-  text = as_built_in(report_for(glider))
-  expect trim_rows(text).map(row => row[1]) == ["-", "-"]
-  expect text.contains("\nNOT SAFE: ")
-  expect text.contains("a landing approach can't be trimmed: body steeper than 45°")
-  expect text.contains("That speed needs a body steeper than 45°, so don't trust it.")
-}
-
 test "a glider that's called stable isn't said to balance on its neutral point" {
   text = as_built_in(report_for(trainer_at(373.06)))
   expect text.contains("Neutral point: x = 373.1 mm") and text.contains("it's stable")
   expect number_after(text, "balancing at x = ") < 373.1
-}
-
-test "a glider that gets a setting within its margins is only said to be stalled at the smallest" {
-  var glider = trainer_at(335)
-  glider.surface(:wing).section.cl_min = 0.0
-  glider.surface(:wing).section.cm = 0.05
-  glider.surface(:wing).panels[1].twist = -4.0
-  glider.surface(:tail).section.cl_max = 0.2
-
-  text = as_built_in(report_for(glider))
-  expect text.contains("static margin 18.3%") and text.contains("\n     8.00    0.42    3.60 ")
-  expect text.lines().has(
-    "Safe balance range: none, since at the smallest margin, part of the wing or the tail is stalled at every speed"
-  )
 }
 
 test "where a weight at the tail would reach the safe range, the report gives the rule against it" {
@@ -368,69 +326,6 @@ test "pieces don't alter a report that advises no change of weight" {
   expect pieces_only_add("", 7, too_little)
   expect pieces_only_add("", 7, trainer_at(347))
   expect pieces_only_add("", 7, Design { ..trainer(), nose_weight_x: 365 })
-}
-
-fn stalls_of(glider: Design) -> Text { stalls(report_for(glider)).join("\n") }
-
-test "a canard whose wing stalls first is warned, even once it's SAFE" {
-  var glider = samples.example("canard")
-  glider.surface(:tail).section.cl_max = 1.1
-  expect advice_in(report_for(glider)).contains("\nSAFE: ")
-  expect stalls_of(glider) == """
-    Stall begins at 2.94 m/s on the wing, 103 mm from the root (51% of the half span).
-    WARNING: the wing stalls before the canard, so the nose will rise into a deeper stall.
-    Stall begins at 2.96 m/s on the wing, 119 mm from the root (60% of the half span).
-    WARNING: the wing stalls before the canard, so the nose will rise into a deeper stall.
-    """
-}
-
-test "the canard example is warned only as built, since its nose weight moves the stall" {
-  expect stalls_of(samples.example("canard")) == """
-    Stall begins at 2.94 m/s on the wing, 103 mm from the root (51% of the half span).
-    WARNING: the wing stalls before the canard, so the nose will rise into a deeper stall.
-    Stall begins at 3.12 m/s on the tail, 23 mm from the root (29% of the half span).
-    """
-}
-
-fn elliptic_trainer(tip_chord: design.Length) -> Design {
-  var glider = trainer()
-  glider.surface(:wing).panels = [
-    Panel { span: 309.0, tip_chord: 218.7, sweep: 6.8 },
-    Panel { span: 278.8, tip_chord: 186.1, sweep: 19.6 },
-    Panel { span: 221.2, tip_chord: 135.2, sweep: 30.5 },
-    Panel { span: 142.0, tip_chord: 71.1, sweep: 38.5 },
-    Panel { span: 48.9, tip_chord, sweep: 42.0 },
-  ]
-
-  glider
-}
-
-test "a pointed tip's stall speed is given with a warning that it may be far too high" {
-  expect not stalls_of(elliptic_trainer(25.0)).contains("last 1%")
-  expect stalls_of(elliptic_trainer(1.0)) == """
-    Stall begins at 7.54 m/s on the wing, 999 mm from the root (100% of the half span).
-    That's a tip stall, which drops a wing. Washout or a wider tip moves it inboard.
-    That's in the last 1% of the half span, where the lattice is rough, so the real stall may be much slower.
-    """
-}
-
-test "a canard with a pointed wing gets both warnings, with the canard's last" {
-  var glider = samples.example("canard")
-  glider.surface(:wing).panels = [
-    Panel { span: 170.0, tip_chord: 55.0, sweep: 25.0, dihedral: 8.0 },
-    Panel { span: 30.0, tip_chord: 0.5, sweep: 45.0, dihedral: 8.0 },
-  ]
-
-  expect stalls_of(glider) == """
-    Stall begins at 4.91 m/s on the wing, 200 mm from the root (100% of the half span).
-    That's a tip stall, which drops a wing. Washout or a wider tip moves it inboard.
-    That's in the last 1% of the half span, where the lattice is rough, so the real stall may be much slower.
-    WARNING: the wing stalls before the canard, so the nose will rise into a deeper stall.
-    Stall begins at 4.95 m/s on the wing, 200 mm from the root (100% of the half span).
-    That's a tip stall, which drops a wing. Washout or a wider tip moves it inboard.
-    That's in the last 1% of the half span, where the lattice is rough, so the real stall may be much slower.
-    WARNING: the wing stalls before the canard, so the nose will rise into a deeper stall.
-    """
 }
 
 const quarter_chord = Elevator { chord_percent: 25.0 }

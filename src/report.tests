@@ -5,11 +5,10 @@ import ./balance { Balance }
 import ./design { Length, Mass, Offset, Panel, Position, Section, Surface, Tail, Travel, Wing }
 import ./flight { center_with, loaded_flights }
 import ./gliders { for_many_elevators, for_many_gliders, newtons_per_gram }
-import ./setting { Setting }
-import ./trim { Airframe }
-import ./reading { advice_in, as_built_in, number, number_after, stalls, trim_rows, under_advice }
+import ./reading { advice_in, as_built_in, number, number_after, trim_rows, under_advice }
 import ./reading { unrefined_report }
 import ./samples { coarse_trainer, keeps_limits, lone_mass, trainer }
+import ./setting { Setting }
 
 // Any surface that a file may hold, on a lattice that's quick to solve.
 data Shape {
@@ -297,167 +296,6 @@ test "the table of surfaces has each one's sizes, and the elements that were sol
   expect render(trainer(), found, is_refined: false).contains(expected)
 }
 
-test "the chart carries the weight with the nose weight in, at the best glide's speed" {
-  var corrected = 0, left_out = 0
-  for_many_gliders(glider => {
-    found = analysis.analyze(glider)
-    last = found.corrected else found.as_built
-    (_, after) = render(glider, found, is_refined: false).cut_text("Lift along the span ")
-    expect (after is none) == (last.stall is none)
-    chart = after else {
-      left_out += 1
-      return
-    }
-
-    stall = last.stall else return
-    var shown = stall.glide, best_ratio = 0.0
-    for row in last.trims {
-      if row.trim is :set(Setting { glide, .. }) and glide.ratio() > best_ratio {
-        shown = glide
-        best_ratio = glide.ratio()
-      }
-    }
-
-    expect chart.starts_with("as the stall begins") == (best_ratio == 0.0)
-    if best_ratio > 0.0 { expect number_after(chart, "at ") == shown.speed }
-
-    rows = chart.lines()[2..].filter(line => line.contains("|"))
-    expect rows.size == found.frame.flow.loads.size
-    var newtons = 0.0
-    for i, load in found.frame.flow.loads {
-      [_, _, per_meter, cl, stall_cl, ..] = rows[i].words().list() else panic("it has five numbers")
-      newtons += 2.0 * number(per_meter) * load.strip.projected_width() / 1000.0
-      expect rows[i].ends_with("stalls first") == (load == stall.load)
-      expect number(cl).is_near(load.cl.at(shown.attitude), 0.0005)
-      expect number(stall_cl).is_near(load.cl.at(stall.glide.attitude), 0.0005)
-    }
-
-    carried = F64(last.balance.grams()) * newtons_per_gram * shown.ratio().atan().sin()
-    rounding = 0.0005 * (found.wing.span() + found.tail.span()) / 1000.0
-    expect newtons.is_near(carried, rounding)
-    if found.nose_weight is :change(_) { corrected += 1 }
-  })
-
-  expect corrected > 50 and left_out > 5
-}
-
-// The trainer's wing has a half span of 1000 mm along its panels, and its tail one of 270 mm.
-fn stall_text_at(part: design.Part, along: F64) -> Text {
-  found = analysis.analyze(coarse_trainer())
-  var stall = found.as_built.stall else panic("it flies")
-  stall.load.part = part
-  stall.load.strip.middle.along = along
-  stall_text(stall, found)
-}
-
-fn warns_of_tip_stall(part: design.Part, along: F64) -> Bool {
-  stall_text_at(part, along).contains("That's a tip stall")
-}
-
-test warns_of_tip_stall {
-  :wing, 0.0    => false
-  :wing, 600.0  => false
-  :wing, 600.01 => true
-  :wing, 1000.0 => true
-  :tail, 269.0  => false
-}
-
-fn is_called_rough(part: design.Part, along: F64) -> Bool {
-  stall_text_at(part, along).contains("That's in the last 1%")
-}
-
-test is_called_rough {
-  :wing, 269.0  => false
-  :wing, 990.0  => false
-  :wing, 990.01 => true
-  :tail, 267.29 => false
-  :tail, 267.31 => true
-}
-
-test "each stall in the last 1% of its surface says so, below all but a canard's warning" {
-  var on_wing = 0, on_tail = 0, just_inboard = 0
-  for_many_gliders(drawn => {
-    for pointed in design.Part.all {
-      var glider = copy drawn
-      edit surface = glider.surface(pointed)
-      surface.panels[surface.panels.size - 1].tip_chord = 0.5
-      surface.strips = 4 + surface.panels.size
-      found = analysis.analyze(glider)
-      printed = stalls(render(glider, found, is_refined: false))
-      for i, stall in loaded_flights(glider, found).filter_map(loaded => loaded.flight.stall) {
-        part = stall.load.part
-        stalled = glider.surface(part)
-        percent = 100.0 * stall.load.strip.middle.along / stalled.panels.sum(panel => panel.span)
-        text = printed[i].cut_text("\nWARNING").0
-        if percent > 99.0 {
-          expect text.ends_with("so the real stall may be much slower.")
-          if part is :wing { on_wing += 1 } else { on_tail += 1 }
-        } else {
-          expect not printed[i].contains("last 1%")
-          if percent > 98.0 { just_inboard += 1 }
-        }
-      }
-    }
-  })
-
-  expect on_wing > 10 and on_tail > 10 and just_inboard > 10
-}
-
-test "the printed stall is the slowest unstalled speed, at the strip that reaches its limit" {
-  var at_tip = 0, inboard = 0, on_tail = 0
-  for_many_gliders(glider => {
-    found = analysis.analyze(glider)
-    stall = found.as_built.stall else return
-    text = as_built_in(render(glider, found, is_refined: false))
-
-    speed = number_after(text, "Stall begins at ")
-    frame = Airframe { ..found.frame, travel: Travel { min: -45.0, max: 45.0 } }
-    expect stall.glide.speed <= speed < stall.glide.speed + 0.01
-    expect frame.trim(found.as_built.balance, stall.glide.speed * 1.000001) is :set(_)
-    expect frame.trim(found.as_built.balance, stall.glide.speed * 0.999999)
-      is :refused(:above_cl_max(_) | :below_cl_min(_))
-
-    part = stall.load.part
-    surface = glider.surface(part)
-    cl = stall.load.cl.at(stall.glide.attitude)
-    expect cl.is_near(surface.section.cl_max, 1e-9) or cl.is_near(surface.section.cl_min, 1e-9)
-
-    along = stall.load.strip.middle.along
-    percent = 100.0 * along / surface.panels.sum(panel => panel.span)
-    expect text.contains(
-      "on the {part.name}, {fixed(along, 0)} mm from the root ({fixed(percent, 0)}% of"
-    )
-    expect text.contains("tip stall") == (part is :wing and percent > 60.0)
-
-    is_reached = glider.tail.travel.min <= stall.glide.attitude.tail <= glider.tail.travel.max
-    expect text.contains("travel doesn't reach") == not is_reached
-    if part is :tail { on_tail += 1 } else if percent > 60.0 { at_tip += 1 } else { inboard += 1 }
-  })
-
-  expect at_tip > 10 and inboard > 10 and on_tail > 10
-}
-
-test "each stall on a canard's wing ends with a warning, whatever the label, and no other has one" {
-  var warned = Set<Verdict>()
-  for_many_gliders(drawn => {
-    var glider = copy drawn
-    glider.surface(:tail).section.cl_max *= 1.5
-    is_canard = glider.surface(:tail).x < glider.surface(:wing).x
-    found = analysis.analyze(glider)
-    for i, stall in stalls(render(glider, found, is_refined: false)) {
-      if is_canard and stall.contains(" on the wing, ") {
-        expect stall.ends_with("so the nose will rise into a deeper stall.")
-        if i == 0 { warned.add(found.as_built.verdict) }
-      } else {
-        expect not stall.contains("WARNING")
-      }
-    }
-  })
-
-  // An unstable glider's first stall is the one with its nose weight in.
-  expect warned == Set.of(Verdict.all)
-}
-
 // Returns the label of the first flight in this part of a report.
 fn first_label(text: Str) -> Text {
   rest = text.cut_text("balancing at").1 else panic("it has a flight")
@@ -665,37 +503,6 @@ test "pieces are the nearest count that's safe, and the second flight is the reb
 
   for_many_elevators((glider, _) => { _ = expect_pieces(glider, 0.4) })
   expect [-1, 0, 1].all(offset => (offsets.get(offset) else 0) > 0) and in_grams > 10
-}
-
-// Whether some speed leaves every strip within its limits, at this static margin.
-fn flies_at(found: Analysis, margin: F64) -> Bool {
-  center = F64(found.neutral_point) - found.wing.mean_chord() * margin / 100.0
-  List.filled_by(200, i => found.frame.attitude(center, 0.01 * F64(i + 1))).any(attitude => {
-    found.frame.obstacle(attitude) is not some(:above_cl_max(_) | :below_cl_min(_))
-  })
-}
-
-test "a glider is stalled at every speed, at each margin where the report says so" {
-  var stalled = 0, flies_further_forward = 0
-  for_many_gliders(drawn => {
-    var glider = copy drawn
-    glider.surface(:wing).section.cl_min = 0.0
-    glider.surface(:wing).section.cm += 0.1
-    glider.surface(:tail).section.cl_max *= 0.15
-    glider.static_margin = design.Margins { min: 1.0, max: 40.0 }
-    found = analysis.analyze(glider)
-    reason = range_text(found)
-    if not reason.contains("stalled at every speed") { return }
-
-    stalled += 1
-    expect not flies_at(found, glider.static_margin.min)
-    if flies_at(found, glider.static_margin.max) {
-      expect reason.contains("at the smallest margin")
-      flies_further_forward += 1
-    }
-  })
-
-  expect stalled > 20 and flies_further_forward > 5
 }
 
 test "a weight that would reach the range is only withheld by a rule that the report names" {

@@ -1,7 +1,10 @@
 import ./analysis { Analysis }
-import ./design { Angle, Design, Section, Travel }
+import ./design { Angle, Design, Panel, Section, Surface, Travel }
 import ./gliders { for_many_gliders }
-import ./samples { airframe, coarse_trainer, keeps_limits }
+import ./main { report_for }
+import ./reading { as_built_in, trim_rows }
+import ./report
+import ./samples { airframe, coarse_trainer, keeps_limits, trainer_at }
 
 fn range_of(frame: Airframe, margins: Margins = Margins {}) -> SafeRange {
   find(frame, 370.0, 200.0, margins)
@@ -88,4 +91,65 @@ test "a range is just the points with the design's margins that can hold an appr
   })
 
   expect whole > 20 and cut > 20 and lacking > 20
+}
+
+test "a wing that only lifts enough when it's flown backward gets no setting, and isn't safe" {
+  var glider = trainer_at(249, grams: 20)
+  glider.surface(:wing).panels = [Panel { span: 20.0, tip_chord: 230.0 }]
+  glider.surface(:tail) = Surface { ..samples.rectangle(15.0, 100.0), x: 1020.0, z: 40.0 }
+  glider.tail.travel = design.Travel { min: -45.0, max: 45.0 }
+  glider.speeds = [5.0, 6.0]
+
+  text = as_built_in(report_for(glider))
+  expect trim_rows(text).map(row => row[1]) == ["-", "-"]
+  expect text.contains("\nNOT SAFE: ")
+  expect text.contains("a landing approach can't be trimmed: body steeper than 45°")
+  expect text.contains("That speed needs a body steeper than 45°, so don't trust it.")
+}
+
+test "a glider that gets a setting within its margins is only said to be stalled at the smallest" {
+  var glider = trainer_at(335)
+  glider.surface(:wing).section.cl_min = 0.0
+  glider.surface(:wing).section.cm = 0.05
+  glider.surface(:wing).panels[1].twist = -4.0
+  glider.surface(:tail).section.cl_max = 0.2
+
+  text = as_built_in(report_for(glider))
+  expect text.contains("static margin 18.3%") and text.contains("\n     8.00    0.42    3.60 ")
+  expect text.lines().has(
+    "Safe balance range: none, since at the smallest margin, part of the wing or the tail is stalled at every speed"
+  )
+}
+
+// Whether some speed leaves every strip within its limits, at this static margin.
+fn flies_at(found: Analysis, margin: F64) -> Bool {
+  center = F64(found.neutral_point) - found.wing.mean_chord() * margin / 100.0
+  List.filled_by(200, i => found.frame.attitude(center, 0.01 * F64(i + 1))).any(attitude => {
+    found.frame.obstacle(attitude) is not some(:above_cl_max(_) | :below_cl_min(_))
+  })
+}
+
+test "a glider is stalled at every speed, at each margin where the report says so" {
+  var stalled = 0, flies_further_forward = 0
+  for_many_gliders(drawn => {
+    var glider = copy drawn
+    glider.surface(:wing).section.cl_min = 0.0
+    glider.surface(:wing).section.cm += 0.1
+    glider.surface(:tail).section.cl_max *= 0.15
+    glider.static_margin = design.Margins { min: 1.0, max: 40.0 }
+    found = analysis.analyze(glider)
+    text = report.render(glider, found, is_refined: false)
+    reason = text.lines().first_where(line => line.starts_with("Safe balance range: "))
+      else panic("it's always there")
+    if not reason.contains("stalled at every speed") { return }
+
+    stalled += 1
+    expect not flies_at(found, glider.static_margin.min)
+    if flies_at(found, glider.static_margin.max) {
+      expect reason.contains("at the smallest margin")
+      flies_further_forward += 1
+    }
+  })
+
+  expect stalled > 20 and flies_further_forward > 5
 }

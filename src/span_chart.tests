@@ -1,6 +1,10 @@
 import ./analysis
 import ./design { Design }
+import ./gliders { for_many_gliders, newtons_per_gram }
+import ./reading { number, number_after }
+import ./report
 import ./samples { coarse_trainer }
+import ./setting { Setting }
 
 expect bar(0.5, 1.0) == "###############+++++++++++++++|"
 expect bar(0.2, 0.1) == "######                        |"
@@ -46,4 +50,48 @@ test "a speed that can't be set finely enough isn't charted" {
   expect best_glide(found.as_built)?.speed == 6.0
   found.as_built.trims[0].trim = :refused(:too_fine)
   expect best_glide(found.as_built)?.speed == 10.0
+}
+
+test "the chart carries the weight with the nose weight in, at the best glide's speed" {
+  var corrected = 0, left_out = 0
+  for_many_gliders(glider => {
+    found = analysis.analyze(glider)
+    last = found.corrected else found.as_built
+    (_, after) = report.render(glider, found, is_refined: false).cut_text("Lift along the span ")
+    expect (after is none) == (last.stall is none)
+    chart = after else {
+      left_out += 1
+      return
+    }
+
+    stall = last.stall else return
+    var shown = stall.glide, best_ratio = 0.0
+    for row in last.trims {
+      if row.trim is :set(Setting { glide, .. }) and glide.ratio() > best_ratio {
+        shown = glide
+        best_ratio = glide.ratio()
+      }
+    }
+
+    expect chart.starts_with("as the stall begins") == (best_ratio == 0.0)
+    if best_ratio > 0.0 { expect number_after(chart, "at ") == shown.speed }
+
+    rows = chart.lines()[2..].filter(line => line.contains("|"))
+    expect rows.size == found.frame.flow.loads.size
+    var newtons = 0.0
+    for i, load in found.frame.flow.loads {
+      [_, _, per_meter, cl, stall_cl, ..] = rows[i].words().list() else panic("it has five numbers")
+      newtons += 2.0 * number(per_meter) * load.strip.projected_width() / 1000.0
+      expect rows[i].ends_with("stalls first") == (load == stall.load)
+      expect number(cl).is_near(load.cl.at(shown.attitude), 0.0005)
+      expect number(stall_cl).is_near(load.cl.at(stall.glide.attitude), 0.0005)
+    }
+
+    carried = F64(last.balance.grams()) * newtons_per_gram * shown.ratio().atan().sin()
+    rounding = 0.0005 * (found.wing.span() + found.tail.span()) / 1000.0
+    expect newtons.is_near(carried, rounding)
+    if found.nose_weight is :change(_) { corrected += 1 }
+  })
+
+  expect corrected > 50 and left_out > 5
 }
