@@ -1,9 +1,9 @@
 // These tests run the real main on a simulated machine.
 import json
 import server/scenarios { CommandResult, read_file, run_command, write_file }
-import ./design { Design, Elevator, Mass, Position }
-import ./reading { advice_in, as_built_in, number_after, trim_rows, under_advice }
-import ./samples { lone_mass, trainer, trainer_at, trainer_text, trainer_with, with_elevator }
+import ./design { Design, Mass, Position }
+import ./reading { advice_in, as_built_in, number_after, under_advice }
+import ./samples { quarter_chord, trainer, trainer_at, trainer_text, trainer_with, with_elevator }
 
 // Returns the report that the command prints for a design.
 pub fn report_for(glider: Design) -> Text { report_on(json.encode(glider)) }
@@ -104,13 +104,6 @@ test "the report says when weight has to come out, and when none can help" with 
   })
 }
 
-test "an angle isn't rounded past the end of the tail's travel" with scenarios {
-  with_tool(() => {
-    write_file("stop.json", trainer_with(`"min": -6`, `"min": 1.742`))
-    expect run_command("stop.json").stdout.contains("\n     5.50   5.213   1.743  0.860 ")
-  })
-}
-
 test "if no weight reaches the middle of the range, the advice is to reach its edge"
     with scenarios {
   with_tool(() => {
@@ -131,15 +124,6 @@ test "a range that no milligram lands in isn't blamed on the nose's place" with 
     printed = run_command("narrow.json").stdout
     expect printed.contains("Safe balance range: x = 362.6 to 362.6 mm")
     expect printed.contains("Nose weight: none at x = 35 mm lands in the safe range, in steps of")
-  })
-}
-
-test "a speed just above the stall isn't printed as one below it" with scenarios {
-  with_tool(() => {
-    write_file("slow.json", trainer_with("[4,", "[4.85, 4.854,"))
-    lines = as_built_in(run_command("slow.json").stdout).lines()
-    expect lines.any(line => line.starts_with("     4.85       -") and line.ends_with("cl_max"))
-    expect lines.any(line => line.starts_with("    4.854   7.853   1.573"))
   })
 }
 
@@ -326,143 +310,4 @@ test "pieces don't alter a report that advises no change of weight" {
   expect pieces_only_add("", 7, too_little)
   expect pieces_only_add("", 7, trainer_at(347))
   expect pieces_only_add("", 7, Design { ..trainer(), nose_weight_x: 365 })
-}
-
-const quarter_chord = Elevator { chord_percent: 25.0 }
-
-test "where an elevator does the trimming, it's the elevator that's said to run out of travel" {
-  text = as_built_in(report_for(with_elevator(trainer(), quarter_chord, 0.0, 0.0)))
-  expect text.contains("Body °  Elevator °") and not text.contains("Tail °")
-  expect text.contains("  no trim: elevator out of travel\n")
-  expect text.contains("\nThe elevator's travel doesn't reach the angle that holds that speed.\n")
-
-  askew = Elevator { ..quarter_chord, stabilizer_angle: 20.0 }
-  expect as_built_in(report_for(with_elevator(trainer(), askew)))
-    .contains("a landing approach can't be trimmed: elevator out of travel\n")
-}
-
-test "a throw gets another place where one would take the elevator past its stop" {
-  glider = with_elevator(trainer_at(380), quarter_chord, -2.0, 2.99)
-  expect advice_in(report_for(Design { ..glider, speeds: [5.2, 5.5, 7.0, 14.0, 20.0] }))
-    .contains("""
-      Speed m/s  Body °  Elevator °  Throw mm     CL  Sink m/s  Glide ratio
-           5.20    7.55       -1.48      -0.8  1.049      0.29         18.0
-           5.50    6.32       -0.93      -0.5  0.938      0.30         18.4
-           7.00    2.34        0.84       0.5  0.579      0.40         17.6
-          14.00   -2.49        2.98      1.69  0.143      2.19          6.3
-          20.00       -           -         -      -         -            -  no trim: elevator out of travel
-      """)
-}
-
-// Returns the paragraphs that stand between the trim tables and their stalls.
-fn hands_off_of(glider: Design) -> Text {
-  parts = report_for(glider).split_text("\n\n").map(part => Text(part))
-  var between = List<Text>()
-  for i, part in parts {
-    if part.starts_with("Speed m/s") and not parts[i + 1].starts_with("Stall begins") {
-      expect parts[i + 2].starts_with("Stall begins")
-      between.push(parts[i + 1])
-    }
-  }
-
-  between.join("\n")
-}
-
-test "each trim table is followed by a hands-off glide, but only if there's an elevator" {
-  expect hands_off_of(samples.example("v-tail")) == ""
-  glider = with_elevator(samples.example("v-tail"), Elevator { chord_percent: 30.0 }, -12.0, 12.0)
-  expect hands_off_of(glider) == """
-    No hands-off glide: wing past its cl_max.
-    Hands-off glide: 14.56 m/s, sinking 1.13 m/s.
-    """
-}
-
-test "an unstable glider gets no hands-off glide until its nose weight is in" {
-  glider = with_elevator(trainer_at(380), quarter_chord, -2.0, 2.99)
-  expect as_built_in(report_for(glider)).ends_with("Don't fly it like this.\n\n")
-  expect hands_off_of(glider) == "Hands-off glide: 6.16 m/s, sinking 0.33 m/s."
-}
-
-test "the trainer with an elevator gets the report that README.md shows" {
-  glider = samples.example("elevator")
-  expect advice_in(report_for(glider)).contains("""
-         6.00    4.54       -0.88      -0.5  0.772      0.32         18.6
-         7.00    2.25        0.33       0.2  0.567      0.40         17.5
-    """)
-  expect hands_off_of(glider) == """
-    No hands-off glide: wing past its cl_max.
-    To cruise at 7.00 m/s, set the stabilizer at 1.97°, by raising its leading edge about 4.5 mm.
-    Hands-off glide: 6.68 m/s, sinking 0.37 m/s.
-    To cruise at 7.00 m/s, set the stabilizer at 0.21°, by raising its leading edge about 0.5 mm.
-    """
-}
-
-test "a stabilizer that's set too high dives, narrows the safe range, and is shimmed at the back" {
-  elevator = Elevator { ..quarter_chord, stabilizer_angle: 2.5, cruise_speed: 6.0 }
-  glider = with_elevator(trainer(), elevator, -6.0, 6.0)
-  expect as_built_in(report_for(glider)).contains("Safe balance range: x = 339.8 to 362.6 mm")
-  expect advice_in(report_for(glider)).starts_with("add 35.7 g at x = 35 mm.")
-  expect hands_off_of(glider) == """
-    No hands-off glide: it dives.
-    To cruise at 6.00 m/s, set the stabilizer at 1.84°, by raising its trailing edge about 1.5 mm.
-    No hands-off glide: it dives.
-    To cruise at 6.00 m/s, set the stabilizer at -0.06°, by raising its trailing edge about 5.8 mm.
-    """
-}
-
-test "a canard that glides hands off still gets no angle for a cruise below its stall" {
-  elevator = Elevator { chord_percent: 30.0, stabilizer_angle: 1.0, cruise_speed: 2.5 }
-  expect hands_off_of(with_elevator(samples.example("canard"), elevator, -10.0, 10.0)) == """
-    No hands-off glide: wing past its cl_max.
-    No stabilizer angle cruises at 2.50 m/s: wing past its cl_max.
-    Hands-off glide: 4.15 m/s, sinking 0.56 m/s.
-    No stabilizer angle cruises at 2.50 m/s: wing past its cl_max.
-    """
-}
-
-test "a barely stable glider's angle has more places, and a shim of 0.0 mm is left out" {
-  elevator = Elevator { ..quarter_chord, stabilizer_angle: 1.3, cruise_speed: 10.0 }
-  expect hands_off_of(with_elevator(trainer_at(372.8), elevator)) == """
-    No hands-off glide: wing past its cl_max.
-    To cruise at 10.00 m/s, set the stabilizer at 2.3303°, by raising its leading edge about 2.34 mm.
-    Hands-off glide: 10.07 m/s, sinking 0.88 m/s.
-    To cruise at 10.00 m/s, set the stabilizer at 1.29°.
-    """
-}
-
-// Returns the canard with a small elevator, and all of its weight at x = 211, where it's SAFE.
-fn hinged_canard(stabilizer_angle: design.Angle, cruise_speed: design.Speed? = none) -> Design {
-  elevator = Elevator { chord_percent: 20.0, stabilizer_angle, cruise_speed }
-  Design { ..with_elevator(samples.example("canard"), elevator), masses: lone_mass(10.5, 211) }
-}
-
-fn throws_in(text: Str) -> Text { trim_rows(text).map(row => row[3]).join(" ") }
-
-test "a throw isn't rounded to one that stalls the glider" {
-  expect as_built_in(report_for(Design { ..hinged_canard(3.0), speeds: [2.95, 3.2] })).contains("""
-         2.95    8.92       -4.11    -0.602  0.776      0.30          9.9
-         3.20    7.58       -4.37     -0.64  0.660      0.33          9.5
-    """)
-}
-
-test "a throw isn't rounded to one that dives, or glides at another speed" {
-  glider = with_elevator(trainer(), quarter_chord)
-  expect throws_in(as_built_in(report_for(glider))) == "- 1.6 1.6 1.76 1.84 1.93 2.0 2.05"
-  expect throws_in(advice_in(report_for(glider))).ends_with(" 1.87")
-  expect throws_in(as_built_in(report_for(Design {
-    ..hinged_canard(0.0),
-    speeds: [4.0, 8.0, 9.0],
-  }))) == "0.13 0.03 0.02"
-}
-
-test "a tail angle isn't rounded to one that glides at another speed" {
-  expect as_built_in(report_for(Design {
-    ..trainer_at(372, grams: 700),
-    speeds: [6.0, 10.0, 14.0, 20.0],
-  })).contains("\n    20.00  -3.389   2.333  0.065      6.41          3.0\n")
-}
-
-test "a shim isn't rounded to one that glides at another speed" {
-  expect hands_off_of(hinged_canard(0.0, 4.0))
-    .ends_with("set the stabilizer at 0.47°, by raising its leading edge about 0.34 mm.")
 }

@@ -17,6 +17,9 @@ pub fn advice_in(text: Str) -> Text {
   text.cut_text("Nose weight: ").1 else panic("it's always there")
 }
 
+// Returns both parts. The second holds the flight with the nose weight in, if there is one.
+pub fn flights_in(text: Str) -> [Text; 2] { [as_built_in(text), advice_in(text)] }
+
 pub fn number_after(text: Str, words: Str) -> F64 {
   rest = text.cut_text(words).1 else panic("the report has no {words}")
   rest.cut(' ').0.to_float() else panic("a number follows")

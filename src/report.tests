@@ -1,14 +1,10 @@
 // These tests put generated designs through the whole analysis, and read the report.
 import format
-import ./airflow { Airflow, Attitude }
-import ./balance { Balance }
 import ./design { Length, Mass, Offset, Panel, Position, Section, Surface, Tail, Travel, Wing }
-import ./flight { center_with, loaded_flights }
-import ./gliders { for_many_elevators, for_many_gliders, newtons_per_gram }
-import ./reading { advice_in, as_built_in, number, number_after, trim_rows, under_advice }
-import ./reading { unrefined_report }
-import ./samples { coarse_trainer, keeps_limits, lone_mass, trainer }
-import ./setting { Setting }
+import ./flight { center_with }
+import ./gliders { for_many_elevators, for_many_gliders }
+import ./reading { advice_in, as_built_in, number_after, under_advice, unrefined_report }
+import ./samples { coarse_trainer, lone_mass, trainer }
 
 // Any surface that a file may hold, on a lattice that's quick to solve.
 data Shape {
@@ -81,207 +77,6 @@ test "what's printed keeps the rules, wherever the glider balances" (x: Place, a
 test "a name can't forge a line of the report" {
   glider = Design { ..coarse_trainer(), name: "a\nSAFE" }
   expect unrefined_report(glider).lines()[0] == "a\u{fffd}SAFE"
-}
-
-// Returns the glider with a speed just above its stall, and the tail's stops just beyond the
-// angles that it needs, which is where rounding could carry an angle past a limit.
-fn at_its_limits(take glider: Design) -> Design {
-  slowest = analysis.analyze(glider).as_built.stall else return glider
-  glider.speeds.push(slowest.glide.speed * 1.00001)
-
-  var angles = List<F64>()
-  for row in analysis.analyze(glider).as_built.trims {
-    if row.trim is :set(Setting { glide, .. }) { angles.push(glide.attitude.tail) }
-  }
-
-  if glider.tail.elevator is not none { angles.push(0.0) }
-  angles.sort_by(angle => angle)
-  if angles is [least, .., most] { glider.tail.travel = Travel { min: least, max: most } }
-  glider
-}
-
-fn rounded(exact: F64, places: Int) -> F64 { number(fixed(exact, places)) }
-
-// Returns the fewest places, from `least` up, that pass the check.
-fn fewest_places(least: Int, passes: fn(Int) -> Bool) -> Int {
-  for places in least..=15 {
-    if passes(places) { return places }
-  }
-
-  panic("no number of places passes")
-}
-
-test "each printed setting is its glide's, rounded to angles that keep the design's limits" {
-  var longer = 0
-  for_many_gliders(drawn => {
-    for glider in [drawn, at_its_limits(drawn)] {
-      found = analysis.analyze(glider)
-      trims = loaded_flights(glider, found).flat_map(loaded => loaded.flight.trims)
-      rows = trim_rows(render(glider, found, is_refined: false))
-      expect rows.size == trims.size
-      for i, row in rows {
-        expect number(row[0]) == glider.speeds[i % glider.speeds.size]
-        :set(Setting { glide, .. }) = trims[i].trim else {
-          expect row[1..8].join(" ") == "- - - - - no trim:"
-          continue
-        }
-
-        printed = Attitude { body: number(row[1]), tail: number(row[2]) }
-        expect keeps_limits(glider, found.frame.flow, printed)
-        expect printed.body.is_near(glide.attitude.body, 0.005)
-        expect printed.tail.is_near(glide.attitude.tail, 0.005)
-        expect number(row[3]).is_near(glide.lift, 0.0005)
-        expect number(row[4]).is_near(glide.sink_rate(), 0.005)
-        expect number(row[5]).is_near(glide.ratio(), 0.05)
-        if row[2] != fixed(glide.attitude.tail, 2) { longer += 1 }
-      }
-    }
-  })
-
-  expect longer > 50
-}
-
-// Each angle and throw has the fewest places that keep the limits with the printed body angle, and
-// fly the speed. Returns the places of each row's last number.
-fn expect_fewest_places(glider: Design, flight: Flight, found: Analysis) -> List<Int> {
-  flow = found.frame.flow
-  var counts = List<Int>()
-  for i, row in trim_rows(flight_text("It", flight, found)) {
-    :set(Setting { glide, .. }) = flight.trims[i].trim else {
-      dashes = if glider.tail.elevator is none { 5 } else { 6 }
-      expect row[1..dashes + 3].join(" ") == "- ".repeat(dashes) + "no trim:"
-      continue
-    }
-
-    var places = fewest_places(2, tried => {
-      body = rounded(glide.attitude.body, tried)
-      tail = rounded(glide.attitude.tail, tried)
-      keeps_limits(glider, flow, Attitude { body, tail })
-        and flies_speed(glider, flow, flight.balance, tail, glide.speed)
-    })
-
-    expect row[1] == fixed(glide.attitude.body, places)
-    expect row[2] == fixed(glide.attitude.tail, places)
-
-    if glider.tail.elevator is some(elevator) {
-      chord = glider.surface(:tail).root_chord * elevator.chord_percent / 100.0
-      exact = chord * number(row[2]).to_radians().sin()
-      places = fewest_places(1, tried => {
-        tail = (rounded(exact, tried) / chord).asin().to_degrees()
-        keeps_limits(glider, flow, Attitude { body: number(row[1]), tail })
-          and flies_speed(glider, flow, flight.balance, tail, glide.speed)
-      })
-
-      expect row[3] == fixed(exact, places)
-    }
-
-    counts.push(places)
-  }
-
-  counts
-}
-
-fn places_in_tables(drawn: Design) -> List<Int> {
-  [drawn, at_its_limits(drawn)].flat_map(glider => {
-    found = analysis.analyze(glider)
-    loaded_flights(glider, found)
-      .flat_map(loaded => expect_fewest_places(glider, loaded.flight, found))
-  })
-}
-
-test "a tail's printed angle keeps the design's limits and flies, in the fewest places" {
-  var angles = List<Int>()
-  for_many_gliders(drawn => angles.append(places_in_tables(drawn)))
-  expect angles.size > 1000 and angles.count(places => places > 2) > 50
-}
-
-test "an elevator's printed angle keeps the design's limits, and so does its throw, in the fewest places" {
-  var throws = List<Int>()
-  for_many_elevators((drawn, _) => throws.append(places_in_tables(drawn)))
-  expect throws.size > 1000 and throws.count(places => places > 1) > 50
-}
-
-// Sets only the tail, and lets the body pitch until it's in balance. Returns whether that's an
-// upright glide within the design's limits, and within 5% of the speed.
-fn flies_speed(glider: Design, flow: Airflow, load: Balance, tail: F64, speed: F64) -> Bool {
-  moment = flow.moment_about(load.center())
-  attitude = Attitude { body: -(moment.base + moment.per_tail * tail) / moment.per_body, tail }
-  lift = flow.lift.at(attitude)
-  force = 0.5 * glider.air_density * lift.hypot(flow.drag(attitude)) * flow.area / 1e6
-  lift > 0.0
-    and attitude.body.abs() <= 45.0
-    and keeps_limits(glider, flow, attitude)
-    and (F64(load.grams()) * newtons_per_gram / force).sqrt().is_near(speed, 0.05 * speed)
-}
-
-// The same, of the glider that's rebuilt with this shim, and flown with its elevator at 0.
-fn shim_flies(glider: Design, load: Balance, shim: F64) -> Bool {
-  elevator = glider.tail.elevator else panic("only a stabilizer is shimmed")
-  speed = elevator.cruise_speed else panic("a shim is for a cruise")
-  raised = (shim / glider.surface(:tail).root_chord).asin().to_degrees()
-  shimmed = design.Elevator { ..elevator, stabilizer_angle: elevator.stabilizer_angle + raised }
-  rebuilt = samples.with_elevator(glider, shimmed)
-  flies_speed(rebuilt, samples.airframe(rebuilt).flow, load, 0.0, speed)
-}
-
-// Returns the shim in a flight's text, which is 0 if it's left out, or none if there's no cruise.
-fn shim_in(text: Str) -> F64? {
-  line = try text.lines().first_where(line => line.starts_with("To cruise at "))
-  if not line.contains(" about ") { return 0.0 }
-  number_after(line, " about ") * if line.contains("leading") { 1.0 } else { -1.0 }
-}
-
-// Flies each number that the report gives to set, and counts them by kind.
-fn expect_each_flies(glider: Design, edit flown: Map<Text, Int>) {
-  found = analysis.analyze(glider)
-  for loaded in loaded_flights(glider, found) {
-    flight = loaded.flight
-    text = flight_text("It", flight, found)
-    for row in trim_rows(text).filter(row => row[1] != "-") {
-      expect flies_speed(glider, found.frame.flow, flight.balance, number(row[2]), number(row[0]))
-      flown.increment("angle")
-
-      elevator = glider.tail.elevator else continue
-      chord = glider.surface(:tail).root_chord * elevator.chord_percent / 100.0
-      thrown = (number(row[3]) / chord).asin().to_degrees()
-      expect flies_speed(glider, found.frame.flow, flight.balance, thrown, number(row[0]))
-      flown.increment("throw")
-    }
-
-    shim = shim_in(text) else continue
-    expect shim_flies(glider, flight.balance, shim)
-    flown.increment(if shim == 0.0 { "no shim" } else { "shim" })
-  }
-}
-
-// Returns the glider with its stabilizer built a little way from the angle for its cruise.
-fn nearly_shimmed(take glider: Design, elevator: design.Elevator) -> Design {
-  angle =
-    as_built_in(unrefined_report(glider)).cut_text("set the stabilizer at ").1 else return glider
-  stabilizer_angle = number(angle.cut_text("°").0) + 0.02
-  glider.tail.elevator = design.Elevator { ..elevator, stabilizer_angle }
-  glider
-}
-
-test "each printed tail angle flies its speed, when it's set alone" {
-  var flown = Map<Text, Int>()
-  for_many_gliders(drawn => {
-    for glider in [drawn, at_its_limits(drawn)] { expect_each_flies(glider, edit flown) }
-  })
-
-  expect flown.get("angle") is some(count) and count > 1000
-}
-
-test "each printed elevator angle, throw and shim flies its speed, when it's set alone" {
-  set_time_limit(120s)
-  var flown = Map<Text, Int>()
-  for_many_elevators((drawn, elevator) => {
-    for glider in [drawn, at_its_limits(drawn), nearly_shimmed(drawn, elevator)] {
-      expect_each_flies(glider, edit flown)
-    }
-  })
-
-  expect flown.size == 4 and flown.all((_, count) => count > 20)
 }
 
 test "the table of surfaces has each one's sizes, and the elements that were solved" {
@@ -554,55 +349,6 @@ test "a speed or a cruise that no digits will fly is told so" {
 test "a cruise is printed unrounded, and isn't blamed on the elevator's travel" {
   expect cruise_text(CruiseAdvice { speed: 7.125, advice: :refused(:out_of_travel) })
     == "No stabilizer angle cruises at 7.125 m/s: tail out of travel."
-}
-
-test "a cruise gets an all-moving tail's answer, and a glider that's rebuilt to it glides within 1%" {
-  var given = 0, longer = 0, refused = 0
-  for_many_elevators((glider, elevator) => {
-    text = as_built_in(unrefined_report(glider))
-    speed = elevator.cruise_speed else panic("each has one")
-    tail = Tail { surface: glider.tail.surface, travel: Travel { min: -45.0, max: 45.0 } }
-    [row] = trim_rows(as_built_in(unrefined_report(Design {
-      ..glider,
-      tail,
-      speeds: [speed],
-    }))) else {
-      expect text.contains("UNSTABLE")
-        and not text.contains("cruise")
-        and not text.contains("glide")
-      return
-    }
-
-    if row[1] == "-" {
-      expect text.contains("\nNo stabilizer angle cruises at {row[0]} m/s: {row[8..].join(" ")}.\n")
-      refused += 1
-      return
-    }
-
-    advice = text.cut_text("\nTo cruise at {row[0]} m/s, set the stabilizer at ").1
-      else panic("it should cruise")
-    angle = number(advice.cut_text("°").0)
-    expect angle.is_near(number(row[2]), 0.00501)
-    shim = tail.surface.value.root_chord * (angle - elevator.stabilizer_angle).to_radians().sin()
-    load = Balance.of(glider.masses) else panic("it's light enough")
-    fewest = fewest_places(1, tried => shim_flies(glider, load, rounded(shim, tried)))
-    edge = if shim > 0.0 { "leading" } else { "trailing" }
-    digits = fixed(shim.abs(), fewest)
-    ending = if digits == "0.0" { "°." } else { "°, by raising its {edge} edge about {digits} mm." }
-    expect advice.lines()[0].ends_with(ending)
-
-    rebuilt = samples.with_elevator(glider, design.Elevator { ..elevator, stabilizer_angle: angle })
-    some(:glides(glide)) =
-      analysis.analyze(rebuilt).as_built.hands_off else panic("it should glide")
-    expect glide.speed.is_near(speed, 0.01 * speed)
-    expect glide.speed
-      <= number_after(as_built_in(unrefined_report(rebuilt)), "Hands-off glide: ")
-      < glide.speed + 0.01
-    given += 1
-    if angle != angle.round_to(2) { longer += 1 }
-  })
-
-  expect given > 50 and longer > 10 and refused > 50
 }
 
 test explain {

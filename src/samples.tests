@@ -1,7 +1,7 @@
 // Designs that the tests of several modules share.
 import ./airflow { Airflow, Attitude }
 import ./balance { Balance }
-import ./design { Angle, Design, Elevator, Length, Mass, Offset, Panel, Position, Section }
+import ./design { Angle, Design, Elevator, Length, Mass, Offset, Panel, Position, Section, Speed }
 import ./design { Surface, Tail, Travel, Weight }
 import ./trim { Airframe }
 
@@ -31,6 +31,8 @@ pub fn lone_mass(grams: Weight, x: Position) -> List<Mass> { [Mass { name: "all"
 pub fn trainer_at(x: Position, grams: Weight = 660) -> Design {
   Design { ..trainer(), masses: lone_mass(grams, x) }
 }
+
+pub const quarter_chord = Elevator { chord_percent: 25.0 }
 
 // `min` and `max` are the elevator's travel.
 pub fn with_elevator(
@@ -82,4 +84,10 @@ pub fn keeps_limits(glider: Design, flow: Airflow, attitude: Attitude) -> Bool {
     section = glider.surface(load.part).section
     section.cl_min <= load.cl.at(attitude) <= section.cl_max
   })
+}
+
+// Returns the canard with a small elevator, and all of its weight at x = 211, where it's SAFE.
+pub fn hinged_canard(stabilizer_angle: Angle, cruise_speed: Speed? = none) -> Design {
+  elevator = Elevator { chord_percent: 20.0, stabilizer_angle, cruise_speed }
+  Design { ..with_elevator(example("canard"), elevator), masses: lone_mass(10.5, 211) }
 }
