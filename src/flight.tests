@@ -1,8 +1,10 @@
-import ./analysis { Analysis, analyze }
+import ./analysis { Analysis }
 import ./balance { Range }
-import ./design { Design }
+import ./design { Design, Mass }
 import ./gliders { for_many_elevators, for_many_gliders, newtons_per_gram }
-import ./samples { balanced }
+import ./main { report_for }
+import ./reading { as_built_in, first_label, number_after, unrefined_report }
+import ./samples { balanced, coarse_trainer, lone_mass, trainer_at }
 
 test "each balance point gets its verdict, and the ends of the safe range are safe" {
   safe: SafeRange = :found(Range { forward: 330.0, aft: 360.0 })
@@ -52,7 +54,7 @@ fn expect_steady(glider: Design, found: Analysis, loaded: Loaded, glide: Glide) 
 test "each setting and each stall is a steady glide, in the design's own air" {
   var settings = 0
   for_many_gliders(glider => {
-    found = analyze(glider)
+    found = analysis.analyze(glider)
     for loaded in loaded_flights(glider, found) {
       if loaded.flight.stall is some(slowest) {
         expect_steady(glider, found, loaded, slowest.glide)
@@ -73,7 +75,7 @@ test "each setting and each stall is a steady glide, in the design's own air" {
 test "an elevator's settings are steady, and a hands-off glide is also stable and unstalled" {
   var settings = 0, glides = 0
   for_many_elevators((glider, _) => {
-    found = analyze(glider)
+    found = analysis.analyze(glider)
     for loaded in loaded_flights(glider, found) {
       for row in loaded.flight.trims {
         :set(Setting { glide, .. }) = row.trim else continue
@@ -91,4 +93,36 @@ test "an elevator's settings are steady, and a hands-off glide is also stable an
   })
 
   expect settings > 500 and glides > 50
+}
+
+test "a glider that's called stable isn't said to balance on its neutral point" {
+  text = as_built_in(report_for(trainer_at(373.06)))
+  expect text.contains("Neutral point: x = 373.1 mm") and text.contains("it's stable")
+  expect number_after(text, "balancing at x = ") < 373.1
+}
+
+test "a label follows from the printed numbers alone, however close the glider is to a limit" {
+  var glider = coarse_trainer()
+  found = analysis.analyze(glider)
+  :found(range) = found.safe else panic("it has one")
+  limit = each(range.forward, range.aft, found.neutral_point).units * 100
+  place = limit + each(-100, -51, -50, -49, -1, 0, 1, 49, 50, 51, 100)
+
+  // The speck moves the balance point by far less than a micrometer.
+  speck = Mass { name: "speck", grams: 0.001, x: design.Millimeters.units(place + each(-1, 0, 1)) }
+  glider.masses = lone_mass(660, design.Millimeters.units(place)) + [speck]
+
+  text = unrefined_report(glider)
+  center = number_after(text, "balancing at x = ")
+  expect center.is_near(center_with(glider, 0.0), 0.0501)
+  expect first_label(text)
+    == if center >= number_after(text, "Neutral point: x = ") {
+      "UNSTABLE"
+    } else if center > number_after(text, " to ") {
+      "TAIL-HEAVY"
+    } else if center < number_after(text, "Safe balance range: x = ") {
+      "NOSE-HEAVY"
+    } else {
+      "SAFE"
+    }
 }

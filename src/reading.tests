@@ -47,3 +47,9 @@ pub fn number(text: Str) -> F64 { text.to_float() else panic("{text} should be a
 pub fn under_advice(text: Str, lines: Str) -> Text {
   text.replace("\n\nWith that change", "\n{lines}\nWith that change")
 }
+
+// Returns the label of the first flight in this part of a report.
+pub fn first_label(text: Str) -> Text {
+  rest = text.cut_text("balancing at").1 else panic("it has a flight")
+  rest.lines()[1].cut(':').0
+}
