@@ -3,7 +3,7 @@
 // Angles are taken to be small, so every force is linear in the body and tail angles, and one
 // solution serves for every speed and balance point.
 import parallel
-import ./design { Design, Section, Surface, Tail }
+import ./design { Design, Part, Section, Surface, Tail }
 import ./equations
 import ./flap { Flap }
 import ./lattice { Element, Lattice, Strip }
@@ -24,17 +24,11 @@ pub fn Response.at(self, attitude: Attitude) -> F64 {
 }
 
 // A surface as it's mounted on the body.
-pub data Mounted {
-  part: design.Part,
-  lattice: Lattice,
-  section: Section,
-  incidence: F64,
-  flap: Flap?,
-}
+pub data Mounted { part: Part, lattice: Lattice, section: Section, incidence: F64, flap: Flap? }
 
 // What the air does to one strip, and to its mirror image. Velocities are fractions of the speed.
 pub data StripLoad {
-  part: design.Part,
+  part: Part,
   strip: Strip,
   section: Section,
   cl: Response,        // The section's lift coefficient.
@@ -69,7 +63,7 @@ pub fn Airflow.induced_drag(self, attitude: Attitude) -> F64 {
 
 pub fn Airflow.drag(self, attitude: Attitude) -> F64 { @profile_drag + @induced_drag(attitude) }
 
-fn mount(part: design.Part, surface: Surface, incidence: F64) -> Mounted {
+fn mount(part: Part, surface: Surface, incidence: F64) -> Mounted {
   Mounted { part, lattice: Lattice.of(surface), section: surface.section, incidence, flap: none }
 }
 
@@ -79,7 +73,7 @@ fn mount_tail(tail: Tail) -> Mounted {
   Mounted { ..stabilizer, flap: Flap.of(elevator.chord_percent) }
 }
 
-spec fn is_mounted(mounted: Mounted, part: design.Part, surface: Surface) -> Bool {
+spec fn is_mounted(mounted: Mounted, part: Part, surface: Surface) -> Bool {
   mounted.part == part
     and identical(mounted.section, surface.section)
     and mounted.lattice.strips.size == surface.strips
@@ -237,7 +231,7 @@ fn Mounted.inflow(self, strip: Strip) -> Response {
 // given the core radius to use, which is 0 within a surface.
 fn influences(
   surfaces: [Mounted],
-  target: design.Part,
+  target: Part,
   core: F64,
   effect: fn(Element, F64) -> F64,
 ) -> List<F64> {

@@ -1,7 +1,7 @@
 // Works out all that the report says about a design.
 import ./balance { Balance, Mark }
 import ./cruise { Cruise }
-import ./design { Design, Refusal }
+import ./design { Design, Part, Refusal }
 import ./flight { Flight, fly, judge }
 import ./nose_weight
 import ./planform { Planform }
@@ -19,7 +19,7 @@ pub data Analysis {
   corrected: Flight?,  // With the change of nose weight made, if one is advised.
 }
 
-pub fn Analysis.outline(self, part: design.Part) -> read Planform {
+pub fn Analysis.outline(self, part: Part) -> read Planform {
   match part {
     :wing => @wing
     :tail => @tail

@@ -115,11 +115,8 @@ test "a cruise gets an all-moving tail's answer, and a glider that's rebuilt to 
     text = as_built_in(unrefined_report(glider))
     speed = elevator.cruise_speed else panic("each has one")
     tail = Tail { surface: glider.tail.surface, travel: Travel { min: -45.0, max: 45.0 } }
-    [row] = trim_rows(as_built_in(unrefined_report(Design {
-      ..glider,
-      tail,
-      speeds: [speed],
-    }))) else {
+    all_moving = Design { ..glider, tail, speeds: [speed] }
+    [row] = trim_rows(as_built_in(unrefined_report(all_moving))) else {
       expect text.contains("UNSTABLE")
         and not text.contains("cruise")
         and not text.contains("glide")

@@ -112,6 +112,12 @@ pub fn Design.surface(self, part: Part) -> edit Surface {
   }
 }
 
+// Other claims name the surfaces through that function, so it mustn't mix them up.
+claim every glider: Design {
+  identical(glider.surface(:wing), glider.wing.surface.value)
+    and identical(glider.surface(:tail), glider.tail.surface.value)
+}
+
 // Why a design gets no report, in words for its builder.
 pub data Refusal { message: Text }
 

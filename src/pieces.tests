@@ -1,10 +1,10 @@
+import ./analysis
 import ./flight { center_with }
 import ./gliders { for_many_elevators, for_many_gliders }
 import ./main { report_for }
 import ./reading { advice_in, first_label, number_after, under_advice, unrefined_report }
 import ./report
 import ./samples { balanced, quarter_chord, trainer, trainer_at, with_elevator }
-import ./analysis
 
 // This glider is cured by adding 40 to 111.111 g.
 fn pieces_to_add(ideal: Grams, piece: Weight) -> Int? {

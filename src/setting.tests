@@ -131,17 +131,15 @@ test "a throw isn't rounded to one that dives, or glides at another speed" {
   glider = with_elevator(trainer(), quarter_chord)
   expect throws_in(as_built_in(report_for(glider))) == "- 1.6 1.6 1.76 1.84 1.93 2.0 2.05"
   expect throws_in(advice_in(report_for(glider))).ends_with(" 1.87")
-  expect throws_in(as_built_in(report_for(Design {
-    ..hinged_canard(0.0),
-    speeds: [4.0, 8.0, 9.0],
-  }))) == "0.13 0.03 0.02"
+
+  canard = Design { ..hinged_canard(0.0), speeds: [4.0, 8.0, 9.0] }
+  expect throws_in(as_built_in(report_for(canard))) == "0.13 0.03 0.02"
 }
 
 test "a tail angle isn't rounded to one that glides at another speed" {
-  expect as_built_in(report_for(Design {
-    ..trainer_at(372, grams: 700),
-    speeds: [6.0, 10.0, 14.0, 20.0],
-  })).contains("\n    20.00  -3.389   2.333  0.065      6.41          3.0\n")
+  glider = Design { ..trainer_at(372, grams: 700), speeds: [6.0, 10.0, 14.0, 20.0] }
+  expect as_built_in(report_for(glider))
+    .contains("\n    20.00  -3.389   2.333  0.065      6.41          3.0\n")
 }
 
 // Sets only the tail, and lets the body pitch until it's in balance. Returns whether that's an
@@ -304,19 +302,14 @@ fn expect_each_flies(glider: Design, edit flown: Map<Text, Int>) {
     flight = loaded.flight
     text = texts[i]
     for row in trim_rows(text).filter(row => row[1] != "-") {
-      expect settles_at_speed(
-        glider,
-        found.frame.flow,
-        flight.balance,
-        number(row[2]),
-        number(row[0]),
-      )
+      speed = number(row[0])
+      expect settles_at_speed(glider, found.frame.flow, flight.balance, number(row[2]), speed)
       flown.increment("angle")
 
       elevator = glider.tail.elevator else continue
       chord = glider.surface(:tail).root_chord * elevator.chord_percent / 100.0
       thrown = (number(row[3]) / chord).asin().to_degrees()
-      expect settles_at_speed(glider, found.frame.flow, flight.balance, thrown, number(row[0]))
+      expect settles_at_speed(glider, found.frame.flow, flight.balance, thrown, speed)
       flown.increment("throw")
     }
 

@@ -1,10 +1,10 @@
 // Shows the lift along each half span, in a cruise and as the stall begins.
 import unicode
 import ./airflow { StripLoad }
+import ./design { Part }
 import ./flight { Flight, Stall }
 import ./numbers { fixed, unrounded }
 import ./trim { Airframe, Glide }
-import ./design
 
 const bar_width = 30
 
@@ -21,7 +21,7 @@ pub fn render(frame: Airframe, flight: Flight) -> Text? {
   text.add(
     "Bars show how much of the section's limit (|) is used: # in this glide, + at the stall.\n"
   )
-  for part in design.Part.all {
+  for part in Part.all {
     text.add("\n{table_for(part, frame, cruise else stall.glide, stall)}")
   }
 
@@ -38,7 +38,7 @@ fn best_glide(flight: Flight) -> Glide? {
   glides.max_by(glide => glide.ratio())
 }
 
-fn table_for(part: design.Part, frame: Airframe, glide: Glide, stall: Stall) -> Text {
+fn table_for(part: Part, frame: Airframe, glide: Glide, stall: Stall) -> Text {
   pressure = 0.5 * frame.air_density * glide.speed * glide.speed
   var rows: List<List<Text>> = [["{part.title} mm", "Chord mm", "Lift N/m", "cl", "Stall cl"]]
   for load in frame.flow.loads {

@@ -1,7 +1,7 @@
 // Finds the body and tail angles that hold a steady glide.
 import ./airflow { Airflow, Attitude, StripLoad }
 import ./balance { Balance }
-import ./design { Design, Tail, Travel }
+import ./design { Design, Part, Tail, Travel }
 
 const newtons_per_milligram = 9.80665e-6
 
@@ -99,8 +99,8 @@ fn Airframe.glide_at_speed(self, balance: Balance, speed: F64) -> Glide? {
 // Why a speed gets no trim setting. It's too fine if it has a glide within the limits, but no
 // printed digits fly that glide.
 pub type Obstacle =
-  | above_cl_max(design.Part)
-  | below_cl_min(design.Part)
+  | above_cl_max(Part)
+  | below_cl_min(Part)
   | out_of_travel
   | too_steep
   | faster_than_dive
